@@ -7,6 +7,7 @@ pub module
 
 import ./invocations
 import ./jobs
+import ./layouts { Layout }
 import ./limits
 import ./packing
 import ./refusals
@@ -15,12 +16,16 @@ import ./tools
 pub type Measure = limits.Measure
 
 pub type Tool = tools.Tool
+pub type OperandStyle = tools.OperandStyle
+pub type Spelling = tools.Spelling
 pub type Job = jobs.Job
 pub type Operand = jobs.Operand
+pub type Word = jobs.Word
 pub type Limit = limits.Limit
 pub type Invocation = invocations.Invocation
 pub type Span = invocations.Span
 pub type Refusal = refusals.Refusal
+pub type ToolProblem = refusals.ToolProblem
 
 // Returns the invocations that do `job`, in the order in which to run them. A job with no operands
 // needs none.
@@ -32,13 +37,14 @@ pub fn plan(tool: Tool, job: Job, limit: Limit) -> List<Invocation> fails Refusa
 
   claim if succeeds and job.is_indivisible { result.size <= 1 }
 
+  layout = Layout.new(tool, job)
   var planned = List<Invocation>(), from = 0
   while from < job.operands.size {
     invariant invocations.cover(planned, from)
     invariant every invocation in planned { limit.allows(invocation.arguments) }
     decreases job.operands.size - from
 
-    invocation = packing.fill_command_line(tool, job, limit, from) else fail Refusal.too_long(from)
+    invocation = packing.fill_command_line(layout, limit, from) else fail Refusal.too_long(from)
     from = invocation.operands.to
     if job.is_indivisible and from < job.operands.size { fail Refusal.needs_split(from) }
     planned.push(invocation)

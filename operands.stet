@@ -1,0 +1,65 @@
+// Writes an operand so that the tool can't take it for anything else.
+
+import ./jobs { Word }
+import ./tools { Tool }
+
+pub type Spelled =
+  // It's safe anywhere.
+  | bare(Text)
+  // It's only safe once the tool has seen its marker.
+  | after_marker(Text)
+  // It's the value of the tool's option for operands, which these arguments begin with.
+  | as_value(List<Text>)
+
+pub fn Spelled.arguments(self) -> List<Text> {
+  match self {
+    :bare(text) | :after_marker(text) => [text]
+    :as_value(arguments) => arguments
+  }
+}
+
+// Returns none if there's no safe way to write `word`. It's left unchanged where it can be.
+pub fn spell(tool: Tool, word: Word) -> Spelled? {
+  // What's passed alone is the caller's own text, or the same path with the tool's prefix.
+  claim if result is some(:bare(text) | :after_marker(text)) {
+    text == word.contents()
+      or (word is :path(path) and tool.path_prefix is some(prefix) and text == prefix + path)
+  }
+
+  // It doesn't look like an option, unless the tool's marker will come first.
+  claim if result is some(:bare(text)) {
+    (text == "-" and tool.dash_is_stream and word is :literal(_))
+      or every prefix in tool.option_prefixes { not text.starts_with(prefix) }
+  }
+
+  claim if result is some(:after_marker(_)) { tool.operands is :after_marker(_) }
+
+  match word {
+    :literal(text) => spell_text(tool, text)
+    :path(path) => spell_path(tool, path) else spell_path(tool, try with_path_prefix(tool, path))
+  }
+}
+
+fn spell_path(tool: Tool, path: Str) -> Spelled? {
+  // Not even a marker makes "-" the name of a file.
+  if tool.is_stream(path) { none } else { spell_text(tool, path) }
+}
+
+fn spell_text(tool: Tool, text: Str) -> Spelled? {
+  is_intact = tool.arrives_intact(text)
+  is_safe = is_intact and not tool.looks_like_option(text)
+  match tool.operands {
+    :introduced_by(name, spelling) => :as_value(try tool.spell_value(name, spelling, text))
+    _ if is_safe => :bare(text)
+    :escaped_by(name, spelling) => :as_value(try tool.spell_value(name, spelling, text))
+    :after_marker(_) if is_intact => :after_marker(text)
+    :after_marker(_) | :plain => none
+  }
+}
+
+fn with_path_prefix(tool: Tool, path: Str) -> Text? {
+  // These name no file in the current folder, so a prefix would turn them into another path.
+  if path.is_empty() or path.starts_with("/") or path.starts_with("\\") { return none }
+  prefix = try tool.path_prefix
+  prefix + path
+}

@@ -1,0 +1,71 @@
+import arglist { Job, Limit, Operand, OperandStyle, Tool }
+import ./helpers { lines, paths }
+
+const plain = Tool { command: ["cc"] }
+const rm = Tool { command: ["rm"], operands: :after_marker("--") }
+const tar = Tool { command: ["tar"], operands: :escaped_by("--add-file", :equals) }
+const ffmpeg = Tool { command: ["ffmpeg"], operands: :introduced_by("-i", :separate) }
+
+fn literals(texts: [Str]) -> Job { Job { operands: texts.map(text => Operand.literal(text)) } }
+
+test "a path that looks like an option gets the path prefix" {
+  job = Job { operands: paths(["a", "-rf", "--", "b-"]) }
+  expect lines(plain, job) == ["cc a ./-rf ./-- b-"]
+  expect lines(Tool { ..plain, path_prefix: none }, job) fails :unsafe_operand(1)
+}
+
+test "a literal is never changed, so it's refused if nothing else protects it" {
+  expect lines(plain, literals(["a", "-x"])) fails :unsafe_operand(1)
+}
+
+test "the marker comes before all of the operands, in every invocation" {
+  job = Job { operands: paths(["a", "-f", "--", "b"]) }
+  expect lines(rm, job, Limit.bytes(11)) == ["rm -- a -f", "rm -- -- b"]
+}
+
+test "an option can escape the operands that need it, or introduce all of them" {
+  expect lines(tar, literals(["a", "-b"])) == ["tar a --add-file=-b"]
+  expect lines(ffmpeg, literals(["a", "-b"]), Limit.bytes(17)) == ["ffmpeg -i a", "ffmpeg -i -b"]
+}
+
+test "a file named - isn't taken for standard input, which a literal can ask for" {
+  job = Job { operands: [Operand.path("-"), Operand.literal("-")] }
+  expect lines(plain, job) == ["cc ./- -"]
+  expect lines(rm, job) == ["rm -- ./- -"]
+  expect lines(ffmpeg, job) == ["ffmpeg -i ./- -i -"]
+  expect lines(Tool { ..rm, path_prefix: none }, job) fails :unsafe_operand(0)
+  expect lines(Tool { ..rm, dash_is_stream: false }, job) == ["rm -- - -"]
+  expect lines(Tool { ..plain, dash_is_stream: false }, job) fails :unsafe_operand(1)
+}
+
+test "a tool can have other option prefixes, and an absolute path is never made relative" {
+  tool = Tool { ..plain, option_prefixes: ["+", "/"] }
+  expect lines(tool, Job { operands: paths(["+1", "-a"]) }) == ["cc ./+1 -a"]
+  expect lines(tool, Job { operands: paths(["/Users/a.c"]) }) fails :unsafe_operand(0)
+}
+
+test "a path prefix that looks like an option doesn't help" {
+  tool = Tool { ..plain, option_prefixes: ["-", "."] }
+  expect lines(tool, Job { operands: paths(["-a"]) }) fails :unsafe_operand(0)
+}
+
+test "an empty operand is passed, unless it would let a switch swallow the next one" {
+  expect lines(plain, literals(["", "a"])) == ["cc  a"]
+  joined = Tool { ..plain, operands: :introduced_by("-i", :joined) }
+  expect lines(joined, literals(["", "a"])) fails :unsafe_operand(0)
+}
+
+test "an operand with a NUL is refused" {
+  job = Job { operands: paths(["a\0b"]) }
+  expect lines(each(plain, rm, tar, ffmpeg), job) fails :unsafe_operand(0)
+}
+
+test "a description that can't be right is refused" {
+  job = literals(["a"])
+  expect lines(Tool { command: [] }, job) fails :bad_tool("", :no_program)
+  expect lines(Tool { command: [""] }, job) fails :bad_tool("", :no_program)
+  expect lines(Tool { command: ["a\0"] }, job) fails :bad_tool("a\0", :would_be_misread)
+
+  style: OperandStyle = each(:after_marker("end"), :escaped_by("end", :equals))
+  expect lines(Tool { ..plain, operands: style }, job) fails :bad_tool("end", :no_option_prefix)
+}
