@@ -9,23 +9,32 @@ import ./invocations
 import ./jobs
 import ./layouts { Layout }
 import ./limits
+import ./options
 import ./packing
 import ./refusals
+import ./settings
 import ./tools
 
 pub type Measure = limits.Measure
 
 pub type Tool = tools.Tool
 pub type OperandStyle = tools.OperandStyle
-pub type Spelling = tools.Spelling
+pub type Option = options.Option
+pub type Kind = options.Kind
+pub type Spelling = options.Spelling
+pub type Scope = options.Scope
 pub type Job = jobs.Job
 pub type Operand = jobs.Operand
 pub type Word = jobs.Word
+pub type Setting = settings.Setting
+pub type Value = settings.Value
 pub type Limit = limits.Limit
 pub type Invocation = invocations.Invocation
 pub type Span = invocations.Span
 pub type Refusal = refusals.Refusal
 pub type ToolProblem = refusals.ToolProblem
+pub type SettingProblem = refusals.SettingProblem
+pub type Obstacle = refusals.Obstacle
 
 // Returns the invocations that do `job`, in the order in which to run them. A job with no operands
 // needs none.
@@ -44,10 +53,13 @@ pub fn plan(tool: Tool, job: Job, limit: Limit) -> List<Invocation> fails Refusa
     invariant every invocation in planned { limit.allows(invocation.arguments) }
     decreases job.operands.size - from
 
-    invocation = packing.fill_command_line(layout, limit, from) else fail Refusal.too_long(from)
-    from = invocation.operands.to
-    if job.is_indivisible and from < job.operands.size { fail Refusal.needs_split(from) }
-    planned.push(invocation)
+    filled = packing.fill_command_line(layout, limit, from) else fail Refusal.too_long(from)
+    from = filled.invocation.operands.to
+    if job.is_indivisible and filled.obstacle is some(obstacle) {
+      fail Refusal.needs_split(from, obstacle)
+    }
+
+    planned.push(take filled.invocation)
   }
 
   planned

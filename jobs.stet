@@ -1,12 +1,16 @@
 // What a caller wants done.
 
+import ./settings { Setting }
+
 pub data Job {
+  // Every operand has these, apart from the options that it sets itself.
+  settings: List<Setting> = [],
   operands: List<Operand>,
   // The job is refused unless one invocation can do all of it.
   is_indivisible: Bool = false,
 }
 
-pub data Operand { word: Word }
+pub data Operand { word: Word, settings: List<Setting> = [] }
 
 pub type Word =
   // A file's name, which may be given the tool's `path_prefix`.
@@ -14,9 +18,13 @@ pub type Word =
   // Anything else, such as a pattern, a URL or "-" for standard input. It's never changed.
   | literal(Text)
 
-pub fn Operand.path(path: Str) -> Operand { Operand { word: :path(path) } }
+pub fn Operand.path(path: Str, take settings: List<Setting> = []) -> Operand {
+  Operand { word: :path(path), settings }
+}
 
-pub fn Operand.literal(text: Str) -> Operand { Operand { word: :literal(text) } }
+pub fn Operand.literal(text: Str, take settings: List<Setting> = []) -> Operand {
+  Operand { word: :literal(text), settings }
+}
 
 internal fn Word.contents(self) -> Str {
   match self {

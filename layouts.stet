@@ -1,39 +1,86 @@
 // The order of an invocation's arguments, whatever its length. They are the tool's command, an
-// opening, and a step for each operand.
+// opening, a step for each operand, and an ending.
 
 import ./jobs { Job }
 import ./operands { Spelled }
-import ./refusals { Refusal }
+import ./options { Scope }
+import ./refusals { Obstacle, Refusal }
+import ./settings { SpelledSetting }
 import ./tools { Tool }
 
-// A job that has been checked against its tool.
-pub type Layout { pub readonly tool: Tool, entries: List<Entry> }
+// A job that has been checked against its tool. An entry holds only its operand's own settings, so
+// that a long list in the job's isn't copied or compared for each operand.
+pub type Layout {
+  pub readonly tool: Tool,
+  job_settings: List<SpelledSetting>,
+  entries: List<Entry>,
+}
 
-type Entry { operand: Spelled }
+type Entry { operand: Spelled, settings: List<SpelledSetting> }
 
 pub fn Layout.new(tool: Tool, job: Job) -> Layout fails Refusal {
   claim if succeeds { result.operand_count() == job.operands.size }
 
   tool.check()
+  job_settings = settings.spell_all(tool, job.settings, none)
   var entries = List<Entry>()
   for index, operand in job.operands {
-    spelled = operands.spell(tool, operand.word) else fail Refusal.unsafe_operand(index)
-    entries.push(Entry { operand: spelled })
+    entries.push(Entry {
+      operand: operands.spell(tool, operand.word) else fail Refusal.unsafe_operand(index),
+      settings: settings.spell_all(tool, operand.settings, index),
+    })
   }
 
-  Layout { tool, entries }
+  Layout { tool, job_settings, entries }
 }
 
 pub fn Layout.operand_count(self) -> Size { @entries.size }
 
-pub fn Layout.opening(self) -> List<Text> {
+// What follows the command in an invocation that starts at operand `from`.
+pub fn Layout.opening(self, from: Size) -> List<Text> {
+  var arguments = @settings_in(:invocation, from)
+
   // The marker goes before every operand, and not just the first that needs it. A POSIX tool stops
   // looking for options at its first operand, so it would take a later marker for a file.
-  if @tool.marker() is some(marker) { [marker] } else { [] }
+  if @tool.marker() is some(marker) { arguments.push(marker) }
+  arguments
 }
 
-pub fn Layout.step(self, at: Size) -> List<Text> {
-  require at < @operand_count()
+// The arguments that add operand `at` to an invocation that has those in `from..at`.
+pub fn Layout.step(self, from: Size, at: Size) -> List<Text> fails Obstacle {
+  for index, option in @tool.options {
+    if at > from and @differ(at - 1, at, index) { fail Obstacle.setting(option.name) }
+  }
 
   @entries[at].operand.arguments()
+}
+
+// What follows the last operand in an invocation that starts at operand `from`.
+pub fn Layout.ending(self, from: Size) -> List<Text> { @settings_in(:after_operands, from) }
+
+fn Layout.settings_in(self, scope: Scope, at: Size) -> List<Text> {
+  var arguments = List<Text>()
+  for index, option in @tool.options {
+    if option.scope == scope { arguments.extend(@wanted(at, index)) }
+  }
+
+  arguments
+}
+
+// The setting of an option that operand `at` needs.
+fn Layout.wanted(self, at: Size, option: Size) -> [Text] {
+  lookup(@entries[at].settings, option) else lookup(@job_settings, option) else []
+}
+
+fn Layout.differ(self, one: Size, other: Size, option: Size) -> Bool {
+  claim result == (@wanted(one, option) != @wanted(other, option))
+
+  both_use_the_jobs = lookup(@entries[one].settings, option) is none
+    and lookup(@entries[other].settings, option) is none
+  not both_use_the_jobs and @wanted(one, option) != @wanted(other, option)
+}
+
+fn lookup(spelled: [SpelledSetting], option: Size) -> [Text]? {
+  at = try spelled.find_where(setting => setting.option == option)
+  spelled[at].arguments[..]
 }

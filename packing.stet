@@ -3,24 +3,47 @@
 import ./invocations { Invocation, Span }
 import ./layouts { Layout }
 import ./limits { Limit }
+import ./refusals { Obstacle }
+
+// The obstacle is what kept the next operand out. It's none if there are no more.
+pub data Filled { invocation: Invocation, obstacle: Obstacle? }
+
+// The invocation starts at operand `from`, covers at least that one, and is within the limit.
+pub spec fn Filled.is_sound(self, layout: Layout, limit: Limit, from: Int) -> Bool {
+  span = @invocation.operands
+  from == span.from < span.to <= layout.operand_count()
+    and (@obstacle is none) == (span.to == layout.operand_count())
+    and limit.allows(@invocation.arguments)
+}
 
 // Returns the longest invocation that starts at operand `from`, or none if that one doesn't fit.
-pub fn fill_command_line(layout: Layout, limit: Limit, from: Size) -> Invocation? {
-  claim if result is some(filled) {
-    from == filled.operands.from < filled.operands.to <= layout.operand_count()
-  }
+pub fn fill_command_line(layout: Layout, limit: Limit, from: Size) -> Filled? {
+  require from < layout.operand_count()
+  claim if result is some(filled) { filled.is_sound(layout, limit, from) }
 
-  claim if result is some(filled) { limit.allows(filled.arguments) }
-
-  var arguments = layout.tool.command + layout.opening(), to = from
-  var room = try limit.room_after(limit.max_length, arguments)
+  var arguments = layout.tool.command + layout.opening(from)
+  ending = layout.ending(from)
+  var room = try limit.room_after(try limit.room_after(limit.max_length, arguments), ending)
+  var to = from, obstacle: Obstacle? = none
   while to < layout.operand_count() {
-    words = layout.step(to)
-    room = limit.room_after(room, words) else break
-    arguments.append(words)
+    invariant limit.total(arguments) + limit.total(ending) + room == limit.max_length
+    invariant room >= 0 and limit.allows_each(arguments)
+
+    step = layout.step(from, to) catch blocked {
+      obstacle = blocked
+      break
+    }
+
+    room = limit.room_after(room, step) else {
+      obstacle = :length
+      break
+    }
+
+    arguments.append(step)
     to += 1
   }
 
   if to == from { return none }
-  Invocation { arguments, operands: Span { from, to } }
+  arguments.append(ending)
+  Filled { invocation: Invocation { arguments, operands: Span { from, to } }, obstacle }
 }

@@ -3,27 +3,56 @@
 pub type Refusal =
   // Something is wrong with this word of the Tool.
   | bad_tool(Text, ToolProblem)
+  // Something is wrong with an operand's setting of this option, or with the job's if it's none.
+  | bad_setting(Size?, Text, SettingProblem)
   // The tool would take the operand for something else, however it was written.
   | unsafe_operand(Size)
   // The operand doesn't fit even in an invocation of its own.
   | too_long(Size)
   // The job is indivisible, and this operand can't join those before it.
-  | needs_split(Size)
+  | needs_split(Size, Obstacle)
 
 pub table ToolProblem | explanation: Str {
   no_program          | "the command has to begin with a program"
   no_option_prefix    | "a switch has to begin with one of option_prefixes"
+  used_twice          | "a switch can only mean one thing"
+  follows_marker      | "nothing after the marker is an option, so none can follow the operands"
   would_be_misread    | "it wouldn't reach the tool as it's written"
 }
+
+pub table SettingProblem | explanation: Str {
+  unknown_option         | "the tool has no such option"
+  given_twice            | "it's set twice"
+  wrong_type             | "the option takes another type of value"
+  not_allowed            | "the value isn't in the option's range or among its choices"
+  would_be_misread       | "the tool would misread the value"
+}
+
+// What keeps an operand out of the invocation that has the one before it.
+pub type Obstacle =
+  | length
+  // This option can't be changed from the one's setting to the other's.
+  | setting(Text)
 
 Refusal is Shown {
   fn text(self) -> Text {
     match self {
       :bad_tool(word, problem) =>
         "the tool's description is wrong at '{word}': {problem.explanation}"
+      :bad_setting(none, option, problem) => "the job can't set {option}: {problem.explanation}"
+      :bad_setting(some(operand), option, problem) =>
+        "operand {operand} can't set {option}: {problem.explanation}"
       :unsafe_operand(operand) => "the tool would misread operand {operand}, however it was written"
       :too_long(operand) => "operand {operand} is over the limit even in an invocation of its own"
-      :needs_split(operand) => "the job is indivisible, but operand {operand} would pass the limit"
+      :needs_split(operand, obstacle) =>
+        "the job is indivisible, but operand {operand} {obstacle.explanation()}"
     }
+  }
+}
+
+fn Obstacle.explanation(self) -> Text {
+  match self {
+    :length => "would pass the limit"
+    :setting(option) => "needs a setting of {option} that takes a new invocation"
   }
 }

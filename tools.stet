@@ -1,10 +1,13 @@
 // What a caller says about the program that it launches.
 
+import ./options { Option, Spelling }
 import ./refusals { Refusal }
 
 pub data Tool {
   // The program, and any words that begin every invocation, as in `["git", "add"]`.
   command: List<Text>,
+  // They're written in this order, whatever the order of the settings.
+  options: List<Option> = [],
   // The tool takes an argument that begins with one of these for an option.
   option_prefixes: List<Text> = ["-"],
   operands: OperandStyle = :plain,
@@ -25,15 +28,6 @@ pub type OperandStyle =
   | escaped_by(Text, Spelling)
   // Every operand has to be, as with ffmpeg's "-i".
   | introduced_by(Text, Spelling)
-
-// How an option is written with its value.
-pub type Spelling =
-  // `-o value`, for a tool that takes the next argument whatever it looks like.
-  | separate
-  // `-ovalue`
-  | joined
-  // `--output=value`
-  | equals
 
 internal fn Tool.marker(self) -> Str? {
   if @operands is :after_marker(marker) { marker } else { none }
@@ -64,7 +58,19 @@ internal fn Tool.spell_value(self, name: Str, spelling: Spelling, value: Str) ->
     :equals => ["{name}={value}"]
   }
 
+  if spelling is not :separate and @spells_another_switch(words[0], name) { return none }
   if words.all(word => @arrives_intact(word)) { words } else { none }
+}
+
+// A value that's joined to one switch can spell another, as "l,-x" after "-W" spells "-Wl,".
+fn Tool.spells_another_switch(self, argument: Str, meant: Str) -> Bool {
+  if @options.any(option => option.captures(argument, meant)) { return true }
+  match @operands {
+    :plain => false
+    :after_marker(marker) => argument == marker
+    :escaped_by(name, spelling) | :introduced_by(name, spelling) =>
+      argument == name or spelling.captures(name, argument, meant)
+  }
 }
 
 // Refuses a description under which the rules couldn't be kept.
@@ -74,17 +80,31 @@ internal fn Tool.check(self) fails Refusal {
     if not @arrives_intact(word) { fail Refusal.bad_tool(word, :would_be_misread) }
   }
 
-  match @operands {
-    :plain => {}
-    :after_marker(name) | :escaped_by(name, _) | :introduced_by(name, _) => @check_switch(name)
+  var seen = Set<Text>()
+  for switch in @switches() {
+    if seen.has(switch) { fail Refusal.bad_tool(switch, :used_twice) }
+    seen.add(switch)
+
+    // Operands are only kept from looking like options, so one could pose as any other switch.
+    if not @option_prefixes.any(prefix => switch.starts_with(prefix)) {
+      fail Refusal.bad_tool(switch, :no_option_prefix)
+    }
+
+    if not @arrives_intact(switch) { fail Refusal.bad_tool(switch, :would_be_misread) }
+  }
+
+  if @marker() is not none
+      and @options.first_where(option => option.scope is :after_operands) is some(late) {
+    fail Refusal.bad_tool(late.name, :follows_marker)
   }
 }
 
-// Operands are only kept from looking like options, so one could pose as any other switch.
-fn Tool.check_switch(self, switch: Str) fails Refusal {
-  if not @option_prefixes.any(prefix => switch.starts_with(prefix)) {
-    fail Refusal.bad_tool(switch, :no_option_prefix)
+fn Tool.switches(self) -> List<Text> {
+  var switches = @options.map(option => option.name)
+  match @operands {
+    :plain => {}
+    :after_marker(name) | :escaped_by(name, _) | :introduced_by(name, _) => switches.push(name)
   }
 
-  if not @arrives_intact(switch) { fail Refusal.bad_tool(switch, :would_be_misread) }
+  switches
 }

@@ -28,7 +28,7 @@ test "an operand that can't fit alone is refused" {
 test "an indivisible job is refused unless it fits" {
   job = Job { operands: paths(["a", "b", "c"]), is_indivisible: true }
   expect lines(rm, job, Limit.bytes(each(9, Int.max_value()))) == ["rm a b c"]
-  expect lines(rm, job, Limit.bytes(8)) fails :needs_split(2)
+  expect lines(rm, job, Limit.bytes(8)) fails :needs_split(2, :length)
 }
 
 test "length is counted in bytes, and not in characters" {

@@ -1,0 +1,54 @@
+// The options that a tool has.
+
+pub data Option {
+  // The switch as it's typed, without its value, as in "-O" or "--output". Settings use this name.
+  name: Text,
+  takes: Kind = :nothing,
+  spelling: Spelling = :separate,
+  scope: Scope = :invocation,
+}
+
+// The type of an option's value.
+pub type Kind =
+  // It's a flag.
+  | nothing
+  | text
+  // The least and the most that it may be.
+  | integer(Int, Int)
+  | one_of(List<Text>)
+  // Texts that add up. The switch is repeated for each, as with "-I".
+  | list
+
+// How an option is written with its value.
+pub type Spelling =
+  // `-o value`, for a tool that takes the next argument whatever it looks like.
+  | separate
+  // `-ovalue`
+  | joined
+  // `--output=value`
+  | equals
+
+// Which operands an option applies to.
+pub type Scope =
+  // All of them, so operands that differ in it can't share an invocation. It's written first.
+  | invocation
+  // The same, but it's written after them, as with "-l".
+  | after_operands
+
+// Whether the tool could take `argument` for this option, in place of the one named `meant`. Where
+// two switches begin an argument, the tool is taken to choose the longer.
+internal fn Option.captures(self, argument: Str, meant: Str) -> Bool {
+  if @name == meant { return false }
+  argument == @name or (@takes is not :nothing and @spelling.captures(@name, argument, meant))
+}
+
+// The same, for a switch `name` that has its value in the same argument.
+internal fn Spelling.captures(self, name: Str, argument: Str, meant: Str) -> Bool {
+  if name.size <= meant.size { return false }
+  rest = argument.strip_prefix(name) else return false
+  match self {
+    :separate => false
+    :joined => true
+    :equals => rest.starts_with("=")
+  }
+}

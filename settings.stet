@@ -1,0 +1,73 @@
+// Checks settings against a tool's options, and spells them.
+
+import ./options { Option }
+import ./refusals { Refusal, SettingProblem }
+import ./tools { Tool }
+
+pub data Setting { option: Text, value: Value }
+
+pub type Value = off | on | text(Text) | integer(Int) | list(List<Text>)
+
+// Turns a flag on.
+pub fn Setting.on(option: Str) -> Setting { Setting { option, value: :on } }
+
+// Leaves an option of any kind at the tool's default, even if the job sets it.
+pub fn Setting.off(option: Str) -> Setting { Setting { option, value: :off } }
+
+// Sets an option that takes `:text` or `:one_of`.
+pub fn Setting.text(option: Str, text: Str) -> Setting { Setting { option, value: :text(text) } }
+
+pub fn Setting.integer(option: Str, number: Int) -> Setting {
+  Setting { option, value: :integer(number) }
+}
+
+pub fn Setting.list(option: Str, take texts: List<Text>) -> Setting {
+  Setting { option, value: :list(texts) }
+}
+
+// A setting of `tool.options[option]`, as the arguments that would give it that value from its
+// default. So there are none for the default itself.
+internal data SpelledSetting { option: Size, arguments: List<Text> }
+
+// `operand` is the one that has these settings, or none for the job's own.
+internal fn spell_all(tool: Tool, settings: [Setting], operand: Size?) -> List<SpelledSetting>
+    fails Refusal {
+  var spelled = List<SpelledSetting>()
+  for setting in settings {
+    option = tool.options.find_where(option => option.name == setting.option)
+      else fail Refusal.bad_setting(operand, setting.option, :unknown_option)
+    if spelled.any(earlier => earlier.option == option) {
+      fail Refusal.bad_setting(operand, setting.option, :given_twice)
+    }
+
+    arguments = spell(tool, tool.options[option], setting.value) catch problem {
+      fail Refusal.bad_setting(operand, setting.option, problem)
+    }
+
+    spelled.push(SpelledSetting { option, arguments })
+  }
+
+  spelled
+}
+
+fn spell(tool: Tool, option: Option, value: Value) -> List<Text> fails SettingProblem {
+  match (option.takes, value) {
+    (_, :off) => []
+    (:nothing, :on) => [option.name]
+    (:text, :text(text)) => spell_text(tool, option, text)
+    (:one_of(choices), :text(text)) => {
+      if not choices.has(text) { fail SettingProblem.not_allowed }
+      spell_text(tool, option, text)
+    }
+    (:integer(least, most), :integer(number)) => {
+      if number < least or number > most { fail SettingProblem.not_allowed }
+      spell_text(tool, option, "{number}")
+    }
+    (:list, :list(texts)) => texts.flat_map(text => spell_text(tool, option, text))
+    else => fail SettingProblem.wrong_type
+  }
+}
+
+fn spell_text(tool: Tool, option: Option, text: Str) -> List<Text> fails SettingProblem {
+  tool.spell_value(option.name, option.spelling, text) else fail SettingProblem.would_be_misread
+}
