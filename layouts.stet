@@ -1,6 +1,7 @@
 // The order of an invocation's arguments, whatever its length. They are the tool's command, an
 // opening, a step for each operand, and an ending.
 
+import ./changes
 import ./jobs { Job }
 import ./operands { Spelled }
 import ./options { Scope }
@@ -16,19 +17,28 @@ pub type Layout {
   entries: List<Entry>,
 }
 
-type Entry { operand: Spelled, settings: List<SpelledSetting> }
+type Entry {
+  operand: Spelled,
+  settings: List<SpelledSetting>,
+  // The last of the operands before this one that needs the marker.
+  last_marked: Size?,
+}
 
 pub fn Layout.new(tool: Tool, job: Job) -> Layout fails Refusal {
   claim if succeeds { result.operand_count() == job.operands.size }
 
   tool.check()
   job_settings = settings.spell_all(tool, job.settings, none)
-  var entries = List<Entry>()
+  var entries = List<Entry>(), last_marked: Size? = none
   for index, operand in job.operands {
-    entries.push(Entry {
+    entry = Entry {
       operand: operands.spell(tool, operand.word) else fail Refusal.unsafe_operand(index),
       settings: settings.spell_all(tool, operand.settings, index),
-    })
+      last_marked,
+    }
+
+    if entry.operand is :after_marker(_) { last_marked = index }
+    entries.push(entry)
   }
 
   Layout { tool, job_settings, entries }
@@ -39,20 +49,44 @@ pub fn Layout.operand_count(self) -> Size { @entries.size }
 // What follows the command in an invocation that starts at operand `from`.
 pub fn Layout.opening(self, from: Size) -> List<Text> {
   var arguments = @settings_in(:invocation, from)
-
-  // The marker goes before every operand, and not just the first that needs it. A POSIX tool stops
-  // looking for options at its first operand, so it would take a later marker for a file.
-  if @tool.marker() is some(marker) { arguments.push(marker) }
+  if @tool.has_early_marker() and @tool.marker() is some(marker) { arguments.push(marker) }
   arguments
 }
 
 // The arguments that add operand `at` to an invocation that has those in `from..at`.
 pub fn Layout.step(self, from: Size, at: Size) -> List<Text> fails Obstacle {
+  var arguments = List<Text>()
   for index, option in @tool.options {
-    if at > from and @differ(at - 1, at, index) { fail Obstacle.setting(option.name) }
+    match option.scope {
+      :invocation | :after_operands => {
+        if at > from and @differ(at - 1, at, index) { fail Obstacle.setting(option.name) }
+      }
+      :sticky(_) | :one_way => {
+        if at == from {
+          arguments.extend(@wanted(at, index))
+        } else if @differ(at - 1, at, index) {
+          change = changes.between(option, @wanted(at - 1, index), @wanted(at, index))
+            else fail Obstacle.setting(option.name)
+          if change.resets and option.reset() is some(reset) { arguments.extend(reset) }
+          arguments.extend(change.arguments)
+        }
+      }
+      :next_operand => {}
+    }
   }
 
-  @entries[at].operand.arguments()
+  // These come last, so that nothing is between them and their operand.
+  arguments.append(@settings_in(:next_operand, at))
+
+  entry = @entries[at]
+  if @tool.has_early_marker() or (entry.last_marked is some(marked) and marked >= from) {
+    if not arguments.is_empty() { fail Obstacle.marker }
+  } else if entry.operand is :after_marker(_) and @tool.marker() is some(marker) {
+    arguments.push(marker)
+  }
+
+  arguments.append(entry.operand.arguments())
+  arguments
 }
 
 // What follows the last operand in an invocation that starts at operand `from`.

@@ -36,7 +36,15 @@ pub fn spell(tool: Tool, word: Word) -> Spelled? {
 
   match word {
     :literal(text) => spell_text(tool, text)
-    :path(path) => spell_path(tool, path) else spell_path(tool, try with_path_prefix(tool, path))
+    :path(path) => {
+      unchanged = spell_path(tool, path)
+
+      // A marker that comes late could cost a split, which a prefix never does.
+      needs_late_marker = unchanged is some(:after_marker(_)) and not tool.has_early_marker()
+      if unchanged is not none and not needs_late_marker { return unchanged }
+      prefixed = with_path_prefix(tool, path) else return unchanged
+      spell_path(tool, prefixed) else unchanged
+    }
   }
 }
 

@@ -34,11 +34,33 @@ pub type Scope =
   | invocation
   // The same, but it's written after them, as with "-l".
   | after_operands
+  // Just the operand that follows it.
+  | next_operand
+  // Those that follow it, until it's changed. These arguments reset it, as `-x none` does.
+  | sticky(List<Text>)
+  // The same, for one that has no reset. Only a new invocation goes back to its default.
+  | one_way
+
+// The arguments that put the option back to its default.
+internal fn Option.reset(self) -> [Text]? {
+  match @scope {
+    :sticky(reset) => reset[..]
+    :invocation | :after_operands | :next_operand | :one_way => none
+  }
+}
+
+internal fn Option.goes_between_operands(self) -> Bool {
+  match @scope {
+    :invocation | :after_operands => false
+    :next_operand | :sticky(_) | :one_way => true
+  }
+}
 
 // Whether the tool could take `argument` for this option, in place of the one named `meant`. Where
 // two switches begin an argument, the tool is taken to choose the longer.
 internal fn Option.captures(self, argument: Str, meant: Str) -> Bool {
   if @name == meant { return false }
+  if @reset() is some([switch, ..]) and argument == switch { return true }
   argument == @name or (@takes is not :nothing and @spelling.captures(@name, argument, meant))
 }
 

@@ -16,6 +16,7 @@ pub table ToolProblem | explanation: Str {
   no_program          | "the command has to begin with a program"
   no_option_prefix    | "a switch has to begin with one of option_prefixes"
   used_twice          | "a switch can only mean one thing"
+  empty_reset         | "a sticky option needs a reset, and one that has none is one_way"
   follows_marker      | "nothing after the marker is an option, so none can follow the operands"
   would_be_misread    | "it wouldn't reach the tool as it's written"
 }
@@ -33,6 +34,8 @@ pub type Obstacle =
   | length
   // This option can't be changed from the one's setting to the other's.
   | setting(Text)
+  // It needs a switch, but an earlier operand needed the marker, which ends the options.
+  | marker
 
 Refusal is Shown {
   fn text(self) -> Text {
@@ -54,5 +57,6 @@ fn Obstacle.explanation(self) -> Text {
   match self {
     :length => "would pass the limit"
     :setting(option) => "needs a setting of {option} that takes a new invocation"
+    :marker => "needs a switch after the marker that ends the options"
   }
 }

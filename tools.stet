@@ -33,6 +33,13 @@ internal fn Tool.marker(self) -> Str? {
   if @operands is :after_marker(marker) { marker } else { none }
 }
 
+// Whether the marker can go before all of the operands. That's the only place for it in a POSIX
+// tool, which stops looking for options at its first operand, and would take a later marker for a
+// file. But a tool that has options between its operands needs it to be as late as it can be.
+internal fn Tool.has_early_marker(self) -> Bool {
+  @marker() is not none and not @options.any(option => option.goes_between_operands())
+}
+
 internal fn Tool.is_stream(self, argument: Str) -> Bool { @dash_is_stream and argument == "-" }
 
 internal fn Tool.looks_like_option(self, argument: Str) -> Bool {
@@ -80,6 +87,14 @@ internal fn Tool.check(self) fails Refusal {
     if not @arrives_intact(word) { fail Refusal.bad_tool(word, :would_be_misread) }
   }
 
+  for option in @options {
+    reset = option.reset() else continue
+    if reset.is_empty() { fail Refusal.bad_tool(option.name, :empty_reset) }
+    if reset.first_where(word => not @arrives_intact(word)) is some(word) {
+      fail Refusal.bad_tool(word, :would_be_misread)
+    }
+  }
+
   var seen = Set<Text>()
   for switch in @switches() {
     if seen.has(switch) { fail Refusal.bad_tool(switch, :used_twice) }
@@ -101,6 +116,15 @@ internal fn Tool.check(self) fails Refusal {
 
 fn Tool.switches(self) -> List<Text> {
   var switches = @options.map(option => option.name)
+  for option in @options {
+    reset = option.reset() else continue
+    switch = reset.first() else continue
+
+    // An option can be reset by a value of its own, as in `-x none`.
+    is_own_value = switch == option.name and option.takes is not :nothing and reset.size > 1
+    if not is_own_value { switches.push(switch) }
+  }
+
   match @operands {
     :plain => {}
     :after_marker(name) | :escaped_by(name, _) | :introduced_by(name, _) => switches.push(name)

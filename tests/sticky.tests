@@ -1,0 +1,116 @@
+import arglist { Job, Limit, Operand, Option, Setting, Tool }
+import ./helpers { lines, paths }
+
+const cc = Tool {
+  command: ["cc"],
+  options: [
+    Option { name: "-n", scope: :next_operand },
+    Option { name: "-x", takes: :text, scope: :sticky(["-x", "none"]) },
+    Option { name: "-s", scope: :sticky(["-S"]) },
+    Option { name: "-e", takes: :list, spelling: :joined, scope: :sticky(["-E"]) },
+    Option { name: "-C", takes: :text, scope: :one_way },
+    Option { name: "-k", takes: :list, spelling: :joined, scope: :one_way },
+  ],
+  operands: :after_marker("--"),
+}
+
+const c = Setting.text("-x", "c")
+
+// Operands a, b, c and so on, with these settings.
+fn job_of(settings: List<List<Setting>>) -> Job {
+  Job {
+    operands: List.filled_by(settings.size, at => Operand.path("abcdef"[at..at + 1], settings[at])),
+  }
+}
+
+test "a sticky switch is only written where its setting changes" {
+  job = job_of([[], [c], [c], [Setting.text("-x", "ada")], [Setting.on("-s")], []])
+  expect lines(cc, job) == ["cc a -x c b c -x ada d -x none -s e -S f"]
+}
+
+test "a split restates what's in force, and needs no reset" {
+  job = job_of([[c], [c], [c], [], []])
+  expect lines(cc, job, Limit.bytes(12)) == ["cc -x c a b", "cc -x c c", "cc d e"]
+}
+
+test "an operand can turn off a sticky setting of the job's" {
+  job = Job { ..job_of([[], [Setting.off("-x")], []]), settings: [c] }
+  expect lines(cc, job) == ["cc -x c a -x none b -x c c"]
+}
+
+test "a switch with no reset is undone by a new invocation" {
+  job = job_of([[], [Setting.text("-C", "/p")], [Setting.text("-C", "/q")], []])
+  expect lines(cc, job) == ["cc a -C /p b -C /q c", "cc d"]
+  expect lines(cc, Job { ..job, is_indivisible: true }) fails :needs_split(3, :setting("-C"))
+}
+
+fn lists_of(option: Str) -> Job {
+  job_of([
+    [Setting.list(option, ["1"])],
+    [Setting.list(option, ["1", "2"])],
+    [Setting.list(option, ["2"])],
+  ])
+}
+
+test "a sticky list grows in place, and starts again to lose a value" {
+  expect lines(cc, lists_of("-e")) == ["cc -e1 a -e2 b -E -e2 c"]
+  expect lines(cc, lists_of("-k")) == ["cc -k1 a -k2 b", "cc -k2 c"]
+}
+
+test "an option for the next operand is repeated, and stays beside it" {
+  job = job_of([[Setting.on("-n"), c], [Setting.on("-n"), c], [c]])
+  expect lines(cc, job) == ["cc -x c -n a -n b c"]
+  expect lines(cc, job, Limit.bytes(16)) == ["cc -x c -n a", "cc -x c -n b c"]
+}
+
+test "the marker waits for an operand that needs it, and no switch follows it" {
+  job = Job {
+    operands: [
+      Operand.literal("a"),
+      Operand.literal("-b", [c]),
+      Operand.literal("-c", [c]),
+      Operand.literal("d"),
+      Operand.literal("e", [c]),
+      Operand.literal("-f", [c]),
+    ],
+  }
+
+  expect lines(cc, job) == ["cc a -x c -- -b -c", "cc d -x c e -- -f"]
+  expect lines(cc, Job { ..job, is_indivisible: true }) fails :needs_split(3, :marker)
+}
+
+test "a path gets its prefix where the marker could cost a split" {
+  job = Job { operands: [Operand.path("-a"), Operand.path("b", [c])] }
+  expect lines(cc, job) == ["cc ./-a -x c b"]
+  expect lines(Tool { ..cc, path_prefix: none }, job) == ["cc -- -a", "cc -x c b"]
+}
+
+test "a value can't spell another option's reset" {
+  tool = Tool {
+    ..cc,
+    options: cc.options + [Option { name: "-", takes: :text, spelling: :joined }],
+  }
+
+  job = Job { settings: [Setting.text("-", "S")], operands: paths(["a"]) }
+  expect lines(tool, job) fails :bad_setting(none, "-", :would_be_misread)
+}
+
+fn with_reset(reset: List<Text>) -> List<Text> {
+  option = Option { name: "-z", scope: :sticky(reset) }
+  lines(Tool { ..cc, options: cc.options + [option] }, Job { operands: [] })
+}
+
+test "a reset has to be a switch that only resets its own option" {
+  expect with_reset([]) fails :bad_tool("-z", :empty_reset)
+  expect with_reset(["-z"]) fails :bad_tool("-z", :used_twice)
+  expect with_reset(["-S"]) fails :bad_tool("-S", :used_twice)
+  expect with_reset(["-x", "none"]) fails :bad_tool("-x", :used_twice)
+  expect with_reset(["-z", "off"]) fails :bad_tool("-z", :used_twice)
+  expect with_reset(["+z"]) fails :bad_tool("+z", :no_option_prefix)
+  expect with_reset(["-Z", "\0"]) fails :bad_tool("\0", :would_be_misread)
+}
+
+test "a reset can't be a switch that would swallow the operand after it" {
+  tool = Tool { ..cc, options: [Option { name: "-x", takes: :text, scope: :sticky(["-x"]) }] }
+  expect lines(tool, Job { operands: [] }) fails :bad_tool("-x", :used_twice)
+}
