@@ -1,5 +1,5 @@
 // The order of an invocation's arguments, whatever its length. They are the tool's command, an
-// opening, a step for each operand, and an ending.
+// opening, a step for each operand, a closing and an ending.
 
 import ./changes
 import ./jobs { Job }
@@ -61,7 +61,7 @@ pub fn Layout.step(self, from: Size, at: Size) -> List<Text> fails Obstacle {
       :invocation | :after_operands => {
         if at > from and @differ(at - 1, at, index) { fail Obstacle.setting(option.name) }
       }
-      :sticky(_) | :one_way => {
+      :sticky(_) | :bracketed(_) | :one_way => {
         if at == from {
           arguments.extend(@wanted(at, index))
         } else if @differ(at - 1, at, index) {
@@ -89,7 +89,19 @@ pub fn Layout.step(self, from: Size, at: Size) -> List<Text> fails Obstacle {
   arguments
 }
 
-// What follows the last operand in an invocation that starts at operand `from`.
+// The resets that have to follow operand `last`, if it's the last in its invocation.
+pub fn Layout.closing(self, last: Size) -> List<Text> {
+  var arguments = List<Text>()
+  for index, option in @tool.options {
+    if option.scope is :bracketed(reset) and not @wanted(last, index).is_empty() {
+      arguments.extend(reset)
+    }
+  }
+
+  arguments
+}
+
+// What follows the closing in an invocation that starts at operand `from`.
 pub fn Layout.ending(self, from: Size) -> List<Text> { @settings_in(:after_operands, from) }
 
 fn Layout.settings_in(self, scope: Scope, at: Size) -> List<Text> {

@@ -38,13 +38,16 @@ pub type Scope =
   | next_operand
   // Those that follow it, until it's changed. These arguments reset it, as `-x none` does.
   | sticky(List<Text>)
-  // The same, for one that has no reset. Only a new invocation goes back to its default.
+  // The same, for one that also has to be reset after the last operand, since it would apply to
+  // what the tool adds itself. ld's "--whole-archive" is one.
+  | bracketed(List<Text>)
+  // Like `sticky`, for one that has no reset. Only a new invocation goes back to its default.
   | one_way
 
 // The arguments that put the option back to its default.
 internal fn Option.reset(self) -> [Text]? {
   match @scope {
-    :sticky(reset) => reset[..]
+    :sticky(reset) | :bracketed(reset) => reset[..]
     :invocation | :after_operands | :next_operand | :one_way => none
   }
 }
@@ -52,7 +55,7 @@ internal fn Option.reset(self) -> [Text]? {
 internal fn Option.goes_between_operands(self) -> Bool {
   match @scope {
     :invocation | :after_operands => false
-    :next_operand | :sticky(_) | :one_way => true
+    :next_operand | :sticky(_) | :bracketed(_) | :one_way => true
   }
 }
 

@@ -24,26 +24,33 @@ pub fn fill_command_line(layout: Layout, limit: Limit, from: Size) -> Filled? {
   var arguments = layout.tool.command + layout.opening(from)
   ending = layout.ending(from)
   var room = try limit.room_after(try limit.room_after(limit.max_length, arguments), ending)
-  var to = from, obstacle: Obstacle? = none
+  var to = from, closing = List<Text>(), obstacle: Obstacle? = none
   while to < layout.operand_count() {
     invariant limit.total(arguments) + limit.total(ending) + room == limit.max_length
-    invariant room >= 0 and limit.allows_each(arguments)
+    invariant limit.total(closing) <= room
+      and limit.allows_each(arguments)
+      and limit.allows_each(closing)
 
     step = layout.step(from, to) catch blocked {
       obstacle = blocked
       break
     }
 
-    room = limit.room_after(room, step) else {
+    next_closing = layout.closing(to)
+    if limit.room_after(room, step) is some(left)
+        and limit.room_after(left, next_closing) is not none {
+      room = left
+    } else {
       obstacle = :length
       break
     }
 
     arguments.append(step)
+    closing = next_closing
     to += 1
   }
 
   if to == from { return none }
-  arguments.append(ending)
+  arguments.append(closing + ending)
   Filled { invocation: Invocation { arguments, operands: Span { from, to } }, obstacle }
 }

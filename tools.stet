@@ -109,7 +109,8 @@ internal fn Tool.check(self) fails Refusal {
   }
 
   if @marker() is not none
-      and @options.first_where(option => option.scope is :after_operands) is some(late) {
+      and @options.first_where(option => option.scope is :after_operands | :bracketed(_))
+        is some(late) {
     fail Refusal.bad_tool(late.name, :follows_marker)
   }
 }

@@ -114,3 +114,24 @@ test "a reset can't be a switch that would swallow the operand after it" {
   tool = Tool { ..cc, options: [Option { name: "-x", takes: :text, scope: :sticky(["-x"]) }] }
   expect lines(tool, Job { operands: [] }) fails :bad_tool("-x", :used_twice)
 }
+
+const ld = Tool {
+  command: ["ld"],
+  options: [
+    Option { name: "-l", takes: :list, spelling: :joined, scope: :after_operands },
+    Option { name: "-w", scope: :bracketed(["-W"]) },
+  ],
+}
+
+test "a bracketed option is reset after the last operand, within the limit" {
+  whole = Setting.on("-w")
+  job = Job { ..job_of([[whole], [], [whole]]), settings: [Setting.list("-l", ["m"])] }
+  expect lines(ld, job, Limit.bytes(25)) == ["ld -w a -W b -w c -W -lm"]
+  expect lines(ld, job, Limit.bytes(24)) == ["ld -w a -W b -lm", "ld -w c -W -lm"]
+  expect lines(ld, job, Limit.bytes(14)) fails :too_long(0)
+}
+
+test "a bracketed option couldn't be reset after a marker" {
+  tool = Tool { ..ld, options: ld.options[1..], operands: :after_marker("--") }
+  expect lines(tool, Job { operands: [] }) fails :bad_tool("-w", :follows_marker)
+}
