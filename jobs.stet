@@ -5,7 +5,11 @@ import ./settings { Setting }
 pub data Job {
   // Every operand has these, apart from the options that it sets itself.
   settings: List<Setting> = [],
+  // Fixed operands that go before the others in every invocation, such as chmod's mode.
+  leading: List<Word> = [],
   operands: List<Operand>,
+  // Fixed operands that end every invocation, such as cp's destination.
+  trailing: List<Word> = [],
   // The job is refused unless one invocation can do all of it.
   is_indivisible: Bool = false,
 }

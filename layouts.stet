@@ -14,7 +14,9 @@ import ./tools { Tool }
 pub type Layout {
   pub readonly tool: Tool,
   job_settings: List<SpelledSetting>,
+  leading: List<Text>,
   entries: List<Entry>,
+  trailing: List<Text>,
 }
 
 type Entry {
@@ -29,6 +31,8 @@ pub fn Layout.new(tool: Tool, job: Job) -> Layout fails Refusal {
 
   tool.check()
   job_settings = settings.spell_all(tool, job.settings, none)
+  leading = operands.spell_fixed(tool, job.leading)
+  trailing = operands.spell_fixed(tool, job.trailing)
   var entries = List<Entry>(), last_marked: Size? = none
   for index, operand in job.operands {
     entry = Entry {
@@ -41,7 +45,7 @@ pub fn Layout.new(tool: Tool, job: Job) -> Layout fails Refusal {
     entries.push(entry)
   }
 
-  Layout { tool, job_settings, entries }
+  Layout { tool, job_settings, leading, entries, trailing }
 }
 
 pub fn Layout.operand_count(self) -> Size { @entries.size }
@@ -50,7 +54,7 @@ pub fn Layout.operand_count(self) -> Size { @entries.size }
 pub fn Layout.opening(self, from: Size) -> List<Text> {
   var arguments = @settings_in(:invocation, from)
   if @tool.has_early_marker() and @tool.marker() is some(marker) { arguments.push(marker) }
-  arguments
+  arguments + @leading
 }
 
 // The arguments that add operand `at` to an invocation that has those in `from..at`.
@@ -102,7 +106,9 @@ pub fn Layout.closing(self, last: Size) -> List<Text> {
 }
 
 // What follows the closing in an invocation that starts at operand `from`.
-pub fn Layout.ending(self, from: Size) -> List<Text> { @settings_in(:after_operands, from) }
+pub fn Layout.ending(self, from: Size) -> List<Text> {
+  @settings_in(:after_operands, from) + @trailing
+}
 
 fn Layout.settings_in(self, scope: Scope, at: Size) -> List<Text> {
   var arguments = List<Text>()

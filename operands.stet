@@ -1,6 +1,7 @@
 // Writes an operand so that the tool can't take it for anything else.
 
 import ./jobs { Word }
+import ./refusals { Refusal }
 import ./tools { Tool }
 
 pub type Spelled =
@@ -46,6 +47,23 @@ pub fn spell(tool: Tool, word: Word) -> Spelled? {
       spell_path(tool, prefixed) else unchanged
     }
   }
+}
+
+// Returns the arguments for a job's leading or trailing operands.
+pub fn spell_fixed(tool: Tool, words: [Word]) -> List<Text> fails Refusal {
+  // They have another role than the operands that an option introduces, as ffmpeg's output does.
+  // And they can't count on a marker that only some invocations have.
+  style = match tool.operands {
+    :introduced_by(_, _) => :plain
+    :after_marker(_) if not tool.has_early_marker() => :plain
+    :plain | :after_marker(_) | :escaped_by(_, _) => tool.operands
+  }
+
+  restricted_tool = Tool { ..tool, operands: style }
+  words.flat_map(word => {
+    spelled = spell(restricted_tool, word) else fail Refusal.unsafe_fixed_operand(word.contents())
+    spelled.arguments()
+  })
 }
 
 fn spell_path(tool: Tool, path: Str) -> Spelled? {

@@ -7,6 +7,8 @@ pub type Refusal =
   | bad_setting(Size?, Text, SettingProblem)
   // The tool would take the operand for something else, however it was written.
   | unsafe_operand(Size)
+  // The same, for this one of the job's leading or trailing operands.
+  | unsafe_fixed_operand(Text)
   // The operand doesn't fit even in an invocation of its own.
   | too_long(Size)
   // The job is indivisible, and this operand can't join those before it.
@@ -46,6 +48,7 @@ Refusal is Shown {
       :bad_setting(some(operand), option, problem) =>
         "operand {operand} can't set {option}: {problem.explanation}"
       :unsafe_operand(operand) => "the tool would misread operand {operand}, however it was written"
+      :unsafe_fixed_operand(text) => "the tool would misread the fixed operand '{text}'"
       :too_long(operand) => "operand {operand} is over the limit even in an invocation of its own"
       :needs_split(operand, obstacle) =>
         "the job is indivisible, but operand {operand} {obstacle.explanation()}"

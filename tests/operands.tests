@@ -1,4 +1,4 @@
-import arglist { Job, Limit, Operand, OperandStyle, Tool }
+import arglist { Job, Limit, Operand, OperandStyle, Option, Setting, Tool }
 import ./helpers { lines, paths }
 
 const plain = Tool { command: ["cc"] }
@@ -68,4 +68,32 @@ test "a description that can't be right is refused" {
 
   style: OperandStyle = each(:after_marker("end"), :escaped_by("end", :equals))
   expect lines(Tool { ..plain, operands: style }, job) fails :bad_tool("end", :no_option_prefix)
+}
+
+test "fixed operands are in every invocation, and count against the limit" {
+  job = Job { leading: [:literal("-w")], operands: paths(["a", "b"]), trailing: [:path("-d")] }
+  expect lines(rm, job, Limit.bytes(16)) == ["rm -- -w a b -d"]
+  expect lines(rm, job, Limit.bytes(15)) == ["rm -- -w a -d", "rm -- -w b -d"]
+}
+
+test "fixed operands are protected too" {
+  job = Job { operands: paths(["a"]), trailing: [:path("-d")] }
+  expect lines(plain, job) == ["cc a ./-d"]
+  expect lines(tar, job) == ["tar a --add-file=-d"]
+  expect lines(plain, Job { ..job, leading: [:literal("-w")] }) fails :unsafe_fixed_operand("-w")
+
+  late_marker = Tool { ..rm, options: [Option { name: "-n", scope: :next_operand }] }
+  expect lines(late_marker, job) == ["rm a ./-d"]
+  expect lines(Tool { ..late_marker, path_prefix: none }, job) fails :unsafe_fixed_operand("-d")
+}
+
+test "a trailing operand follows the last options, and isn't introduced" {
+  tool = Tool { ..ffmpeg, options: [Option { name: "-c", takes: :text, scope: :after_operands }] }
+  job = Job {
+    settings: [Setting.text("-c", "copy")],
+    operands: paths(["a"]),
+    trailing: [:path("-out")],
+  }
+
+  expect lines(tool, job) == ["ffmpeg -i a -c copy ./-out"]
 }
