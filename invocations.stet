@@ -1,5 +1,7 @@
 // What a plan is made of.
 
+import ./quoting
+
 // The operands `job.operands[from..to]`.
 pub data Span { from: Size, to: Size }
 
@@ -8,6 +10,10 @@ pub data Invocation {
   arguments: List<Text>,
   operands: Span,
 }
+
+// The arguments as one string for CreateProcess, quoted for a program that splits it as Microsoft's
+// C runtime does. It isn't safe for cmd.exe, or for a .bat or .cmd file.
+pub fn Invocation.windows_command_line(self) -> Text { quoting.windows_command_line(@arguments) }
 
 // Each of the first `count` operands is in exactly one invocation, in order, and none is empty.
 pub spec fn cover(planned: [Invocation], count: Int) -> Bool {

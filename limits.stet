@@ -1,10 +1,14 @@
 // How long an invocation may be, and how the system that runs it counts.
 
+import ./quoting
+
 pub type Measure =
   // Each argument costs its bytes, and one more for the NUL that ends it.
   | bytes
   // The same, and eight more for its pointer, as a 64-bit kernel counts against ARG_MAX.
   | bytes_and_pointers
+  // The UTF-16 units of `Invocation.windows_command_line`, and one more for its NUL.
+  | windows
 
 pub data Limit {
   // The most that all of the arguments may cost together, including the program.
@@ -29,11 +33,15 @@ pub fn Limit.linux(room: Int) -> Limit {
   }
 }
 
+// The limit of CreateProcess.
+pub fn Limit.windows() -> Limit { Limit { max_length: 32_767, measure: :windows } }
+
 // What one argument costs.
 pub spec fn Measure.cost(self, argument: Str) -> Int {
   match self {
     :bytes => argument.size + 1
     :bytes_and_pointers => argument.size + 9
+    :windows => quoting.windows_length(argument) + 1
   }
 }
 
@@ -74,5 +82,6 @@ fn length_of(argument: Str, measure: Measure) -> Int {
   match measure {
     :bytes => argument.size + 1
     :bytes_and_pointers => argument.size + 1 + pointer_bytes
+    :windows => quoting.windows_length(argument) + 1
   }
 }

@@ -46,3 +46,17 @@ test "Linux also limits each argument" {
   expect lines(rm, Job { operands: paths(["x".repeat(131_071)]) }, limit).size == 1
   expect lines(rm, Job { operands: paths(["a", "x".repeat(131_072)]) }, limit) fails :too_long(1)
 }
+
+test "Windows counts UTF-16 units after quoting" {
+  job = Job { operands: paths(["é𝄞", "a b"]) }
+  limit = Limit { ..Limit.windows(), max_length: 13 }
+  expect arglist.plan(rm, job, limit).map(one => one.windows_command_line()) == [`rm é𝄞 "a b"`]
+  expect lines(rm, job, Limit { ..limit, max_length: 12 }).size == 2
+}
+
+test "a Windows command line has room for 32,766 units and a NUL" {
+  expect lines(rm, Job { operands: paths(["x".repeat(32_763)]) }, Limit.windows()).size == 1
+  expect lines(rm, Job { operands: paths(["x".repeat(32_764)]) }, Limit.windows()) fails :too_long(
+    0
+  )
+}
