@@ -11,6 +11,7 @@ import ./layouts { Layout }
 import ./limits
 import ./options
 import ./packing
+import ./quoting
 import ./refusals
 import ./settings
 import ./tools
@@ -23,6 +24,7 @@ pub type Option = options.Option
 pub type Kind = options.Kind
 pub type Spelling = options.Spelling
 pub type Scope = options.Scope
+pub type FileSyntax = quoting.FileSyntax
 pub type Job = jobs.Job
 pub type Operand = jobs.Operand
 pub type Word = jobs.Word

@@ -1,5 +1,59 @@
 // Writes arguments as text that the tool splits up again.
 
+// How a tool splits an argument file.
+pub type FileSyntax =
+  // gcc, ld, ar and clang.
+  | gnu
+  // javac and the JDK's other tools.
+  | java
+  // Microsoft's tools, which read each line as they would a command line.
+  | windows
+  // Each line is one argument, as for rustc and Python's argparse.
+  | lines
+
+// An argument of just these is written without quotes, in any syntax.
+const unremarkable =
+  ascii_set_where(c => c is 'a'..='z' | 'A'..='Z' | '0'..='9' | '+'..='/' | ':' | '=' | '_')
+
+// Python ends a line at any of these.
+const line_breaks = [
+  '\n', '\r', '\u{b}', '\u{c}', '\u{1c}', '\u{1d}', '\u{1e}', '\u{85}', '\u{2028}', '\u{2029}',
+]
+
+// Returns `arguments` as part of a file, one to a line, or none if the syntax can't hold one.
+pub fn file_text(syntax: FileSyntax, arguments: [Text]) -> Text? {
+  var text = ""
+  for argument in arguments {
+    is_unremarkable = not argument.is_empty() and argument.bytes.all(byte => unremarkable.has(byte))
+    text.add(if is_unremarkable { argument } else { try file_argument(syntax, argument) })
+    text.push('\n')
+  }
+
+  text
+}
+
+fn file_argument(syntax: FileSyntax, argument: Str) -> Text? {
+  match syntax {
+    :gnu => "\"{with_quotes_escaped(argument)}\""
+    :java => "\"{with_quotes_escaped(argument).replace("\n", `\n`).replace("\r", `\r`)}\""
+    :windows => {
+      if argument.has('\n') or argument.has('\r') { return none }
+      windows_argument(argument, is_quoted: true)
+    }
+    :lines => {
+      // Some readers skip a blank line, and some drop a byte order mark.
+      if argument.is_empty() or argument.starts_with("\u{feff}") { return none }
+      for char in argument.chars {
+        if line_breaks.has(char) { return none }
+      }
+
+      argument
+    }
+  }
+}
+
+fn with_quotes_escaped(argument: Str) -> Text { argument.replace(`\`, `\\`).replace(`"`, `\"`) }
+
 // The command line that Microsoft's C runtime splits into `arguments`.
 pub fn windows_command_line(arguments: [Text]) -> Text {
   arguments.map(argument => windows_argument(argument, needs_windows_quotes(argument))).join(" ")

@@ -15,3 +15,32 @@ test "a Windows command line splits into its arguments, and is as long as was co
   expect readers.split_windows(line) == arguments
   expect arguments.sum(argument => windows_length(argument) + 1) == line.utf16_size() + 1
 }
+
+test file_text {
+  :gnu, ["-I/a,b=c", "a b", `"\`, ""] => "-I/a,b=c\n\"a b\"\n\"\\\"\\\\\"\n\"\"\n"
+  :java, ["#\r\n"]                    => "\"#\\r\\n\"\n"
+  :windows, [`c:\a\`]                 => "\"c:\\a\\\\\"\n"
+  :windows, ["a\nb"]                  => none
+  :lines, [" a \"b"]                  => " a \"b\n"
+  :lines, [""]                        => none
+  :lines, ["a\u{2028}b"]              => none
+  :lines, ["\u{feff}a"]               => none
+}
+
+test "an argument file splits into its arguments" (syntax: FileSyntax, pieces: List<List<Piece>>) {
+  for one in pieces {
+    argument = readers.text_of(one)
+    has_break = one.has(:newline) or one.has(:carriage_return)
+    is_writable = match syntax {
+      :gnu | :java => true
+      :windows => not has_break
+      :lines => not has_break and not one.is_empty()
+    }
+
+    contents = file_text(syntax, ["a", argument, "b"])
+    expect (contents is not none) == is_writable
+    if contents is some(text) {
+      expect readers.split_file(syntax, text) == ["a", argument, "b"]
+    }
+  }
+}
