@@ -24,6 +24,7 @@ pub type Option = options.Option
 pub type Kind = options.Kind
 pub type Spelling = options.Spelling
 pub type Scope = options.Scope
+pub type FileSupport = tools.FileSupport
 pub type FileSyntax = quoting.FileSyntax
 pub type Job = jobs.Job
 pub type Operand = jobs.Operand

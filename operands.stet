@@ -35,6 +35,14 @@ pub fn spell(tool: Tool, word: Word) -> Spelled? {
 
   claim if result is some(:after_marker(_)) { tool.operands is :after_marker(_) }
 
+  // Nothing that's passed is cut short, or read as the name of an argument file.
+  claim if result is some(spelled) {
+    every argument in spelled.arguments() {
+      not argument.has(0)
+        and if tool.argument_files is some(files) { not argument.starts_with(files.prefix) }
+    }
+  }
+
   match word {
     :literal(text) => spell_text(tool, text)
     :path(path) => {

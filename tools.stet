@@ -1,6 +1,7 @@
 // What a caller says about the program that it launches.
 
 import ./options { Option, Spelling }
+import ./quoting { FileSyntax }
 import ./refusals { Refusal }
 
 pub data Tool {
@@ -16,7 +17,13 @@ pub data Tool {
   path_prefix: Text? = "./",
   // A lone "-" is an operand that means standard input or output, and never a file.
   dash_is_stream: Bool = true,
+  // Describe these even if no job uses them, so that no operand or value is taken for one.
+  argument_files: FileSupport? = none,
 }
+
+// The tool replaces an argument of the form `{prefix}{path}` with those in that file, before it
+// parses any of them.
+pub data FileSupport { syntax: FileSyntax, prefix: Text = "@", max_bytes: Int? = none }
 
 // How the tool can be told that an argument is an operand.
 pub type OperandStyle =
@@ -47,7 +54,11 @@ internal fn Tool.looks_like_option(self, argument: Str) -> Bool {
 }
 
 // Whether `argument` would reach the tool's parser as it is. The system ends an argument at a NUL.
-internal fn Tool.arrives_intact(self, argument: Str) -> Bool { not argument.has(0) }
+// And gcc reads "@name" as a file even after "--", as an option's value, or inside another file.
+internal fn Tool.arrives_intact(self, argument: Str) -> Bool {
+  not argument.has(0)
+    and not (@argument_files is some(files) and argument.starts_with(files.prefix))
+}
 
 // Returns the arguments that give `value` to the option `name`, or none if the tool would misread
 // them.
@@ -84,7 +95,11 @@ fn Tool.spells_another_switch(self, argument: Str, meant: Str) -> Bool {
 internal fn Tool.check(self) fails Refusal {
   if @command.is_empty() or @command[0].is_empty() { fail Refusal.bad_tool("", :no_program) }
   for word in @command {
-    if not @arrives_intact(word) { fail Refusal.bad_tool(word, :would_be_misread) }
+    if word.has(0) { fail Refusal.bad_tool(word, :would_be_misread) }
+  }
+
+  if @argument_files is some(files) and (files.prefix.is_empty() or files.prefix.has(0)) {
+    fail Refusal.bad_tool(files.prefix, :would_be_misread)
   }
 
   for option in @options {

@@ -1,4 +1,4 @@
-import arglist { Job, Limit, Operand, OperandStyle, Option, Setting, Tool }
+import arglist { FileSupport, Job, Limit, Operand, OperandStyle, Option, Setting, Tool }
 import ./helpers { lines, paths }
 
 const plain = Tool { command: ["cc"] }
@@ -96,4 +96,30 @@ test "a trailing operand follows the last options, and isn't introduced" {
   }
 
   expect lines(tool, job) == ["ffmpeg -i a -c copy ./-out"]
+}
+
+test "nothing is taken for an argument file, even after the marker or as a value" {
+  argument_files = FileSupport { syntax: :gnu }
+  job = Job { operands: paths(["@a", "b@"]) }
+  expect lines(plain, job) == ["cc @a b@"]
+  expect lines(Tool { ..plain, argument_files }, job) == ["cc ./@a b@"]
+  expect lines(Tool { ..rm, argument_files }, job) == ["rm -- ./@a b@"]
+  expect lines(Tool { ..ffmpeg, argument_files }, job) == ["ffmpeg -i ./@a -i b@"]
+  expect lines(Tool { ..tar, argument_files }, job) == ["tar --add-file=@a b@"]
+  expect lines(Tool { ..rm, argument_files }, literals(["@a"])) fails :unsafe_operand(0)
+
+  cc = Tool { ..plain, argument_files, options: [Option { name: "-o", takes: :text }] }
+  output = Job { ..job, settings: [Setting.text("-o", "@out")] }
+  expect lines(cc, output) fails :bad_setting(none, "-o", :would_be_misread)
+}
+
+test "argument files need a prefix that no switch begins with" {
+  job = literals(["a"])
+  unprefixed = FileSupport { syntax: :gnu, prefix: "" }
+  expect lines(Tool { ..plain, argument_files: unprefixed }, job) fails :bad_tool(
+    "",
+    :would_be_misread,
+  )
+  dashed = FileSupport { syntax: :gnu, prefix: "-" }
+  expect lines(Tool { ..rm, argument_files: dashed }, job) fails :bad_tool("--", :would_be_misread)
 }
