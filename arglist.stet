@@ -33,6 +33,7 @@ pub type Setting = settings.Setting
 pub type Value = settings.Value
 pub type Limit = limits.Limit
 pub type Invocation = invocations.Invocation
+pub type ArgumentFile = invocations.ArgumentFile
 pub type Span = invocations.Span
 pub type Refusal = refusals.Refusal
 pub type ToolProblem = refusals.ToolProblem
@@ -42,26 +43,40 @@ pub type Obstacle = refusals.Obstacle
 // Returns the invocations that do `job`, in the order in which to run them. A job with no operands
 // needs none.
 pub fn plan(tool: Tool, job: Job, limit: Limit) -> List<Invocation> fails Refusal {
-  claim if succeeds { invocations.cover(result, job.operands.size) }
+  claim if succeeds {
+    invocations.cover(result.map(one => one.operands), 0, job.operands.size)
+  }
+
   claim if succeeds {
     every invocation in result { limit.allows(invocation.arguments) }
+  }
+
+  claim if succeeds {
+    every invocation in result { invocation.has_sound_files(tool) }
   }
 
   claim if succeeds and job.is_indivisible { result.size <= 1 }
 
   layout = Layout.new(tool, job)
-  var planned = List<Invocation>(), from = 0
+
+  // javac reads "@@name" as the argument "@name".
+  if job.file_stem is some(stem) and not tool.arrives_intact(stem) { fail Refusal.bad_file_stem }
+
+  var planned = List<Invocation>(), from = 0, file_count = 0
   while from < job.operands.size {
-    invariant invocations.cover(planned, from)
+    invariant invocations.cover(planned.map(one => one.operands), 0, from)
     invariant every invocation in planned { limit.allows(invocation.arguments) }
+    invariant every invocation in planned { invocation.has_sound_files(tool) }
     decreases job.operands.size - from
 
-    filled = packing.fill_command_line(layout, limit, from) else fail Refusal.too_long(from)
+    filled =
+      packing.fill(layout, limit, from, job.file_stem, file_count) else fail Refusal.too_long(from)
     from = filled.invocation.operands.to
     if job.is_indivisible and filled.obstacle is some(obstacle) {
       fail Refusal.needs_split(from, obstacle)
     }
 
+    file_count += filled.invocation.files.size
     planned.push(take filled.invocation)
   }
 

@@ -1,6 +1,7 @@
 // What a plan is made of.
 
 import ./quoting
+import ./tools { Tool }
 
 // The operands `job.operands[from..to]`.
 pub data Span { from: Size, to: Size }
@@ -9,17 +10,31 @@ pub data Invocation {
   // The program comes first.
   arguments: List<Text>,
   operands: Span,
+  // Save these before the invocation is run. If there are any, they hold all of its operands.
+  files: List<ArgumentFile> = [],
 }
+
+pub data ArgumentFile { path: Text, contents: Text, operands: Span }
 
 // The arguments as one string for CreateProcess, quoted for a program that splits it as Microsoft's
 // C runtime does. It isn't safe for cmd.exe, or for a .bat or .cmd file.
 pub fn Invocation.windows_command_line(self) -> Text { quoting.windows_command_line(@arguments) }
 
-// Each of the first `count` operands is in exactly one invocation, in order, and none is empty.
-pub spec fn cover(planned: [Invocation], count: Int) -> Bool {
-  if planned.is_empty() { return count == 0 }
-  planned[0].operands.from == 0
-    and planned[planned.size - 1].operands.to == count
-    and (every invocation in planned { invocation.operands.from < invocation.operands.to })
-    and (every at in 1..planned.size { planned[at].operands.from == planned[at - 1].operands.to })
+// Each of the operands in `from..to` is in exactly one of the spans, in order, and none is empty.
+pub spec fn cover(spans: [Span], from: Int, to: Int) -> Bool {
+  if spans.is_empty() { return from == to }
+  spans[0].from == from
+    and spans[spans.size - 1].to == to
+    and (every span in spans { span.from < span.to })
+    and (every at in 1..spans.size { spans[at].from == spans[at - 1].to })
+}
+
+// If the invocation has files, they cover its operands, and none is too large for the tool.
+pub spec fn Invocation.has_sound_files(self, tool: Tool) -> Bool {
+  if @files.is_empty() { return true }
+  support = tool.argument_files else return false
+  cover(@files.map(file => file.operands), @operands.from, @operands.to)
+    and if support.max_bytes is some(most) {
+      every file in @files { file.contents.size <= most }
+    }
 }

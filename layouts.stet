@@ -27,7 +27,9 @@ type Entry {
 }
 
 pub fn Layout.new(tool: Tool, job: Job) -> Layout fails Refusal {
-  claim if succeeds { result.operand_count() == job.operands.size }
+  claim if succeeds {
+    result.operand_count() == job.operands.size and result.tool == tool
+  }
 
   tool.check()
   job_settings = settings.spell_all(tool, job.settings, none)

@@ -1,23 +1,42 @@
 // Fills one invocation with as many operands as it has room for.
 
-import ./invocations { Invocation, Span }
+import ./invocations { ArgumentFile, Invocation, Span }
 import ./layouts { Layout }
 import ./limits { Limit }
+import ./quoting { FileSyntax }
 import ./refusals { Obstacle }
 
 // The obstacle is what kept the next operand out. It's none if there are no more.
 pub data Filled { invocation: Invocation, obstacle: Obstacle? }
 
-// The invocation starts at operand `from`, covers at least that one, and is within the limit.
+// The invocation starts at operand `from`, covers at least that one, and is within the limits.
 pub spec fn Filled.is_sound(self, layout: Layout, limit: Limit, from: Int) -> Bool {
   span = @invocation.operands
   from == span.from < span.to <= layout.operand_count()
     and (@obstacle is none) == (span.to == layout.operand_count())
     and limit.allows(@invocation.arguments)
+    and @invocation.has_sound_files(layout.tool)
 }
 
 // Returns the longest invocation that starts at operand `from`, or none if that one doesn't fit.
-pub fn fill_command_line(layout: Layout, limit: Limit, from: Size) -> Filled? {
+// It only uses files if they let it cover more operands. Earlier invocations have `file_count`.
+pub fn fill(layout: Layout, limit: Limit, from: Size, file_stem: Str?, file_count: Int) -> Filled? {
+  require from < layout.operand_count()
+  claim if result is some(filled) { filled.is_sound(layout, limit, from) }
+
+  direct = fill_command_line(layout, limit, from)
+  if direct is some(filled) and filled.obstacle != :length { return direct }
+  stem = file_stem else return direct
+  through_files = fill_files(layout, limit, from, stem, file_count) else return direct
+  if direct is some(filled)
+      and filled.invocation.operands.to >= through_files.invocation.operands.to {
+    return direct
+  }
+
+  through_files
+}
+
+fn fill_command_line(layout: Layout, limit: Limit, from: Size) -> Filled? {
   require from < layout.operand_count()
   claim if result is some(filled) { filled.is_sound(layout, limit, from) }
 
@@ -53,4 +72,71 @@ pub fn fill_command_line(layout: Layout, limit: Limit, from: Size) -> Filled? {
   if to == from { return none }
   arguments.append(closing + ending)
   Filled { invocation: Invocation { arguments, operands: Span { from, to } }, obstacle }
+}
+
+// Leaves just the command and the files' names on the command line. A file ends between two
+// operands, and keeps room for the closing and the ending in case it's the last.
+fn fill_files(layout: Layout, limit: Limit, from: Size, stem: Str, file_count: Int) -> Filled? {
+  require from < layout.operand_count()
+  claim if result is some(filled) { filled.is_sound(layout, limit, from) }
+
+  support = try layout.tool.argument_files
+  opening = try quoting.file_text(support.syntax, layout.opening(from))
+  ending = try quoting.file_text(support.syntax, layout.ending(from))
+  var arguments = copy layout.tool.command, files = List<ArgumentFile>()
+  var room = try limit.room_after(limit.max_length, arguments)
+  var to = from, closing = "", obstacle: Obstacle? = none
+  while to < layout.operand_count() {
+    invariant room >= 0
+      and limit.total(arguments) + room == limit.max_length
+      and limit.allows_each(arguments)
+    invariant invocations.cover(files.map(file => file.operands), from, to)
+    invariant every file in files { support.allows(file.contents.size) }
+    invariant if files.last() is some(last) {
+      support.allows(last.contents.size + closing.size + ending.size)
+    }
+
+    (step, next_closing) = step_as_text(layout, support.syntax, from, to) catch blocked {
+      obstacle = blocked
+      break
+    }
+
+    needed = step.size + next_closing.size + ending.size
+    if edit files.last() is some(file) and support.allows(file.contents.size + needed) {
+      file.contents.add(step)
+      file.operands.to = to + 1
+    } else {
+      head = if files.is_empty() { opening[..] } else { "" }
+      path = "{stem}.{file_count + files.size + 1}.args"
+      reference = [support.prefix + path]
+      if support.allows(head.size + needed) and limit.room_after(room, reference) is some(left) {
+        room = left
+      } else {
+        obstacle = :length
+        break
+      }
+
+      arguments.extend(reference)
+      files.push(ArgumentFile {
+        path,
+        contents: head + step,
+        operands: Span { from: to, to: to + 1 },
+      })
+    }
+
+    closing = next_closing
+    to += 1
+  }
+
+  edit last = files.last() else return none
+  last.contents.add(closing + ending)
+  Filled { invocation: Invocation { arguments, operands: Span { from, to }, files }, obstacle }
+}
+
+// The step for operand `at`, and the closing that would follow it.
+fn step_as_text(layout: Layout, syntax: FileSyntax, from: Size, at: Size) -> (Text, Text)
+    fails Obstacle {
+  step = quoting.file_text(syntax, layout.step(from, at)) else fail Obstacle.file_syntax
+  closing = quoting.file_text(syntax, layout.closing(at)) else fail Obstacle.file_syntax
+  (step, closing)
 }

@@ -9,6 +9,8 @@ pub type Refusal =
   | unsafe_operand(Size)
   // The same, for this one of the job's leading or trailing operands.
   | unsafe_fixed_operand(Text)
+  // The tool wouldn't find an argument file whose path begins with the job's `file_stem`.
+  | bad_file_stem
   // The operand doesn't fit even in an invocation of its own.
   | too_long(Size)
   // The job is indivisible, and this operand can't join those before it.
@@ -38,6 +40,8 @@ pub type Obstacle =
   | setting(Text)
   // It needs a switch, but an earlier operand needed the marker, which ends the options.
   | marker
+  // It needs an argument file, whose syntax can't hold one of its arguments.
+  | file_syntax
 
 Refusal is Shown {
   fn text(self) -> Text {
@@ -49,6 +53,7 @@ Refusal is Shown {
         "operand {operand} can't set {option}: {problem.explanation}"
       :unsafe_operand(operand) => "the tool would misread operand {operand}, however it was written"
       :unsafe_fixed_operand(text) => "the tool would misread the fixed operand '{text}'"
+      :bad_file_stem => "the tool would misread the names of the argument files"
       :too_long(operand) => "operand {operand} is over the limit even in an invocation of its own"
       :needs_split(operand, obstacle) =>
         "the job is indivisible, but operand {operand} {obstacle.explanation()}"
@@ -61,5 +66,6 @@ fn Obstacle.explanation(self) -> Text {
     :length => "would pass the limit"
     :setting(option) => "needs a setting of {option} that takes a new invocation"
     :marker => "needs a switch after the marker that ends the options"
+    :file_syntax => "can't be written in an argument file"
   }
 }

@@ -25,6 +25,11 @@ pub data Tool {
 // parses any of them.
 pub data FileSupport { syntax: FileSyntax, prefix: Text = "@", max_bytes: Int? = none }
 
+internal fn FileSupport.allows(self, bytes: Int) -> Bool {
+  most = @max_bytes else return true
+  bytes <= most
+}
+
 // How the tool can be told that an argument is an operand.
 pub type OperandStyle =
   // It can't.

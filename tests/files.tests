@@ -1,0 +1,82 @@
+import arglist { ArgumentFile, FileSupport, Job, Limit, Operand, Option, Setting, Span, Tool }
+import ./helpers { lines, paths }
+
+const ld = Tool {
+  command: ["ld"],
+  options: [
+    Option { name: "-s" },
+    Option { name: "-w", scope: :bracketed(["-W"]) },
+    Option { name: "-l", takes: :list, spelling: :joined, scope: :after_operands },
+  ],
+  argument_files: FileSupport { syntax: :lines },
+}
+
+fn with_max_bytes(max_bytes: Int) -> Tool {
+  Tool { ..ld, argument_files: FileSupport { syntax: :lines, max_bytes } }
+}
+
+// Without files, this is "ld -s -w first.o second.o third.o -W -lm", which is 41 bytes.
+const link = Job {
+  settings: [Setting.on("-s"), Setting.on("-w"), Setting.list("-l", ["m"])],
+  operands: paths(["first.o", "second.o", "third.o"]),
+  is_indivisible: true,
+  file_stem: "t",
+}
+
+test "a file is only used for what's too long without one" {
+  expect lines(ld, link, Limit.bytes(41)) == ["ld -s -w first.o second.o third.o -W -lm"]
+
+  [invocation] = arglist.plan(ld, link, Limit.bytes(40)) else panic("it was split")
+  expect invocation.arguments == ["ld", "@t.1.args"]
+  contents = "-s\n-w\nfirst.o\nsecond.o\nthird.o\n-W\n-lm\n"
+  expect invocation.files
+    == [ArgumentFile { path: "t.1.args", contents, operands: Span { from: 0, to: 3 } }]
+}
+
+test "files take both the tool's support and the job's leave" {
+  limit = Limit.bytes(40)
+  expect lines(ld, Job { ..link, file_stem: none }, limit) fails :needs_split(2, :length)
+  expect lines(Tool { ..ld, argument_files: none }, link, limit) fails :needs_split(2, :length)
+}
+
+test "one invocation can have several files, and settings carry on through them" {
+  expect lines(with_max_bytes(38), link, Limit.bytes(40)) == ["ld @t.1.args"]
+
+  [invocation] = arglist.plan(with_max_bytes(37), link, Limit.bytes(40)) else panic("it was split")
+  expect invocation.arguments == ["ld", "@t.1.args", "@t.2.args"]
+  expect invocation.files.map(file => (file.contents, file.operands)) == [
+    ("-s\n-w\nfirst.o\nsecond.o\n", Span { from: 0, to: 2 }),
+    ("third.o\n-W\n-lm\n", Span { from: 2, to: 3 }),
+  ]
+}
+
+test "the names of the files count against the limit, and are never used twice" {
+  divisible = Job { ..link, is_indivisible: false }
+  expect lines(with_max_bytes(37), link, Limit.bytes(22)) fails :needs_split(2, :length)
+  expect lines(with_max_bytes(37), divisible, Limit.bytes(22)) == ["ld @t.1.args", "ld @t.2.args"]
+  expect lines(ld, divisible, Limit.bytes(12)) fails :too_long(0)
+  expect lines(with_max_bytes(20), divisible, Limit.bytes(22)) fails :too_long(0)
+}
+
+test "a file can hold an argument that's too long for a command line" {
+  job = Job { operands: paths(["x".repeat(200_000)]), file_stem: "t" }
+  expect lines(ld, job, Limit.linux(2_000_000)) == ["ld @t.1.args"]
+}
+
+test "what a file can't hold stays on a command line" {
+  job = Job { operands: paths(["first.o", "second.o", "a\nb"]), file_stem: "t" }
+  expect lines(ld, job, Limit.bytes(15)) == ["ld @t.1.args", "ld a\nb"]
+  expect lines(ld, Job { ..job, is_indivisible: true }, Limit.bytes(15)) fails :needs_split(
+    2,
+    :file_syntax,
+  )
+}
+
+test "a file doesn't join operands that need different invocations" {
+  job = Job { ..link, operands: link.operands + [Operand.path("a", [Setting.off("-s")])] }
+  expect lines(ld, job, Limit.bytes(20)) fails :needs_split(3, :setting("-s"))
+}
+
+test "a stem that the tool would misread is refused" {
+  expect lines(ld, Job { ..link, file_stem: each("@t", "t\0") }) fails :bad_file_stem
+}
