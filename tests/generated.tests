@@ -1,8 +1,9 @@
 // Plans generated jobs for the model's tools.
 
-import arglist { Job, Limit }
+import arglist { FileSupport, FileSyntax, Job, Limit, Tool }
 import ./helpers { roomy }
 import ./model { Case, Dialect, Sample, Wish }
+import ./readers
 
 type MaxLength = Int where 20 <= it <= 160
 
@@ -61,4 +62,57 @@ test "the tool sees each operand with its settings, in as few invocations as can
   } else {
     expect arglist.plan(tool, indivisible, limit) fails :needs_split(_, _)
   }
+}
+
+// Any one operand fits in a file of this size, with all of its switches.
+type MaxBytes = Int where 150 <= it <= 250
+
+test "the tool sees the same through argument files" (
+  dialect: Dialect,
+  wishes: List<Wish>,
+  samples: List<Sample>,
+  max_length: MaxLength,
+  syntax: FileSyntax,
+  max_bytes: MaxBytes?,
+) {
+  case = model.case_for(dialect, wishes, samples)
+  tool = Tool { ..model.tool_for(dialect), argument_files: FileSupport { syntax, max_bytes } }
+  planned = arglist.plan(
+    tool,
+    Job { ..case.job, file_stem: "a b" },
+    Limit.bytes(max_length),
+  ) catch refusal {
+    // An empty operand has to be on a command line, where its switches may leave it no room.
+    expect syntax is :lines and refusal is :too_long(at) and case.expected[at].operand == ""
+    return
+  }
+
+  var seen = List<model.Seen>(), saved = Map<Text, Text>()
+  for file in planned.flat_map(invocation => invocation.files) {
+    expect not saved.has(file.path)
+    if max_bytes is some(most) { expect file.contents.size <= most }
+    saved[file.path] = file.contents
+  }
+
+  for invocation in planned {
+    expect length_of(invocation.arguments) <= max_length
+    expect invocation.operands.from == seen.size
+    seen.append(model.parse(dialect, expand(invocation.arguments, syntax, saved)))
+    expect invocation.operands.to == seen.size
+  }
+
+  expect seen == case.expected
+}
+
+fn expand(arguments: [Text], syntax: FileSyntax, saved: Map<Text, Text>) -> List<Text> {
+  var expanded = List<Text>()
+  for argument in arguments {
+    if argument.strip_prefix("@") is some(path) {
+      expanded.append(readers.split_file(syntax, saved.get(path) else panic("{path} wasn't saved")))
+    } else {
+      expanded.push(argument)
+    }
+  }
+
+  expanded
 }
