@@ -1,0 +1,184 @@
+// Runs plans with real programs, since the model only has this package's beliefs about them. The
+// checks of a program that isn't installed are skipped.
+
+import arglist { FileSupport, Invocation, Job, Limit, Operand, Option, Setting, Tool }
+import exec
+import io
+
+const awkward: List<Text> = [
+  "plain",
+  "two words",
+  " edges ",
+  "tab\there",
+  "'single'",
+  "\"double\"",
+  `back\slash`,
+  `ends\`,
+  `a b\`,
+  `\"`,
+  "#hash",
+  "a#b",
+  "*",
+  "$HOME",
+  "é𝄞",
+]
+
+// Saves an invocation's files in `folder`, runs it there, and returns what it printed.
+fn run(folder: Path, invocation: Invocation) -> Text {
+  for file in invocation.files {
+    io.save("{folder}/{file.path}", file.contents, durable: false)
+  }
+
+  exec.output(exec.any_command(invocation.arguments), start_in(folder), timeout: 60s)
+}
+
+fn start_in(folder: Path) -> exec.Start {
+  exec.Start {
+    folder,
+    settings: [exec.unset("*"), exec.EnvVar { name: "LC_ALL", value: "C.UTF-8" }],
+  }
+}
+
+fn run_all(folder: Path, planned: [Invocation]) -> Text {
+  planned.map(invocation => run(folder, invocation)).join("")
+}
+
+fn check(holds: Bool, what: Str) {
+  if not holds { panic("it isn't so that {what}") }
+}
+
+fn literals(texts: [Text]) -> List<Operand> { texts.map(text => Operand.literal(text)) }
+
+// Each file prints its number, and whether it was read as C or as assembly.
+fn check_gcc(folder: Path) {
+  gcc = Tool {
+    command: ["gcc", "-E", "-P"],
+    options: [
+      Option { name: "-D", takes: :list, spelling: :joined },
+      Option {
+        name: "-x",
+        takes: :one_of(["c", "assembler-with-cpp"]),
+        scope: :sticky(["-x", "none"]),
+      },
+    ],
+    argument_files: FileSupport { syntax: :gnu, max_bytes: 90 },
+  }
+
+  var operands = List<Operand>(), expected = List<Text>()
+  for number, stem in awkward + ["-o", "-x", "@at", "new\nline"] {
+    source = "#ifdef __ASSEMBLER__\n{number}=assembly=TAG\n#else\n{number}=c=TAG\n#endif\n"
+    io.save("{folder}/{stem}.c", source, durable: false)
+
+    is_assembly = number % 3 != 0
+    tag = if number == 7 { "own" } else { "common" }
+    language = if is_assembly {
+      Setting.text("-x", "assembler-with-cpp")
+    } else {
+      Setting.off("-x")
+    }
+
+    operands.push(Operand.path("{stem}.c", [language, Setting.list("-D", ["TAG={tag}"])]))
+    expected.push("{number}={if is_assembly { "assembly" } else { "c" }}={tag}")
+  }
+
+  for max_length in [70, 120, 100_000] {
+    for job in [Job { operands }, Job { operands, file_stem: "gcc files" }] {
+      printed = run_all(folder, arglist.plan(gcc, job, Limit.bytes(max_length)))
+      check(printed.words().list().join(" ") == expected.join(" "), "gcc reads each file as asked")
+    }
+  }
+}
+
+// `tool` prints each argument on a line. It has room for a file's name, but not for the arguments.
+fn check_file_syntax(folder: Path, tool: Tool, texts: [Text]) {
+  job = Job { operands: literals(texts), is_indivisible: true, file_stem: "echo" }
+  planned = arglist.plan(tool, job, Limit.bytes(tool.command.join(" ").size + 20))
+  check(run_all(folder, planned) == texts.join("\n") + "\n", "{tool.command[0]} reads its file")
+}
+
+fn check_binutils(folder: Path) {
+  // c++filt prints a name that isn't mangled as it is.
+  tool = Tool { command: ["c++filt"], argument_files: FileSupport { syntax: :gnu } }
+  check_file_syntax(folder, tool, awkward.filter(text => text != "$HOME") + ["", "a\r\nb"])
+}
+
+fn check_java(folder: Path) {
+  source = "class Echo \{ public static void main(String[] all) \{ for (var one : all) System.out.println(one); } }"
+  io.save("{folder}/Echo.java", source, durable: false)
+
+  // The launcher only expands files up to the class, so that goes in the file too.
+  java = Tool { command: ["java"], argument_files: FileSupport { syntax: :java } }
+  texts = awkward + ["a\r\nb", "last"]
+  job = Job {
+    leading: [:path("Echo.java")],
+    operands: literals(texts),
+    is_indivisible: true,
+    file_stem: "java",
+  }
+
+  printed = run_all(folder, arglist.plan(java, job, Limit.bytes(20)))
+  check(printed == texts.join("\n") + "\n", "java reads its file")
+}
+
+fn check_python(folder: Path) {
+  echo = """
+    import argparse
+    parser = argparse.ArgumentParser(fromfile_prefix_chars="@")
+    parser.add_argument("all", nargs="*")
+    print(*parser.parse_args().all, sep="\\n")
+    """
+  python = Tool {
+    command: ["python3", "-c", echo],
+    operands: :after_marker("--"),
+    argument_files: FileSupport { syntax: :lines },
+  }
+
+  check_file_syntax(folder, python, awkward + ["-h"])
+
+  // Python builds the command lines for Windows itself, on any system.
+  quote = "import subprocess, sys; print(subprocess.list2cmdline(['tool'] + sys.argv[1:]), end='')"
+  job = Job { operands: literals(awkward + [""]) }
+  theirs = run_all(
+    folder,
+    arglist.plan(Tool { command: ["python3", "-c", quote] }, job, Limit.bytes(1000)),
+  )
+  ours = arglist.plan(Tool { command: ["tool"] }, job, Limit.windows())[0].windows_command_line()
+  check(ours == theirs, "Python quotes for Windows as we do")
+}
+
+// Fills command lines to the kernel's limit, with the longest argument that it allows among them.
+fn check_linux(folder: Path) {
+  if exec.output("uname") != "Linux\n" { return }
+  arg_max = exec.output("getconf ARG_MAX").trim().to_int() else panic("ARG_MAX isn't a number")
+  environment = exec.output("env", start_in(folder)).lines().sum(variable => variable.size + 9)
+
+  // The kernel stops at 6 MiB, whatever getconf says.
+  program = "/bin/echo"
+  limit = Limit.linux(min(arg_max, 6 << 20) - environment - (program.size + 1))
+  texts = ["x".repeat(131_071)] + List.filled_by(600_000, number => "{number}")
+  planned = arglist.plan(Tool { command: [program] }, Job { operands: literals(texts) }, limit)
+  check(planned.size > 1, "the job passes the kernel's limit")
+  check(
+    run_all(folder, planned).replace("\n", " ") == texts.join(" ") + " ",
+    "echo gets everything",
+  )
+
+  crowded = Invocation { ..planned[0], arguments: planned[0].arguments + texts[1..11] }
+  check((run(folder, crowded) catch _ { "refused" }) == "refused", "the first invocation is full")
+}
+
+fn is_installed(program: Str) -> Bool {
+  found = exec.run(exec.any_command(["sh", "-c", "command -v {program}"])).code() == 0
+  if not found { Log.line("skipping {program}, which isn't installed") }
+  found
+}
+
+fn main() {
+  io.with_temp_folder(folder => {
+    if is_installed("gcc") { check_gcc(folder) }
+    if is_installed("c++filt") { check_binutils(folder) }
+    if is_installed("java") { check_java(folder) }
+    if is_installed("python3") { check_python(folder) }
+    check_linux(folder)
+  })
+}
