@@ -81,8 +81,8 @@ fn check_gcc(folder: Path) {
     expected.push("{number}={if is_assembly { "assembly" } else { "c" }}={tag}")
   }
 
-  for max_length in [70, 120, 100_000] {
-    for job in [Job { operands }, Job { operands, file_stem: "gcc files" }] {
+  for job in [Job { operands }, Job { operands, file_stem: "gcc files" }] {
+    for max_length in [70, 120, 100_000] {
       printed = run_all(folder, arglist.plan(gcc, job, Limit.bytes(max_length)))
       check(printed.words().list().join(" ") == expected.join(" "), "gcc reads each file as asked")
     }

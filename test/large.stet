@@ -1,0 +1,43 @@
+// Plans jobs of a million operands, in shapes that would take hours if any step were quadratic.
+
+import arglist { FileSupport, Job, Limit, Operand, Option, Setting, Tool }
+
+const count = 1_000_000
+
+fn compiler() -> Tool {
+  options = [
+    Option { name: "-I", takes: :list, spelling: :joined },
+    Option { name: "-x", takes: :text, scope: :sticky(["-x", "none"]) },
+    Option { name: "--label", takes: :integer(0, count), spelling: :equals, scope: :next_operand },
+    Option { name: "-w", scope: :bracketed(["-W"]) },
+  ]
+  unused = List.filled_by(50, number => Option { name: "--unused-{number}" })
+  Tool { command: ["cc"], options: options + unused, argument_files: FileSupport { syntax: :gnu } }
+}
+
+fn measure(title: Str, job: Job, limit: Limit) {
+  start = Clock.monotonic()
+  planned = arglist.plan(compiler(), job, limit)
+  Console.print("{title}: {planned.size} invocations in {(Clock.monotonic() - start).ms()} ms")
+
+  texts = planned.flat_map(one => one.arguments + one.files.map(file => file.contents))
+  if texts.sum(text => text.count("src/")) != count {
+    panic("{title}: an operand is lost or repeated")
+  }
+}
+
+fn main() {
+  plain = List.filled_by(count, number => Operand.path("src/{number}.c"))
+  measure("plain", Job { operands: plain }, Limit.linux(2_000_000))
+  measure("one at a time", Job { operands: plain }, Limit.bytes(16))
+
+  includes = Setting.list("-I", List.filled_by(5_000, number => "include/{number}"))
+  varied = List.filled_by(count, number => {
+    language = if number % 3 == 0 { Setting.off("-x") } else { Setting.text("-x", "c") }
+    Operand.path("src/{number} é.c", [language, Setting.integer("--label", number)])
+  })
+
+  job = Job { settings: [includes, Setting.on("-w")], operands: varied }
+  measure("with settings", job, Limit.linux(2_000_000))
+  measure("in a file", Job { ..job, is_indivisible: true, file_stem: "all" }, Limit.windows())
+}
