@@ -59,6 +59,10 @@ internal fn Option.goes_between_operands(self) -> Bool {
   }
 }
 
+internal fn Option.has_attached_value(self) -> Bool {
+  @takes is not :nothing and @spelling is not :separate
+}
+
 // Whether the tool could take `argument` for this option, in place of the one named `meant`. Where
 // two switches begin an argument, the tool is taken to choose the longer.
 internal fn Option.captures(self, argument: Str, meant: Str) -> Bool {

@@ -63,9 +63,17 @@ fn spell(tool: Tool, option: Option, value: Value) -> List<Text> fails SettingPr
       if number < least or number > most { fail SettingProblem.not_allowed }
       spell_text(tool, option, "{number}")
     }
-    (:list, :list(texts)) => texts.flat_map(text => spell_text(tool, option, text))
+    (:list, :list(texts)) => texts.flat_map(text => spell_item(tool, option, text))
     else => fail SettingProblem.wrong_type
   }
+}
+
+fn spell_item(tool: Tool, option: Option, text: Str) -> List<Text> fails SettingProblem {
+  arguments = spell_text(tool, option, text)
+
+  // An item that spells the list's reset would wipe out those before it.
+  if option.reset() is some(reset) and arguments == reset { fail SettingProblem.would_be_misread }
+  arguments
 }
 
 fn spell_text(tool: Tool, option: Option, text: Str) -> List<Text> fails SettingProblem {

@@ -126,6 +126,12 @@ internal fn Tool.check(self) fails Refusal {
     }
 
     if not @arrives_intact(switch) { fail Refusal.bad_tool(switch, :would_be_misread) }
+
+    // A "-" that's a switch by itself, as in `env -`, can't also be the operand for standard input.
+    if @is_stream(switch)
+        and not @options.any(option => option.name == switch and option.has_attached_value()) {
+      fail Refusal.bad_tool(switch, :used_twice)
+    }
   }
 
   if @marker() is not none

@@ -123,3 +123,9 @@ test "argument files need a prefix that no switch begins with" {
   dashed = FileSupport { syntax: :gnu, prefix: "-" }
   expect lines(Tool { ..rm, argument_files: dashed }, job) fails :bad_tool("--", :would_be_misread)
 }
+
+test "a tool that has a switch named - can't be passed that operand" {
+  env = Tool { command: ["env"], options: [Option { name: "-" }] }
+  expect lines(env, literals(["-"])) fails :bad_tool("-", :used_twice)
+  expect lines(Tool { ..env, dash_is_stream: false }, literals(["-"])) fails :unsafe_operand(0)
+}

@@ -86,6 +86,23 @@ test "a value can't swallow the next argument, spell another option or hold a NU
   expect with_settings(good) == ["cc --sysroot= -Werror=x -Wl,-s a"]
 }
 
+test "a longer switch only captures a value that's attached as its own would be" {
+  tool = Tool {
+    command: ["cc"],
+    options: [
+      Option { name: "-f", takes: :list, spelling: :joined },
+      Option { name: "-fuse", takes: :text, spelling: :equals },
+      Option { name: "-file", takes: :text },
+    ],
+  }
+
+  good = Job { settings: [Setting.list("-f", ["user", "ilex"])], operands: paths(["a"]) }
+  expect lines(tool, good) == ["cc -fuser -filex a"]
+
+  bad = Job { ..good, settings: [Setting.list("-f", [each("use=x", "ile")])] }
+  expect lines(tool, bad) fails :bad_setting(none, "-f", :would_be_misread)
+}
+
 test "a value can't spell the marker" {
   tool = Tool {
     command: ["head"],

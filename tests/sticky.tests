@@ -135,3 +135,13 @@ test "a bracketed option couldn't be reset after a marker" {
   tool = Tool { ..ld, options: ld.options[1..], operands: :after_marker("--") }
   expect lines(tool, Job { operands: [] }) fails :bad_tool("-w", :follows_marker)
 }
+
+test "an item of a list can't spell the list's reset" {
+  tool = Tool {
+    ..cc,
+    options: [Option { name: "-e", takes: :list, scope: :sticky(["-e", "none"]) }],
+  }
+
+  job = job_of([[Setting.list("-e", ["1", "none"])]])
+  expect lines(tool, job) fails :bad_setting(some(0), "-e", :would_be_misread)
+}
