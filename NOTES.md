@@ -3,6 +3,9 @@
 ## Open questions
 - SPEC.md doesn't say what a job with no operands does. Here it makes no invocation, since a tool
   that's given none often reads its input or works on everything.
+- Does an indivisible job "fit" if it needs argument files? Here it does, if the job offers a
+  `file_stem`, since it's still one invocation.
+- Does an operand still "appear" if it's passed as `./-f`? Here a path does, and a literal doesn't.
 
 ## Rules that must always hold
 1. Each of my operands is passed once, in my order, and the plan says truly which list has it.
@@ -10,4 +13,29 @@
 3. The tool never takes one of my operands for an option, or for a file of more arguments.
 4. No invocation is longer than my limit, and no argument file is larger than the tool can read.
 5. A job that I mark as indivisible is one invocation, or else it's refused.
-6. Work that fits isn't refused, or split more often than it has to be.
+6. Work that fits on command lines isn't refused as too long, or split more often than it has to be.
+
+## Other rules
+- Operands are never reordered to save a switch or a split, and earlier invocations are filled first.
+- Between operands, sticky switches come first, then those for the next operand, then the marker.
+- If a tool has no options between its operands, its marker comes before all of them in every
+  invocation. Otherwise it comes just before the first that needs it, a path gets its prefix
+  instead, and a switch that would follow the marker starts a new invocation.
+- A tool with a marker can't have `:after_operands` or `:bracketed` options.
+- A path that begins with a slash or a backslash never gets the prefix. A file named `-` always
+  needs it, unless `dash_is_stream` is false.
+- Every switch has to begin with one of `option_prefixes`, and mean just one thing.
+- Setting an option twice in one list of settings is refused.
+- A value is refused if it has a NUL, would be read as an argument file, would spell another declared
+  switch, or is empty and `:joined`. A list's item that spells the list's reset is refused too, but
+  a single value that spells its own, as in `-x none`, is passed.
+- A `:separate` value may look like an option. For a tool that rejects that, use `:equals`.
+- The words of `command` are passed as they are, and always stay on the command line.
+- Fixed operands are never introduced by an option, and can't use a marker that comes late. No sticky
+  setting is promised for them.
+- An invocation uses files only if it's too long without them and they let it cover more operands.
+  Then everything after the command goes in them.
+- A file ends between operands. The first also holds the opening options, and each keeps room for
+  what follows the last operand.
+- A `:lines` or `:windows` file can't hold a line break, and `:lines` can't hold an empty argument or
+  one that begins with a byte order mark. An operand that needs one goes in an invocation without files.
