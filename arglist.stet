@@ -56,6 +56,7 @@ pub fn plan(tool: Tool, job: Job, limit: Limit) -> List<Invocation> fails Refusa
   }
 
   claim if succeeds and job.is_indivisible { result.size <= 1 }
+  claim terminates
 
   layout = Layout.new(tool, job)
 

@@ -61,6 +61,8 @@ pub fn Layout.opening(self, from: Size) -> List<Text> {
 
 // The arguments that add operand `at` to an invocation that has those in `from..at`.
 pub fn Layout.step(self, from: Size, at: Size) -> List<Text> fails Obstacle {
+  require from <= at < @operand_count()
+
   var arguments = List<Text>()
   for index, option in @tool.options {
     match option.scope {
