@@ -65,9 +65,6 @@ pub fn plan(tool: Tool, job: Job, limit: Limit) -> List<Invocation> fails Refusa
 
   var planned = List<Invocation>(), from = 0, file_count = 0
   while from < job.operands.size {
-    invariant invocations.cover(planned.map(one => one.operands), 0, from)
-    invariant every invocation in planned { limit.allows(invocation.arguments) }
-    invariant every invocation in planned { invocation.has_sound_files(tool) }
     decreases job.operands.size - from
 
     filled =

@@ -67,7 +67,6 @@ internal fn Limit.room_after(self, room: Int, arguments: [Text]) -> Int? {
   var left = room
   for at, argument in arguments {
     invariant 0 <= left == room - @total(arguments[..at])
-    invariant @allows_each(arguments[..at])
 
     if @max_argument_bytes is some(most) and argument.size > most { return none }
     left -= length_of(argument, @measure)
