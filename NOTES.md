@@ -6,6 +6,9 @@
 - Does an indivisible job "fit" if it needs argument files? Here it does, if the job offers a
   `file_stem`, since it's still one invocation.
 - Does an operand still "appear" if it's passed as `./-f`? Here a path does, and a literal doesn't.
+- Is a reset such as `-Ox` a switch of its own, if `-O` takes joined text? Here the description is
+  refused, unless the option that it resets begins with `-O` too. That lets gcc have both `-W` and
+  `-Wl,-Bstatic`, which `-Wl,-Bdynamic` resets.
 
 ## Rules that must always hold
 1. Each of my operands is passed once, in my order, and the plan says truly which list has it.
@@ -25,10 +28,12 @@
 - A path that begins with a slash or a backslash never gets the prefix. A file named `-` always
   needs it, unless `dash_is_stream` is false.
 - Every switch has to begin with one of `option_prefixes`, and mean just one thing.
+- Each word of a reset that looks like an option counts as a switch, unless it's the value of the
+  option's own, as in `-x --`. Only a switch can follow such a value.
 - Setting an option twice in one list of settings is refused.
 - A value is refused if it has a NUL, would be read as an argument file, would spell another declared
-  switch, or is empty and `:joined`. A list's item that spells the list's reset is refused too, but
-  a single value that spells its own, as in `-x none`, is passed.
+  switch, or is empty and `:joined`. A list's item that's a value in the list's reset is refused
+  too, but a single value that spells its own, as in `-x none`, is passed.
 - A `:separate` value may look like an option. For a tool that rejects that, use `:equals`.
 - The words of `command` are passed as they are, and always stay on the command line.
 - Fixed operands are never introduced by an option, and can't use a marker that comes late. No sticky

@@ -71,8 +71,14 @@ fn spell(tool: Tool, option: Option, value: Value) -> List<Text> fails SettingPr
 fn spell_item(tool: Tool, option: Option, text: Str) -> List<Text> fails SettingProblem {
   arguments = spell_text(tool, option, text)
 
-  // An item that spells the list's reset would wipe out those before it.
-  if option.reset() is some(reset) and arguments == reset { fail SettingProblem.would_be_misread }
+  // An item that's a value in the list's reset would wipe out those before it.
+  reset = option.reset() else return arguments
+  for at, word in reset {
+    is_attached = arguments is [only] and word == only
+    is_separate = word == option.name and at + 1 < reset.size and reset[at + 1] == text
+    if is_attached or is_separate { fail SettingProblem.would_be_misread }
+  }
+
   arguments
 }
 

@@ -92,7 +92,7 @@ fn Tool.spells_another_switch(self, argument: Str, meant: Str) -> Bool {
     :plain => false
     :after_marker(marker) => argument == marker
     :escaped_by(name, spelling) | :introduced_by(name, spelling) =>
-      argument == name or spelling.captures(name, argument, meant)
+      argument == name or (name.size > meant.size and spelling.attaches(name, argument))
   }
 }
 
@@ -112,6 +112,10 @@ internal fn Tool.check(self) fails Refusal {
     if reset.is_empty() { fail Refusal.bad_tool(option.name, :empty_reset) }
     if reset.first_where(word => not @arrives_intact(word)) is some(word) {
       fail Refusal.bad_tool(word, :would_be_misread)
+    }
+
+    for switch in @reset_switches(option) {
+      if @mistakes_reset(option, switch) { fail Refusal.bad_tool(switch, :used_twice) }
     }
   }
 
@@ -143,14 +147,7 @@ internal fn Tool.check(self) fails Refusal {
 
 fn Tool.switches(self) -> List<Text> {
   var switches = @options.map(option => option.name)
-  for option in @options {
-    reset = option.reset() else continue
-    switch = reset.first() else continue
-
-    // An option can be reset by a value of its own, as in `-x none`.
-    is_own_value = switch == option.name and option.takes is not :nothing and reset.size > 1
-    if not is_own_value { switches.push(switch) }
-  }
+  for option in @options { switches.append(@reset_switches(option)) }
 
   match @operands {
     :plain => {}
@@ -158,4 +155,43 @@ fn Tool.switches(self) -> List<Text> {
   }
 
   switches
+}
+
+// The words of an option's reset that have to be switches of their own. That's all but the values,
+// and the option's own switch where it's given one, as in `-x none`.
+fn Tool.reset_switches(self, option: Option) -> List<Text> {
+  reset = option.reset() else return []
+  var switches = List<Text>(), is_own_value = false, may_be_value = false
+  for at, word in reset {
+    if is_own_value {
+      is_own_value = false
+      may_be_value = false
+    } else if word == option.name
+        and option.takes is not :nothing
+        and not @is_stream(word)
+        and at + 1 < reset.size {
+      is_own_value = true
+    } else if @looks_like_option(word) or not may_be_value {
+      // The description doesn't say whether this switch takes values. So a word after it that
+      // looks like an option has to be harmless as one.
+      switches.push_unique(word)
+      may_be_value = not option.attaches(word)
+    }
+  }
+
+  switches
+}
+
+// Whether the tool could take a switch of the option's reset for another switch with a value, as it
+// would "-Ox" for "-O". If the option's own name begins with that switch too, as "-Wl,-Bstatic"
+// does with "-W", the description already says that the tool picks out the longer ones there.
+fn Tool.mistakes_reset(self, option: Option, switch: Str) -> Bool {
+  @options.any(
+    other => other.name != option.name
+      and other.attaches(switch)
+      and not other.attaches(option.name)
+  )
+    or (@operands is :escaped_by(name, spelling) | :introduced_by(name, spelling)
+      and spelling.attaches(name, switch)
+      and not spelling.attaches(name, option.name))
 }
