@@ -1,66 +1,92 @@
 // Plans generated jobs for the model's tools.
 
-import arglist { FileSupport, FileSyntax, Job, Limit, Tool }
+import arglist { FileSupport, FileSyntax, Invocation, Job, Limit, Measure, Span }
 import ./helpers { roomy }
-import ./model { Case, Dialect, Sample, Wish }
+import ./model { Case, Draw }
 import ./readers
 
 type MaxLength = Int where 20 <= it <= 160
+type MaxArgumentBytes = Int where 8 <= it <= 16
 
-fn length_of(arguments: [Text]) -> Int { arguments.join(" ").size + 1 }
+// What a limit is generated from.
+data Room { max_length: MaxLength, measure: Measure, max_argument_bytes: MaxArgumentBytes? }
 
-// The length of one invocation for the operands in `from..to`, or none if there can't be one.
-fn length_alone(dialect: Dialect, case: Case, from: Size, to: Size) -> Int? {
-  if model.needs_two_invocations(dialect, case.expected[from..to]) { return none }
+fn Room.limit(self) -> Limit {
+  // Pointers make these short arguments about three times as long.
+  max_length = if @measure is :bytes_and_pointers { 3 * @max_length } else { @max_length }
+  Limit { max_length, measure: @measure, max_argument_bytes: @max_argument_bytes }
+}
+
+fn is_within(limit: Limit, arguments: [Text]) -> Bool {
+  bytes = arguments.join(" ").size + 1
+  length = match limit.measure {
+    :bytes => bytes
+    :bytes_and_pointers => bytes + 8 * arguments.size
+    :windows => {
+      invocation = Invocation { arguments, operands: Span { from: 0, to: 1 } }
+      invocation.windows_command_line().utf16_size() + 1
+    }
+  }
+
+  length <= limit.max_length
+    and arguments.all(argument => argument.size <= (limit.max_argument_bytes else argument.size))
+}
+
+// The arguments of one invocation for the operands in `from..to`, or none if there can't be one.
+fn alone(case: Case, from: Size, to: Size) -> List<Text>? {
+  if model.needs_two_invocations(case.dialect, case.expected.seen[from..to]) { return none }
   job = Job { ..case.job, operands: case.job.operands[from..to], is_indivisible: true }
-  length_of(arglist.plan(model.tool_for(dialect), job, roomy)[0].arguments)
+  arglist.plan(case.tool, job, roomy)[0].arguments
+}
+
+fn fits_on_a_line(case: Case, limit: Limit, from: Size, to: Size) -> Bool {
+  alone(case, from, to) is some(arguments) and is_within(limit, arguments)
 }
 
 // Tries every way to split the job. Returns none if none of them is within the limit.
-fn fewest_invocations(dialect: Dialect, case: Case, max_length: Int) -> Int? {
+fn fewest_invocations(case: Case, limit: Limit) -> Int? {
   var fewest: List<Int?> = [0]
-  for to in 1..=case.expected.size {
+  for to in 1..=case.job.operands.size {
     var counts = List<Int>()
     for from in 0..to {
       before = fewest[from] else continue
-      length = length_alone(dialect, case, from, to) else continue
-      if length <= max_length { counts.push(before + 1) }
+      if fits_on_a_line(case, limit, from, to) { counts.push(before + 1) }
     }
 
     fewest.push(counts.min())
   }
 
-  fewest[case.expected.size]
+  fewest[case.job.operands.size]
 }
 
 test "the tool sees each operand with its settings, in as few invocations as can be" (
-  dialect: Dialect,
-  wishes: List<Wish>,
-  samples: List<Sample>,
-  max_length: MaxLength,
+  draw: Draw,
+  room: Room,
+  reads_files: Bool,
 ) {
-  case = model.case_for(dialect, wishes, samples.first_items(12))
-  tool = model.tool_for(dialect)
-  limit = Limit.bytes(max_length)
-  fewest = fewest_invocations(dialect, case, max_length) else {
-    expect arglist.plan(tool, case.job, limit) fails :too_long(_)
+  support: FileSupport? = if reads_files { FileSupport { syntax: :gnu } } else { none }
+  case = model.case_for(Draw { ..draw, samples: draw.samples.first_items(12) }, support)
+  limit = room.limit()
+  fewest = fewest_invocations(case, limit) else {
+    expect arglist.plan(case.tool, case.job, limit) fails :too_long(at)
+      and not fits_on_a_line(case, limit, at, at + 1)
     return
   }
 
-  planned = arglist.plan(tool, case.job, limit)
+  planned = arglist.plan(case.tool, case.job, limit)
   expect planned.size == fewest
-  expect planned.flat_map(each => model.parse(dialect, each.arguments)) == case.expected
+  expect planned.flat_map(one => case.parse(one.arguments).seen) == case.expected.seen
   for invocation in planned {
     span = invocation.operands
-    expect model.parse(dialect, invocation.arguments) == case.expected[span.from..span.to]
-    expect length_of(invocation.arguments) <= max_length
+    expect case.parse(invocation.arguments) == case.expected_in(span.from, span.to)
+    expect is_within(limit, invocation.arguments)
   }
 
   indivisible = Job { ..case.job, is_indivisible: true }
   if fewest <= 1 {
-    expect arglist.plan(tool, indivisible, limit) == planned
+    expect arglist.plan(case.tool, indivisible, limit) == planned
   } else {
-    expect arglist.plan(tool, indivisible, limit) fails :needs_split(_, _)
+    expect arglist.plan(case.tool, indivisible, limit) fails :needs_split(_, _)
   }
 }
 
@@ -68,22 +94,19 @@ test "the tool sees each operand with its settings, in as few invocations as can
 type MaxBytes = Int where 150 <= it <= 250
 
 test "the tool sees the same through argument files" (
-  dialect: Dialect,
-  wishes: List<Wish>,
-  samples: List<Sample>,
+  draw: Draw,
   max_length: MaxLength,
   syntax: FileSyntax,
   max_bytes: MaxBytes?,
 ) {
-  case = model.case_for(dialect, wishes, samples)
-  tool = Tool { ..model.tool_for(dialect), argument_files: FileSupport { syntax, max_bytes } }
-  planned = arglist.plan(
-    tool,
-    Job { ..case.job, file_stem: "a b" },
-    Limit.bytes(max_length),
-  ) catch refusal {
+  case = model.case_for(
+    Draw { ..draw, leading: none, trailing: none },
+    FileSupport { syntax, max_bytes },
+  )
+  limit = Limit.bytes(max_length)
+  planned = arglist.plan(case.tool, Job { ..case.job, file_stem: "a b" }, limit) catch refusal {
     // An empty operand has to be on a command line, where its switches may leave it no room.
-    expect syntax is :lines and refusal is :too_long(at) and case.expected[at].operand == ""
+    expect syntax is :lines and refusal is :too_long(at) and case.expected.seen[at].operand == ""
     return
   }
 
@@ -95,13 +118,13 @@ test "the tool sees the same through argument files" (
   }
 
   for invocation in planned {
-    expect length_of(invocation.arguments) <= max_length
+    expect is_within(limit, invocation.arguments)
     expect invocation.operands.from == seen.size
-    seen.append(model.parse(dialect, expand(invocation.arguments, syntax, saved)))
+    seen.append(case.parse(expand(invocation.arguments, syntax, saved)).seen)
     expect invocation.operands.to == seen.size
   }
 
-  expect seen == case.expected
+  expect seen == case.expected.seen
 }
 
 fn expand(arguments: [Text], syntax: FileSyntax, saved: Map<Text, Text>) -> List<Text> {

@@ -1,7 +1,7 @@
 // An imaginary tool with an option of every scope, and a parser that reads its arguments as the
 // tool would. The parser is written by hand for these switches, and uses nothing of the package's.
 
-import arglist { Job, Operand, Option, Setting, Tool, Word }
+import arglist { FileSupport, Job, Operand, Option, Setting, Tool, Word }
 
 // The tools differ in how they take operands. `posix` only has options for a whole invocation, and
 // stops looking for them at its first operand.
@@ -25,9 +25,9 @@ const late_options = [
   Option { name: "-l", takes: :list, spelling: :joined, scope: :after_operands },
 ]
 
-pub fn tool_for(dialect: Dialect) -> Tool {
+fn tool_for(dialect: Dialect, argument_files: FileSupport?) -> Tool {
   most = posix_options[..] + inner_options[..]
-  tool = Tool { command: ["tool"], options: late_options[..] + most }
+  tool = Tool { command: ["tool"], options: late_options[..] + most, argument_files }
   match dialect {
     :plain => tool
     :posix => Tool { ..tool, options: posix_options[..], operands: :after_marker("--") }
@@ -42,17 +42,47 @@ pub type InForce = Map<Text, List<Text>>
 
 pub data Seen { operand: Text, in_force: InForce }
 
-// Returns the operands that the tool would see. It panics at an argument that the tool would
-// reject, and at a switch that changes nothing.
-pub fn parse(dialect: Dialect, arguments: [Text]) -> List<Seen> {
-  var seen = List<Seen>(), state = InForce(), whole = InForce(), options_ended = false, at = 1
+// What the tool makes of an invocation. The job's own operands are between the fixed ones.
+pub data Parsed { leading: List<Text>, seen: List<Seen>, trailing: List<Text> }
+
+// Any operand, and how it was passed.
+data Found { seen: Seen, is_introduced: Bool, follows_library: Bool }
+
+// Returns the operands that the tool would see, once its argument files have been read. It panics
+// at an argument that the tool would reject, and at a switch that changes nothing.
+pub fn Case.parse(self, arguments: [Text]) -> Parsed {
+  if arguments[0] != "tool" { panic("{arguments[0]} is run") }
+  if @tool.argument_files is not none and arguments.any(argument => argument.starts_with("@")) {
+    panic("one of {arguments} is read as a file")
+  }
+
+  found = find_operands(@dialect, arguments)
+  from = @job.leading.size
+  to = found.size - @job.trailing.size
+  for at, one in found {
+    is_fixed = at < from or at >= to
+    if one.is_introduced != (@dialect is :introduced and not is_fixed) {
+      panic("{one.seen.operand} has the wrong role")
+    }
+
+    if one.follows_library and at < to { panic("{one.seen.operand} follows a library") }
+  }
+
+  Parsed {
+    leading: found[..from].map(one => one.seen.operand),
+    seen: found[from..to].map(one => one.seen),
+    trailing: found[to..].map(one => one.seen.operand),
+  }
+}
+
+fn find_operands(dialect: Dialect, arguments: [Text]) -> List<Found> {
+  var found = List<Found>(), state = InForce(), whole = InForce(), options_ended = false, at = 1
   while at < arguments.size {
     argument = arguments[at]
     at += 1
 
-    var operand: Text? = none
+    var operand: Text? = none, is_introduced = false
     if options_ended or argument == "-" or not argument.starts_with("-") {
-      if dialect is :introduced { panic("{argument} isn't introduced") }
       operand = argument
     } else if argument == "--" and dialect is :posix | :late_marker {
       options_ended = true
@@ -62,7 +92,10 @@ pub fn parse(dialect: Dialect, arguments: [Text]) -> List<Seen> {
       value = arguments[at]
       at += 1
       match argument {
-        "-i" => operand = value
+        "-i" => {
+          operand = value
+          is_introduced = true
+        }
         "-I" => whole.get_or_insert("-I", []).push(value)
         "-k" => state.get_or_insert("-k", []).push(value)
         "-x" if value == "none" => reset(edit state, "-x")
@@ -86,19 +119,19 @@ pub fn parse(dialect: Dialect, arguments: [Text]) -> List<Seen> {
     }
 
     if operand is some(text) {
-      if whole.has("-l") { panic("{text} follows a library") }
-      seen.push(Seen { operand: text, in_force: state })
+      seen = Seen { operand: text, in_force: state }
+      found.push(Found { seen, is_introduced, follows_library: whole.has("-l") })
       _ = state.swap_remove("-n")
       if dialect is :posix { options_ended = true }
     }
   }
 
   if state.has("-w") or state.has("-n") { panic("a switch is left open") }
-  for edit one in seen {
-    for option, given in whole { one.in_force[option] = given }
+  for edit one in found {
+    for option, given in whole { one.seen.in_force[option] = given }
   }
 
-  seen
+  found
 }
 
 fn set(edit state: InForce, option: Str, value: Str) {
@@ -111,29 +144,41 @@ fn reset(edit state: InForce, option: Str) {
 }
 
 // Generated jobs draw from few values, so that neighbors often agree.
-const names: List<Text> = ["a", "bb", "-x", "--", "-", "", "-W", "two words", "é\"\\'#"]
+const names: List<Text> = ["a", "bb", "-x", "--", "-", "", "-W", "two words", "é\"\\'#", "@a"]
 const values: List<Text> = ["p", "-q", "--"]
 
-pub type NameIndex = Int where 0 <= it < 9
+pub type NameIndex = Int where 0 <= it < 10
 pub type OptionIndex = Int where 0 <= it < 9
 pub type ValueIndex = Int where 0 <= it < 3
 
 // A list takes as many of the values as `count` says. With none of them, any option is off.
 pub data Wish { option: OptionIndex, first: ValueIndex, count: ValueIndex }
 
+pub data Name { index: NameIndex, is_path: Bool }
+
 // With `keeps_wishes`, the operand has the last one's wishes, apart from its own first.
-pub data Sample { name: NameIndex, is_path: Bool, wishes: List<Wish>, keeps_wishes: Bool }
+pub data Sample { name: Name, wishes: List<Wish>, keeps_wishes: Bool }
 
-// A job, and what the tool should see of each operand.
-pub data Case { job: Job, expected: List<Seen> }
+// What a job is generated from.
+pub data Draw {
+  dialect: Dialect,
+  wishes: List<Wish>,
+  samples: List<Sample>,
+  leading: List<Name>?,
+  trailing: List<Name>?,
+}
 
-pub fn case_for(dialect: Dialect, job_wishes: [Wish], samples: [Sample]) -> Case {
-  options = tool_for(dialect).options
+// A job, and what the tool should see if it had all of it in one invocation.
+pub data Case { dialect: Dialect, tool: Tool, job: Job, expected: Parsed }
+
+pub fn case_for(draw: Draw, argument_files: FileSupport?) -> Case {
+  dialect = draw.dialect
+  tool = tool_for(dialect, argument_files)
   var job_state = InForce()
-  job_settings = grant(options, job_wishes.first_items(2), edit job_state)
+  job_settings = grant(tool.options, draw.wishes.first_items(2), edit job_state)
 
-  var operands = List<Operand>(), expected = List<Seen>(), wishes = List<Wish>()
-  for sample in samples {
+  var operands = List<Operand>(), seen = List<Seen>(), wishes = List<Wish>()
+  for sample in draw.samples {
     wishes = if sample.keeps_wishes {
       sample.wishes.first_items(1) + wishes
     } else {
@@ -141,20 +186,56 @@ pub fn case_for(dialect: Dialect, job_wishes: [Wish], samples: [Sample]) -> Case
     }
 
     var in_force = copy job_state
-    settings = grant(options, wishes, edit in_force)
-
-    // The plain tool has no way to take a literal that looks like an option.
-    name = names[sample.name]
-    looks_like_option = name.starts_with("-") and name != "-"
-    is_path = sample.is_path or (dialect is :plain and looks_like_option)
-    gets_prefix =
-      is_path and (name == "-" or (looks_like_option and dialect is :plain | :late_marker))
-    word: Word = if is_path { :path(name) } else { :literal(name) }
+    settings = grant(tool.options, wishes, edit in_force)
+    (word, operand) = word_for(sample.name, dialect, argument_files is not none)
     operands.push(Operand { word, settings })
-    expected.push(Seen { operand: if gets_prefix { "./{name}" } else { name }, in_force })
+    seen.push(Seen { operand, in_force })
   }
 
-  Case { job: Job { settings: job_settings, operands }, expected }
+  // A fixed operand is never introduced, and can't use a marker that comes late.
+  for_fixed = if dialect is :introduced | :late_marker { Dialect.plain } else { dialect }
+  leading = fixed_words(draw.leading else [], for_fixed, argument_files is not none)
+  trailing = fixed_words(draw.trailing else [], for_fixed, argument_files is not none)
+  job = Job {
+    settings: job_settings,
+    leading: leading.map(pair => pair.0),
+    operands,
+    trailing: trailing.map(pair => pair.0),
+  }
+
+  expected = Parsed {
+    leading: leading.map(pair => pair.1),
+    seen,
+    trailing: trailing.map(pair => pair.1),
+  }
+
+  Case { dialect, tool, job, expected }
+}
+
+fn fixed_words(drawn: [Name], dialect: Dialect, reads_files: Bool) -> List<(Word, Text)> {
+  drawn.first_items(2).map(name => word_for(name, dialect, reads_files))
+}
+
+// Returns an operand's word, and what the tool should see of it.
+fn word_for(name: Name, dialect: Dialect, reads_files: Bool) -> (Word, Text) {
+  text = names[name.index]
+  looks_like_option = text.starts_with("-") and text != "-"
+
+  // Only a value that's attached to its switch is never read as an argument file.
+  names_file = reads_files and text.starts_with("@") and dialect is not :escaped
+
+  // There's no way to pass these as literals.
+  is_path = name.is_path or names_file or (dialect is :plain and looks_like_option)
+  if not is_path { return (:literal(text), text) }
+
+  gets_prefix =
+    text == "-" or names_file or (looks_like_option and dialect is :plain | :late_marker)
+  (:path(text), if gets_prefix { "./{text}" } else { text })
+}
+
+// What the tool should see of an invocation for the operands in `from..to`.
+pub fn Case.expected_in(self, from: Size, to: Size) -> Parsed {
+  Parsed { ..@expected, seen: @expected.seen[from..to] }
 }
 
 // Returns the settings for `wishes`, and records in `state` what they ask for.
