@@ -90,52 +90,136 @@ test "the tool sees each operand with its settings, in as few invocations as can
   }
 }
 
-// Any one operand fits in a file of this size, with all of its switches.
-type MaxBytes = Int where 150 <= it <= 250
+// The smaller files don't have room for every operand's switches.
+type MaxBytes = Int where 30 <= it <= 250
 
-test "the tool sees the same through argument files" (
-  draw: Draw,
-  max_length: MaxLength,
-  syntax: FileSyntax,
-  max_bytes: MaxBytes?,
-) {
-  case = model.case_for(
-    Draw { ..draw, leading: none, trailing: none },
-    FileSupport { syntax, max_bytes },
-  )
-  limit = Limit.bytes(max_length)
-  planned = arglist.plan(case.tool, Job { ..case.job, file_stem: "a b" }, limit) catch refusal {
-    // An empty operand has to be on a command line, where its switches may leave it no room.
-    expect syntax is :lines and refusal is :too_long(at) and case.expected.seen[at].operand == ""
+const stem = "a b"
+
+// The bytes that arguments take in a file. It only knows the characters in the model's names.
+fn size_in_file(syntax: FileSyntax, arguments: [Text]) -> Int? {
+  if syntax is :lines and arguments.any(argument => argument.is_empty()) { return none }
+  arguments.sum(argument => {
+    has_quotes = argument.is_empty() or argument.bytes.any(byte => byte is ' ' | '@' | '"')
+    added = match syntax {
+      _ if not has_quotes => 0
+      :lines => 0
+      :windows => 2 + argument.count(`"`)
+      :gnu | :java => 2 + argument.count(`"`) + argument.count(`\`)
+    }
+
+    argument.size + added + 1
+  })
+}
+
+// The fewest files that hold the operands in `from..to` as NOTES.md says, or none if none can.
+fn fewest_files(case: Case, support: FileSupport, from: Size, to: Size) -> Int? {
+  var fewest: List<Int?> = [0]
+  for last in from..to {
+    // Each file keeps room for what would follow if the invocation ended with it.
+    arguments = try alone(case, from, last + 1)
+    starts = [1] + case.operand_ends(arguments)
+    var counts = List<Int>()
+    for first, before in fewest {
+      count = before else continue
+      size = size_in_file(support.syntax, arguments[starts[first]..]) else continue
+      if size <= (support.max_bytes else size) { counts.push(count + 1) }
+    }
+
+    fewest.push(counts.min())
+  }
+
+  fewest[to - from]
+}
+
+// Whether one invocation can have the operands in `from..to`, after others with `file_count` files.
+fn fits_somehow(case: Case, limit: Limit, from: Size, to: Size, file_count: Int) -> Bool {
+  if fits_on_a_line(case, limit, from, to) { return true }
+  support = case.tool.argument_files else return false
+  count = fewest_files(case, support, from, to) else return false
+  is_within(limit, ["tool"] + List.filled_by(count, at => "@{stem}.{file_count + at + 1}.args"))
+}
+
+// Checks what the tool would read from an invocation, and which operands are in each of its files.
+fn check_contents(case: Case, syntax: FileSyntax, invocation: Invocation) {
+  span = invocation.operands
+  if invocation.files.is_empty() {
+    expect case.parse(invocation.arguments) == case.expected_in(span.from, span.to)
     return
   }
 
-  var seen = List<model.Seen>(), saved = Map<Text, Text>()
-  for file in planned.flat_map(invocation => invocation.files) {
-    expect not saved.has(file.path)
-    if max_bytes is some(most) { expect file.contents.size <= most }
-    saved[file.path] = file.contents
-  }
+  expect invocation.arguments == ["tool"] + invocation.files.map(file => "@{file.path}")
+  parts = invocation.files.map(file => readers.split_file(syntax, file.contents))
+  arguments = ["tool"] + parts.flat_map(part => part)
+  expect case.parse(arguments) == case.expected_in(span.from, span.to)
 
-  for invocation in planned {
-    expect is_within(limit, invocation.arguments)
-    expect invocation.operands.from == seen.size
-    seen.append(case.parse(expand(invocation.arguments, syntax, saved)).seen)
-    expect invocation.operands.to == seen.size
+  ends = case.operand_ends(arguments)
+  var start = 1
+  for at, file in invocation.files {
+    end = start + parts[at].size
+    expect file.operands.from == span.from + ends.count(one => one <= start)
+    expect file.operands.to == span.from + ends.count(one => one <= end)
+    expect ends.has(end) or end == arguments.size
+    start = end
   }
-
-  expect seen == case.expected.seen
 }
 
-fn expand(arguments: [Text], syntax: FileSyntax, saved: Map<Text, Text>) -> List<Text> {
-  var expanded = List<Text>()
-  for argument in arguments {
-    if argument.strip_prefix("@") is some(path) {
-      expanded.append(readers.split_file(syntax, saved.get(path) else panic("{path} wasn't saved")))
-    } else {
-      expanded.push(argument)
-    }
+test "the tool sees the same through argument files, which are only used where they help" (
+  draw: Draw,
+  room: Room,
+  syntax: FileSyntax,
+  max_bytes: MaxBytes?,
+) {
+  support = FileSupport { syntax, max_bytes }
+  case = model.case_for(draw, support)
+  job = Job { ..case.job, file_stem: stem }
+  limit = room.limit()
+  planned = arglist.plan(case.tool, job, limit) catch refusal {
+    :too_long(at) = refusal else panic("{refusal}")
+    earlier = arglist.plan(case.tool, Job { ..job, operands: job.operands[..at] }, limit)
+    expect not fits_somehow(case, limit, at, at + 1, earlier.sum(one => one.files.size))
+    return
   }
 
-  expanded
+  var from = 0, file_count = 0
+  for invocation in planned {
+    to = invocation.operands.to
+    expect invocation.operands.from == from and is_within(limit, invocation.arguments)
+    check_contents(case, syntax, invocation)
+
+    expect invocation.files.is_empty() == fits_on_a_line(case, limit, from, to)
+    expect invocation.files.is_empty()
+      or invocation.files.size == fewest_files(case, support, from, to)
+    expect to == job.operands.size or not fits_somehow(case, limit, from, to + 1, file_count)
+    for file in invocation.files {
+      file_count += 1
+      expect file.path == "{stem}.{file_count}.args"
+      expect file.contents.size <= (max_bytes else file.contents.size)
+    }
+
+    from = to
+  }
+
+  expect from == job.operands.size
+  if fewest_invocations(case, limit) is some(fewest) { expect planned.size <= fewest }
+}
+
+test "an indivisible job is accepted just when it fits, with files or without" (
+  draw: Draw,
+  room: Room,
+  syntax: FileSyntax,
+  max_bytes: MaxBytes?,
+) {
+  case = model.case_for(draw, FileSupport { syntax, max_bytes })
+  job = Job { ..case.job, is_indivisible: true, file_stem: stem }
+  limit = room.limit()
+  if job.operands.is_empty() { return }
+  if not fits_somehow(case, limit, 0, job.operands.size, 0) {
+    expect arglist.plan(case.tool, job, limit) fails :too_long(0) | :needs_split(_, _)
+    return
+  }
+
+  [invocation] = arglist.plan(case.tool, job, limit) else panic("it was split")
+  expect invocation.operands == Span { from: 0, to: job.operands.size }
+  expect is_within(limit, invocation.arguments)
+  check_contents(case, syntax, invocation)
 }

@@ -45,8 +45,8 @@ pub data Seen { operand: Text, in_force: InForce }
 // What the tool makes of an invocation. The job's own operands are between the fixed ones.
 pub data Parsed { leading: List<Text>, seen: List<Seen>, trailing: List<Text> }
 
-// Any operand, and how it was passed.
-data Found { seen: Seen, is_introduced: Bool, follows_library: Bool }
+// Any operand, and how it was passed. `end` is the index of the argument after it.
+data Found { seen: Seen, end: Size, is_introduced: Bool, follows_library: Bool }
 
 // Returns the operands that the tool would see, once its argument files have been read. It panics
 // at an argument that the tool would reject, and at a switch that changes nothing.
@@ -73,6 +73,12 @@ pub fn Case.parse(self, arguments: [Text]) -> Parsed {
     seen: found[from..to].map(one => one.seen),
     trailing: found[to..].map(one => one.seen.operand),
   }
+}
+
+// For each of the job's own operands, the index of the argument after it.
+pub fn Case.operand_ends(self, arguments: [Text]) -> List<Size> {
+  found = find_operands(@dialect, arguments)
+  found[@job.leading.size..found.size - @job.trailing.size].map(one => one.end)
 }
 
 fn find_operands(dialect: Dialect, arguments: [Text]) -> List<Found> {
@@ -120,7 +126,7 @@ fn find_operands(dialect: Dialect, arguments: [Text]) -> List<Found> {
 
     if operand is some(text) {
       seen = Seen { operand: text, in_force: state }
-      found.push(Found { seen, is_introduced, follows_library: whole.has("-l") })
+      found.push(Found { seen, end: at, is_introduced, follows_library: whole.has("-l") })
       _ = state.swap_remove("-n")
       if dialect is :posix { options_ended = true }
     }
