@@ -7,6 +7,7 @@ import ./operands { Spelled }
 import ./options { Scope }
 import ./refusals { Obstacle, Refusal }
 import ./settings { SpelledSetting }
+import ./spellings
 import ./tools { Tool }
 
 // A job that has been checked against its tool. An entry holds only its operand's own settings, so
@@ -17,7 +18,13 @@ pub type Layout {
   leading: List<Text>,
   entries: List<Entry>,
   trailing: List<Text>,
+  pub readonly job: ProofOnly<Job>,
 }
+  claim @tool.is_coherent()
+  claim settings.are_spelled(@tool, @job.settings, @job_settings)
+  claim @entries.size == @job.operands.size and every at, entry in @entries {
+    settings.are_spelled(@tool, @job.operands[at].settings, entry.settings)
+  }
 
 type Entry {
   operand: Spelled,
@@ -28,7 +35,7 @@ type Entry {
 
 pub fn Layout.new(tool: Tool, job: Job) -> Layout fails Refusal {
   claim if succeeds {
-    result.operand_count() == job.operands.size and result.tool == tool
+    result.operand_count() == job.operands.size and result.tool == tool and result.job == job
   }
 
   tool.check()
@@ -47,13 +54,15 @@ pub fn Layout.new(tool: Tool, job: Job) -> Layout fails Refusal {
     entries.push(entry)
   }
 
-  Layout { tool, job_settings, leading, entries, trailing }
+  Layout { tool, job_settings, leading, entries, trailing, job: proof_only(job) }
 }
 
 pub fn Layout.operand_count(self) -> Size { @entries.size }
 
 // What follows the command in an invocation that starts at operand `from`.
 pub fn Layout.opening(self, from: Size) -> List<Text> {
+  proved require from < @operand_count()
+
   var arguments = @settings_in(:invocation, from)
   if @tool.has_early_marker() and @tool.marker() is some(marker) { arguments.push(marker) }
   arguments + @leading
@@ -99,6 +108,8 @@ pub fn Layout.step(self, from: Size, at: Size) -> List<Text> fails Obstacle {
 
 // The resets that have to follow operand `last`, if it's the last in its invocation.
 pub fn Layout.closing(self, last: Size) -> List<Text> {
+  proved require last < @operand_count()
+
   var arguments = List<Text>()
   for index, option in @tool.options {
     if option.scope is :bracketed(reset) and not @wanted(last, index).is_empty() {
@@ -111,10 +122,14 @@ pub fn Layout.closing(self, last: Size) -> List<Text> {
 
 // What follows the closing in an invocation that starts at operand `from`.
 pub fn Layout.ending(self, from: Size) -> List<Text> {
+  proved require from < @operand_count()
+
   @settings_in(:after_operands, from) + @trailing
 }
 
 fn Layout.settings_in(self, scope: Scope, at: Size) -> List<Text> {
+  proved require at < @operand_count()
+
   var arguments = List<Text>()
   for index, option in @tool.options {
     if option.scope == scope { arguments.extend(@wanted(at, index)) }
@@ -125,10 +140,18 @@ fn Layout.settings_in(self, scope: Scope, at: Size) -> List<Text> {
 
 // The setting of an option that operand `at` needs.
 fn Layout.wanted(self, at: Size, option: Size) -> [Text] {
+  proved require at < @operand_count() and option < @tool.options.size
+
+  spec described = @tool.options[option]
+  spec values = spellings.asked(@job, at, described)
+
+  claim spellings.suit(described, values) and result == spellings.switches(described, values)
+
   lookup(@entries[at].settings, option) else lookup(@job_settings, option) else []
 }
 
 fn Layout.differ(self, one: Size, other: Size, option: Size) -> Bool {
+  proved require one < @operand_count() and other < @operand_count() and option < @tool.options.size
   claim result == (@wanted(one, option) != @wanted(other, option))
 
   both_use_the_jobs = lookup(@entries[one].settings, option) is none

@@ -136,6 +136,8 @@ fn fill_files(layout: Layout, limit: Limit, from: Size, stem: Str, file_count: I
 // The step for operand `at`, and the closing that would follow it.
 fn step_as_text(layout: Layout, syntax: FileSyntax, from: Size, at: Size) -> (Text, Text)
     fails Obstacle {
+  proved require from <= at < layout.operand_count()
+
   step = quoting.file_text(syntax, layout.step(from, at)) else fail Obstacle.file_syntax
   closing = quoting.file_text(syntax, layout.closing(at)) else fail Obstacle.file_syntax
   (step, closing)

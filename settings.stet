@@ -2,6 +2,7 @@
 
 import ./options { Option }
 import ./refusals { Refusal, SettingProblem }
+import ./spellings
 import ./tools { Tool }
 
 pub data Setting { option: Text, value: Value }
@@ -29,11 +30,26 @@ pub fn Setting.list(option: Str, take texts: List<Text>) -> Setting {
 // default. So there are none for the default itself.
 internal data SpelledSetting { option: Size, arguments: List<Text> }
 
+// Each of `spelled` is the setting in the same place, for the option that it names.
+internal spec fn are_spelled(tool: Tool, settings: [Setting], spelled: [SpelledSetting]) -> Bool {
+  spelled.size == settings.size and every at, one in spelled {
+    values = spellings.values_of(settings[at].value)
+    tool.options.get(one.option) is some(option)
+      and option.name == settings[at].option
+      and spellings.suit(option, values)
+      and one.arguments == spellings.switches(option, values)
+  }
+}
+
 // `operand` is the one that has these settings, or none for the job's own.
 internal fn spell_all(tool: Tool, settings: [Setting], operand: Size?) -> List<SpelledSetting>
     fails Refusal {
+  claim if succeeds { are_spelled(tool, settings, result) }
+
   var spelled = List<SpelledSetting>()
-  for setting in settings {
+  for at, setting in settings {
+    invariant are_spelled(tool, settings[..at], spelled)
+
     option = tool.options.find_where(option => option.name == setting.option)
       else fail Refusal.bad_setting(operand, setting.option, :unknown_option)
     if spelled.any(earlier => earlier.option == option) {
@@ -51,6 +67,12 @@ internal fn spell_all(tool: Tool, settings: [Setting], operand: Size?) -> List<S
 }
 
 fn spell(tool: Tool, option: Option, value: Value) -> List<Text> fails SettingProblem {
+  spec values = spellings.values_of(value)
+
+  claim if succeeds {
+    spellings.suit(option, values) and result == spellings.switches(option, values)
+  }
+
   match (option.takes, value) {
     (_, :off) => []
     (:nothing, :on) => [option.name]

@@ -3,6 +3,7 @@
 import ./options { Option, Spelling }
 import ./quoting { FileSyntax }
 import ./refusals { Refusal }
+import ./spellings
 
 pub data Tool {
   // The program, and any words that begin every invocation, as in `["git", "add"]`.
@@ -68,6 +69,7 @@ internal fn Tool.arrives_intact(self, argument: Str) -> Bool {
 // Returns the arguments that give `value` to the option `name`, or none if the tool would misread
 // them.
 internal fn Tool.spell_value(self, name: Str, spelling: Spelling, value: Str) -> List<Text>? {
+  claim if result is some(words) { words == spellings.with_value(name, spelling, value) }
   claim if result is some(words) {
     every word in words { @arrives_intact(word) }
   }
@@ -96,8 +98,19 @@ fn Tool.spells_another_switch(self, argument: Str, meant: Str) -> Bool {
   }
 }
 
+// What the proofs need of a description.
+internal spec fn Tool.is_coherent(self) -> Bool {
+  every at, option in @options {
+    (every earlier in 0..at { @options[earlier].name != option.name })
+      and (if option.scope is :sticky(reset) | :bracketed(reset) { not reset.is_empty() })
+      and if @operands is :after_marker(_) { option.scope is not :after_operands | :bracketed(_) }
+  }
+}
+
 // Refuses a description under which the rules couldn't be kept.
 internal fn Tool.check(self) fails Refusal {
+  claim if succeeds { @is_coherent() }
+
   if @command.is_empty() or @command[0].is_empty() { fail Refusal.bad_tool("", :no_program) }
   for word in @command {
     if word.has(0) { fail Refusal.bad_tool(word, :would_be_misread) }
@@ -107,7 +120,9 @@ internal fn Tool.check(self) fails Refusal {
     fail Refusal.bad_tool(files.prefix, :would_be_misread)
   }
 
-  for option in @options {
+  for at, option in @options {
+    invariant every earlier in @options[..at] { earlier.reset() is not some([]) }
+
     reset = option.reset() else continue
     if reset.is_empty() { fail Refusal.bad_tool(option.name, :empty_reset) }
     if reset.first_where(word => not @arrives_intact(word)) is some(word) {
@@ -119,8 +134,14 @@ internal fn Tool.check(self) fails Refusal {
     }
   }
 
+  switches = @switches()
   var seen = Set<Text>()
-  for switch in @switches() {
+  for at, switch in switches {
+    invariant every earlier in 0..at { seen.has(switches[earlier]) }
+    invariant every one in 0..at {
+      every other in 0..one { switches[other] != switches[one] }
+    }
+
     if seen.has(switch) { fail Refusal.bad_tool(switch, :used_twice) }
     seen.add(switch)
 
@@ -146,6 +167,8 @@ internal fn Tool.check(self) fails Refusal {
 }
 
 fn Tool.switches(self) -> List<Text> {
+  claim result.size >= @options.size and every at, option in @options { result[at] == option.name }
+
   var switches = @options.map(option => option.name)
   for option in @options { switches.append(@reset_switches(option)) }
 

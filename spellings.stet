@@ -1,0 +1,60 @@
+// What a job asks for, and what it means for arguments to spell that. Only claims use this, and it
+// shares no code with what they judge.
+
+import ./jobs { Job }
+import ./options { Option, Spelling }
+import ./settings { Setting, Value }
+
+// The values that an option has, as text. It has none at its default, and a flag that's on has one
+// that's empty.
+pub type Values = List<List<u8>>
+
+pub spec fn values_of(value: Value) -> Values {
+  match value {
+    :off => []
+    :on => [""]
+    :text(text) => [text]
+    :integer(number) => [signed_decimal(number)]
+    :list(texts) => texts
+  }
+}
+
+// What the job asks of an option for operand `at`, whose own settings come first.
+pub spec fn asked(job: Job, at: Int, option: Option) -> Values {
+  operand = job.operands.get(at) else return []
+  given(operand.settings, option) else given(job.settings, option) else []
+}
+
+pub spec fn given(settings: [Setting], option: Option) -> Values? {
+  at = try settings.find_where(setting => setting.option == option.name)
+  values_of(settings[at].value)
+}
+
+// Only a list has several values, and a flag has no text.
+pub spec fn suit(option: Option, values: Values) -> Bool {
+  match option.takes {
+    :list => true
+    :nothing => values.is_empty() or values == [""]
+    :text | :integer(_, _) | :one_of(_) => values.size <= 1
+  }
+}
+
+// The arguments that give `value` to the switch `name`.
+pub spec fn with_value(name: [u8], spelling: Spelling, value: [u8]) -> [[u8]] {
+  match spelling {
+    :separate => [name, value]
+    :joined => [name + value]
+    :equals => [name + "=" + value]
+  }
+}
+
+// The arguments that give an option these values.
+pub spec fn switches(option: Option, values: Values) -> [[u8]] {
+  values.flat_map(value => {
+    if option.takes is :nothing {
+      [option.name]
+    } else {
+      with_value(option.name, option.spelling, value)
+    }
+  })
+}
