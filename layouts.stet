@@ -2,7 +2,7 @@
 // opening, a step for each operand, a closing and an ending.
 
 import ./changes
-import ./jobs { Job }
+import ./jobs { Job, Operand }
 import ./operands { Spelled }
 import ./options { Scope }
 import ./refusals { Obstacle, Refusal }
@@ -15,22 +15,29 @@ import ./tools { Tool }
 pub type Layout {
   pub readonly tool: Tool,
   job_settings: List<SpelledSetting>,
-  leading: List<Text>,
+  leading: List<Spelled>,
   entries: List<Entry>,
-  trailing: List<Text>,
+  trailing: List<Spelled>,
   pub readonly job: ProofOnly<Job>,
 }
   claim @tool.is_coherent()
   claim settings.are_spelled(@tool, @job.settings, @job_settings)
-  claim @entries.size == @job.operands.size and every at, entry in @entries {
-    settings.are_spelled(@tool, @job.operands[at].settings, entry.settings)
-  }
+  claim operands.pass_fixed(@tool, @leading, @job.leading)
+  claim operands.pass_fixed(@tool, @trailing, @job.trailing)
+  claim @entries.size == @job.operands.size
+    and every at, entry in @entries { entry.stands_for(@tool, @job.operands[at]) }
 
 type Entry {
   operand: Spelled,
   settings: List<SpelledSetting>,
   // The last of the operands before this one that needs the marker.
   last_marked: Size?,
+}
+
+spec fn Entry.stands_for(self, tool: Tool, operand: Operand) -> Bool {
+  @operand.passes(tool, operand.word)
+    and (if tool.operands is :introduced_by(_, _) { @operand is :as_value(_) })
+    and settings.are_spelled(tool, operand.settings, @settings)
 }
 
 pub fn Layout.new(tool: Tool, job: Job) -> Layout fails Refusal {
@@ -65,7 +72,7 @@ pub fn Layout.opening(self, from: Size) -> List<Text> {
 
   var arguments = @settings_in(:invocation, from)
   if @tool.has_early_marker() and @tool.marker() is some(marker) { arguments.push(marker) }
-  arguments + @leading
+  arguments + all_arguments(@leading)
 }
 
 // The arguments that add operand `at` to an invocation that has those in `from..at`.
@@ -124,8 +131,10 @@ pub fn Layout.closing(self, last: Size) -> List<Text> {
 pub fn Layout.ending(self, from: Size) -> List<Text> {
   proved require from < @operand_count()
 
-  @settings_in(:after_operands, from) + @trailing
+  @settings_in(:after_operands, from) + all_arguments(@trailing)
 }
+
+fn all_arguments(fixed: [Spelled]) -> List<Text> { fixed.flat_map(one => one.arguments()) }
 
 fn Layout.settings_in(self, scope: Scope, at: Size) -> List<Text> {
   proved require at < @operand_count()

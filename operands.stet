@@ -2,6 +2,7 @@
 
 import ./jobs { Word }
 import ./refusals { Refusal }
+import ./spellings
 import ./tools { Tool }
 
 pub type Spelled =
@@ -16,6 +17,36 @@ pub fn Spelled.arguments(self) -> List<Text> {
   match self {
     :bare(text) | :after_marker(text) => [text]
     :as_value(arguments) => arguments
+  }
+}
+
+// The operand that the tool would find in the arguments.
+pub spec fn Spelled.text(self, tool: Tool) -> [u8] {
+  match self {
+    :bare(text) | :after_marker(text) => text
+    :as_value(arguments) => {
+      (:escaped_by(name, spelling) | :introduced_by(name, spelling)) = tool.operands else return ""
+      last = arguments.last() else return ""
+      skipped = match spelling {
+        :separate => 0
+        :joined => name.size
+        :equals => name.size + 1
+      }
+
+      last[min(skipped, last.size)..]
+    }
+  }
+}
+
+// The arguments are a safe way to write `word`, in the place that their case allows.
+pub spec fn Spelled.passes(self, tool: Tool, word: Word) -> Bool {
+  spellings.names(tool, @text(tool), word) and match self {
+    :bare(text) => spellings.is_intact(tool, text) and not spellings.looks_like_option(tool, text)
+    :after_marker(text) => spellings.is_intact(tool, text) and tool.operands is :after_marker(_)
+    :as_value(arguments) => tool.operands is :escaped_by(name, spelling)
+        | :introduced_by(name, spelling)
+      and arguments == spellings.with_value(name, spelling, @text(tool))
+      and every argument in arguments { spellings.is_intact(tool, argument) }
   }
 }
 
@@ -43,6 +74,19 @@ pub fn spell(tool: Tool, word: Word) -> Spelled? {
     }
   }
 
+  // An option's value is the caller's own text too.
+  claim if result is some(spelled) { spelled.passes(tool, word) }
+  claim if tool.operands is :introduced_by(_, _) { result is none | some(:as_value(_)) }
+
+  // An operand that needs no protection is passed as it is.
+  claim if word is :path(text) | :literal(text)
+      and text != "-"
+      and spellings.is_intact(tool, text)
+      and not spellings.looks_like_option(tool, text)
+      and tool.operands is not :introduced_by(_, _) {
+    result == :bare(text)
+  }
+
   match word {
     :literal(text) => spell_text(tool, text)
     :path(path) => {
@@ -57,8 +101,19 @@ pub fn spell(tool: Tool, word: Word) -> Spelled? {
   }
 }
 
-// Returns the arguments for a job's leading or trailing operands.
-pub fn spell_fixed(tool: Tool, words: [Word]) -> List<Text> fails Refusal {
+// Each of `spelled` passes the fixed operand in the same place.
+pub spec fn pass_fixed(tool: Tool, spelled: [Spelled], words: [Word]) -> Bool {
+  spelled.size == words.size and every at, one in spelled {
+    one.passes(tool, words[at])
+      and (if one is :after_marker(_) { tool.has_early_marker() })
+      and if one is :as_value(_) { tool.operands is :escaped_by(_, _) }
+  }
+}
+
+// Spells a job's leading or trailing operands.
+pub fn spell_fixed(tool: Tool, words: [Word]) -> List<Spelled> fails Refusal {
+  claim if succeeds { pass_fixed(tool, result, words) }
+
   // They have another role than the operands that an option introduces, as ffmpeg's output does.
   // And they can't count on a marker that only some invocations have.
   style = match tool.operands {
@@ -68,9 +123,8 @@ pub fn spell_fixed(tool: Tool, words: [Word]) -> List<Text> fails Refusal {
   }
 
   restricted_tool = Tool { ..tool, operands: style }
-  words.flat_map(word => {
-    spelled = spell(restricted_tool, word) else fail Refusal.unsafe_fixed_operand(word.contents())
-    spelled.arguments()
+  words.map(word => {
+    spell(restricted_tool, word) else fail Refusal.unsafe_fixed_operand(word.contents())
   })
 }
 

@@ -1,9 +1,10 @@
 // What a job asks for, and what it means for arguments to spell that. Only claims use this, and it
 // shares no code with what they judge.
 
-import ./jobs { Job }
+import ./jobs { Job, Word }
 import ./options { Option, Spelling }
 import ./settings { Setting, Value }
+import ./tools { Tool }
 
 // The values that an option has, as text. It has none at its default, and a flag that's on has one
 // that's empty.
@@ -57,4 +58,28 @@ pub spec fn switches(option: Option, values: Values) -> [[u8]] {
       with_value(option.name, option.spelling, value)
     }
   })
+}
+
+// Whether `text` names the operand. That's the caller's own text, or a relative path with the
+// tool's prefix. A file is never named as standard input is.
+pub spec fn names(tool: Tool, text: [u8], word: Word) -> Bool {
+  match word {
+    :literal(own) => text == own
+    :path(_) if tool.dash_is_stream and text == "-" => false
+    :path(own) => {
+      is_relative = not own.is_empty() and own[0] is not '/' | '\\'
+      text == own or (is_relative and tool.path_prefix is some(prefix) and text == prefix + own)
+    }
+  }
+}
+
+pub spec fn looks_like_option(tool: Tool, argument: [u8]) -> Bool {
+  if tool.dash_is_stream and argument == "-" { return false }
+  any prefix in tool.option_prefixes { argument.starts_with(prefix) }
+}
+
+// It isn't cut short by a NUL, or read as the name of an argument file.
+pub spec fn is_intact(tool: Tool, argument: [u8]) -> Bool {
+  not argument.has(0)
+    and if tool.argument_files is some(files) { not argument.starts_with(files.prefix) }
 }
