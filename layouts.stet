@@ -1,14 +1,18 @@
 // The order of an invocation's arguments, whatever its length. They are the tool's command, an
 // opening, a step for each operand, a closing and an ending.
 
+part outlines
+
 import ./changes
 import ./jobs { Job, Operand }
 import ./operands { Spelled }
 import ./options { Scope }
+import ./pieces { Piece, arguments_of }
 import ./refusals { Obstacle, Refusal }
 import ./settings { SpelledSetting }
-import ./spellings
+import ./spellings { Values, asked }
 import ./tools { Tool }
+import ./transitions { all_changes, can_change }
 
 // A job that has been checked against its tool. An entry holds only its operand's own settings, so
 // that a long list in the job's isn't copied or compared for each operand.
@@ -26,6 +30,7 @@ pub type Layout {
   claim operands.pass_fixed(@tool, @trailing, @job.trailing)
   claim @entries.size == @job.operands.size
     and every at, entry in @entries { entry.stands_for(@tool, @job.operands[at]) }
+  claim every at, entry in @entries { is_last_marked(@entries, at, entry.last_marked) }
 
 type Entry {
   operand: Spelled,
@@ -40,6 +45,15 @@ spec fn Entry.stands_for(self, tool: Tool, operand: Operand) -> Bool {
     and settings.are_spelled(tool, operand.settings, @settings)
 }
 
+spec fn is_last_marked(entries: [Entry], end: Int, last: Size?) -> Bool {
+  require 0 <= end <= entries.size
+
+  (if last is some(at) { at < end and entries[at].operand is :after_marker(_) })
+    and every at in 0..end {
+      if entries[at].operand is :after_marker(_) { last is some(marked) and at <= marked }
+    }
+}
+
 pub fn Layout.new(tool: Tool, job: Job) -> Layout fails Refusal {
   claim if succeeds {
     result.operand_count() == job.operands.size and result.tool == tool and result.job == job
@@ -51,6 +65,9 @@ pub fn Layout.new(tool: Tool, job: Job) -> Layout fails Refusal {
   trailing = operands.spell_fixed(tool, job.trailing)
   var entries = List<Entry>(), last_marked: Size? = none
   for index, operand in job.operands {
+    invariant entries.size == index and is_last_marked(entries, index, last_marked)
+    invariant every at, entry in entries { is_last_marked(entries, at, entry.last_marked) }
+
     entry = Entry {
       operand: operands.spell(tool, operand.word) else fail Refusal.unsafe_operand(index),
       settings: settings.spell_all(tool, operand.settings, index),
@@ -69,18 +86,36 @@ pub fn Layout.operand_count(self) -> Size { @entries.size }
 // What follows the command in an invocation that starts at operand `from`.
 pub fn Layout.opening(self, from: Size) -> List<Text> {
   proved require from < @operand_count()
+  claim result == arguments_of(@tool, @opening_pieces(from))
 
   var arguments = @settings_in(:invocation, from)
   if @tool.has_early_marker() and @tool.marker() is some(marker) { arguments.push(marker) }
-  arguments + all_arguments(@leading)
+  arguments + @arguments_for(@leading)
 }
 
 // The arguments that add operand `at` to an invocation that has those in `from..at`.
 pub fn Layout.step(self, from: Size, at: Size) -> List<Text> fails Obstacle {
   require from <= at < @operand_count()
+  claim succeeds == @can_join(from, at)
+  claim if succeeds { result == arguments_of(@tool, @step_pieces(from, at)) }
 
+  spec before = @sticky_before(from, at)
+  spec after = @asked_sticky(at)
   var arguments = List<Text>()
   for index, option in @tool.options {
+    invariant arguments == arguments_of(@tool, transitions.changes(@tool, before, after, index))
+    invariant every done in 0..index {
+      one = @tool.options[done]
+      can_change(one, before[done], after[done])
+        and if at > from and one.scope is :invocation | :after_operands {
+          asked(@job, at - 1, one) == asked(@job, at, one)
+        }
+    }
+
+    proof if at > from {
+      transitions.compare_by_arguments(option, asked(@job, at - 1, option), asked(@job, at, option))
+    }
+
     match option.scope {
       :invocation | :after_operands => {
         if at > from and @differ(at - 1, at, index) { fail Obstacle.setting(option.name) }
@@ -102,6 +137,14 @@ pub fn Layout.step(self, from: Size, at: Size) -> List<Text> fails Obstacle {
   // These come last, so that nothing is between them and their operand.
   arguments.append(@settings_in(:next_operand, at))
 
+  proof transitions.changes_show(@tool, before, after, @tool.options.size)
+  proof transitions.changes_show(
+    @tool,
+    @defaults(),
+    @asked_in(:next_operand, at),
+    @tool.options.size,
+  )
+
   entry = @entries[at]
   if @tool.has_early_marker() or (entry.last_marked is some(marked) and marked >= from) {
     if not arguments.is_empty() { fail Obstacle.marker }
@@ -116,9 +159,13 @@ pub fn Layout.step(self, from: Size, at: Size) -> List<Text> fails Obstacle {
 // The resets that have to follow operand `last`, if it's the last in its invocation.
 pub fn Layout.closing(self, last: Size) -> List<Text> {
   proved require last < @operand_count()
+  claim result == arguments_of(@tool, @closing_pieces(last))
 
   var arguments = List<Text>()
   for index, option in @tool.options {
+    invariant arguments
+      == arguments_of(@tool, transitions.changes(@tool, @asked_bracketed(last), @defaults(), index))
+
     if option.scope is :bracketed(reset) and not @wanted(last, index).is_empty() {
       arguments.extend(reset)
     }
@@ -130,17 +177,27 @@ pub fn Layout.closing(self, last: Size) -> List<Text> {
 // What follows the closing in an invocation that starts at operand `from`.
 pub fn Layout.ending(self, from: Size) -> List<Text> {
   proved require from < @operand_count()
+  claim result == arguments_of(@tool, @ending_pieces(from))
 
-  @settings_in(:after_operands, from) + all_arguments(@trailing)
+  @settings_in(:after_operands, from) + @arguments_for(@trailing)
 }
 
-fn all_arguments(fixed: [Spelled]) -> List<Text> { fixed.flat_map(one => one.arguments()) }
+fn Layout.arguments_for(self, fixed: [Spelled]) -> List<Text> {
+  proved require every one in fixed { one.arguments() == one.piece(@tool).arguments(@tool) }
+  claim result == arguments_of(@tool, fixed.map(one => one.piece(@tool)))
+
+  fixed.flat_map(one => one.arguments())
+}
 
 fn Layout.settings_in(self, scope: Scope, at: Size) -> List<Text> {
   proved require at < @operand_count()
+  claim result == arguments_of(@tool, @settings_pieces(scope, at))
 
   var arguments = List<Text>()
   for index, option in @tool.options {
+    invariant arguments
+      == arguments_of(@tool, transitions.changes(@tool, @defaults(), @asked_in(scope, at), index))
+
     if option.scope == scope { arguments.extend(@wanted(at, index)) }
   }
 

@@ -1,6 +1,7 @@
 // Writes an operand so that the tool can't take it for anything else.
 
 import ./jobs { Word }
+import ./pieces { Piece }
 import ./refusals { Refusal }
 import ./spellings
 import ./tools { Tool }
@@ -36,6 +37,10 @@ pub spec fn Spelled.text(self, tool: Tool) -> [u8] {
       last[min(skipped, last.size)..]
     }
   }
+}
+
+pub spec fn Spelled.piece(self, tool: Tool) -> Piece {
+  if self is :as_value(_) { :operand_value(@text(tool)) } else { :operand(@text(tool)) }
 }
 
 // The arguments are a safe way to write `word`, in the place that their case allows.

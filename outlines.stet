@@ -1,0 +1,86 @@
+// A plain version of the layout, in pieces, which the code is proved to follow.
+
+part of layouts
+
+// Every option's setting, where operand `at` has its own for those in `scope`.
+spec fn Layout.asked_in(self, scope: Scope, at: Int) -> [Values] {
+  @tool.options.map(option => if option.scope == scope { asked(@job, at, option) } else { [] })
+}
+
+spec fn Layout.asked_sticky(self, at: Int) -> [Values] {
+  @tool.options.map(option => {
+    if option.scope is :sticky(_) | :bracketed(_) | :one_way { asked(@job, at, option) } else { [] }
+  })
+}
+
+spec fn Layout.asked_bracketed(self, at: Int) -> [Values] {
+  @tool.options.map(option => if option.scope is :bracketed(_) {
+    asked(@job, at, option)
+  } else {
+    []
+  })
+}
+
+spec fn Layout.defaults(self) -> [Values] { @tool.options.map(_ => []) }
+
+// The sticky settings that are in force before the step for operand `at`.
+spec fn Layout.sticky_before(self, from: Int, at: Int) -> [Values] {
+  if at == from { @defaults() } else { @asked_sticky(at - 1) }
+}
+
+// Whether the marker has been written before the step for operand `at`.
+spec fn Layout.is_after_marker(self, from: Int, at: Int) -> Bool {
+  require 0 <= from and at <= @entries.size
+
+  @tool.has_early_marker()
+    or any earlier in from..at { @entries[earlier].operand is :after_marker(_) }
+}
+
+// Whether operand `at` can join those in `from..at` in an invocation, however long that gets.
+pub spec fn Layout.can_join(self, from: Int, at: Int) -> Bool {
+  require 0 <= from <= at < @operand_count()
+
+  is_after_marker = @is_after_marker(from, at)
+  at == from or every option in @tool.options {
+    before = asked(@job, at - 1, option)
+    after = asked(@job, at, option)
+    match option.scope {
+      :invocation | :after_operands => before == after
+      :next_operand => not is_after_marker or after.is_empty()
+      :sticky(_) | :bracketed(_) | :one_way => if is_after_marker {
+        before == after
+      } else {
+        can_change(option, before, after)
+      }
+    }
+  }
+}
+
+spec fn Layout.settings_pieces(self, scope: Scope, at: Int) -> [Piece] {
+  all_changes(@tool, @defaults(), @asked_in(scope, at))
+}
+
+pub spec fn Layout.opening_pieces(self, from: Int) -> [Piece] {
+  marker: [Piece] = if @tool.has_early_marker() { [:marker] } else { [] }
+  @settings_pieces(:invocation, from) + marker + @leading.map(one => one.piece(@tool))
+}
+
+pub spec fn Layout.step_pieces(self, from: Int, at: Int) -> [Piece] {
+  require 0 <= from <= at < @operand_count()
+
+  operand = @entries[at].operand
+  needs_marker = operand is :after_marker(_) and not @is_after_marker(from, at)
+  marker: [Piece] = if needs_marker { [:marker] } else { [] }
+  all_changes(@tool, @sticky_before(from, at), @asked_sticky(at))
+    + @settings_pieces(:next_operand, at)
+    + marker
+    + [operand.piece(@tool)]
+}
+
+pub spec fn Layout.closing_pieces(self, last: Int) -> [Piece] {
+  all_changes(@tool, @asked_bracketed(last), @defaults())
+}
+
+pub spec fn Layout.ending_pieces(self, from: Int) -> [Piece] {
+  @settings_pieces(:after_operands, from) + @trailing.map(one => one.piece(@tool))
+}

@@ -1,0 +1,39 @@
+// An invocation's arguments, divided into what the tool takes them for. Only claims use this.
+
+import ./spellings { Values }
+import ./tools { Tool }
+
+// An option is named by its index in `tool.options`.
+pub spec type Piece =
+  // The option's switch, once for each of the values.
+  | switches(Int, Values)
+  | reset(Int)
+  | marker
+  | operand(List<u8>)
+  // An operand that's the value of the tool's option for operands.
+  | operand_value(List<u8>)
+
+pub spec fn Piece.arguments(self, tool: Tool) -> [[u8]] {
+  match self {
+    :switches(index, values) if tool.options.get(index) is some(option) =>
+      spellings.switches(option, values)
+    :reset(index)
+      if tool.options.get(index) is some(option)
+        and option.scope is :sticky(reset) | :bracketed(reset) => reset
+    :marker if tool.operands is :after_marker(marker) => [marker]
+    :operand(text) => [text]
+    :operand_value(text)
+      if tool.operands is :escaped_by(name, spelling) | :introduced_by(name, spelling) =>
+        spellings.with_value(name, spelling, text)
+    else => []
+  }
+}
+
+pub spec fn arguments_of(tool: Tool, pieces: [Piece]) -> [[u8]] {
+  pieces.flat_map(piece => piece.arguments(tool))
+}
+
+pub proof fn arguments_join(tool: Tool, first: [Piece], second: [Piece]) {
+  about arguments_of(tool, first + second)
+  claim arguments_of(tool, first + second) == arguments_of(tool, first) + arguments_of(tool, second)
+}
