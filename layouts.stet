@@ -4,6 +4,7 @@
 part outlines
 
 import ./changes
+import ./invocations { Span }
 import ./jobs { Job, Operand }
 import ./operands { Spelled }
 import ./options { Scope }

@@ -84,3 +84,48 @@ pub spec fn Layout.closing_pieces(self, last: Int) -> [Piece] {
 pub spec fn Layout.ending_pieces(self, from: Int) -> [Piece] {
   @settings_pieces(:after_operands, from) + @trailing.map(one => one.piece(@tool))
 }
+
+// Whether one invocation can have the operands in `from..to`, however long that gets.
+pub spec fn Layout.can_share(self, from: Int, to: Int) -> Bool {
+  require 0 <= from and to <= @operand_count()
+
+  every at in from..to { @can_join(from, at) }
+}
+
+// The steps for the operands in `start..end`, in an invocation that starts at operand `from`.
+pub spec fn Layout.steps_pieces(self, from: Int, start: Int, end: Int) -> [Piece] {
+  require 0 <= from <= start and end <= @operand_count()
+  decreases end - start
+
+  if end <= start {
+    []
+  } else {
+    @steps_pieces(from, start, end - 1) + @step_pieces(from, end - 1)
+  }
+}
+
+// All that follows the command in an invocation for the operands in `from..to`.
+pub spec fn Layout.outline(self, from: Int, to: Int) -> [Piece] {
+  require 0 <= from and to <= @operand_count()
+
+  @opening_pieces(from)
+    + @steps_pieces(from, from, to)
+    + @closing_pieces(to - 1)
+    + @ending_pieces(from)
+}
+
+pub spec fn Layout.command_line(self, from: Int, to: Int) -> [[u8]] {
+  require 0 <= from and to <= @operand_count()
+
+  @tool.command + arguments_of(@tool, @outline(from, to))
+}
+
+// What a file has for the operands in `span`, in an invocation that starts at operand `from`. It's
+// the last file if `is_last`.
+pub spec fn Layout.file_outline(self, from: Int, span: Span, is_last: Bool) -> [Piece] {
+  require 0 <= from <= span.from and span.to <= @operand_count()
+
+  head = if span.from == from { @opening_pieces(from) } else { [] }
+  tail = if is_last { @closing_pieces(span.to - 1) + @ending_pieces(from) } else { [] }
+  head + @steps_pieces(from, span.from, span.to) + tail
+}

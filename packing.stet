@@ -3,6 +3,7 @@
 import ./invocations { ArgumentFile, Invocation, Span }
 import ./layouts { Layout }
 import ./limits { Limit }
+import ./pieces { are_in_file, arguments_of }
 import ./quoting { FileSyntax }
 import ./refusals { Obstacle }
 
@@ -18,11 +19,42 @@ pub spec fn Filled.is_sound(self, layout: Layout, limit: Limit, from: Int) -> Bo
     and @invocation.has_sound_files(layout.tool)
 }
 
+// The invocation has the layout's outline for its operands, on its command line or in its files.
+pub spec fn follows(layout: Layout, invocation: Invocation) -> Bool {
+  Span { from, to } = invocation.operands
+  if to > layout.operand_count() or not layout.can_share(from, to) { return false }
+  if invocation.files.is_empty() { return invocation.arguments == layout.command_line(from, to) }
+
+  support = layout.tool.argument_files else return false
+  invocation.arguments
+      == layout.tool.command + invocation.files.map(file => support.prefix + file.path)
+    and every at, file in invocation.files {
+      has_outline(layout, support.syntax, from, file, at == invocation.files.size - 1)
+    }
+}
+
+spec fn has_outline(
+  layout: Layout,
+  syntax: FileSyntax,
+  from: Size,
+  file: ArgumentFile,
+  is_last: Bool,
+) -> Bool {
+  from <= file.operands.from < file.operands.to <= layout.operand_count()
+    and are_in_file(
+      layout.tool,
+      syntax,
+      layout.file_outline(from, file.operands, is_last),
+      file.contents,
+    )
+}
+
 // Returns the longest invocation that starts at operand `from`, or none if that one doesn't fit.
 // It only uses files if they let it cover more operands. Earlier invocations have `file_count`.
 pub fn fill(layout: Layout, limit: Limit, from: Size, file_stem: Str?, file_count: Int) -> Filled? {
   require from < layout.operand_count()
   claim if result is some(filled) { filled.is_sound(layout, limit, from) }
+  claim if result is some(filled) { follows(layout, filled.invocation) }
 
   direct = fill_command_line(layout, limit, from)
   if direct is some(filled) and filled.obstacle != :length { return direct }
@@ -39,6 +71,7 @@ pub fn fill(layout: Layout, limit: Limit, from: Size, file_stem: Str?, file_coun
 fn fill_command_line(layout: Layout, limit: Limit, from: Size) -> Filled? {
   require from < layout.operand_count()
   claim if result is some(filled) { filled.is_sound(layout, limit, from) }
+  claim if result is some(filled) { follows(layout, filled.invocation) }
 
   var arguments = layout.tool.command + layout.opening(from)
   ending = layout.ending(from)
@@ -49,6 +82,15 @@ fn fill_command_line(layout: Layout, limit: Limit, from: Size) -> Filled? {
     invariant limit.total(closing) <= room
       and limit.allows_each(arguments)
       and limit.allows_each(closing)
+    invariant from <= to <= layout.operand_count() and layout.can_share(from, to)
+    invariant arguments
+      == layout.tool.command + arguments_of(
+        layout.tool,
+        layout.opening_pieces(from) + layout.steps_pieces(from, from, to),
+      )
+    invariant if to > from {
+      closing == arguments_of(layout.tool, layout.closing_pieces(to - 1))
+    }
 
     step = layout.step(from, to) catch blocked {
       obstacle = blocked
@@ -79,6 +121,7 @@ fn fill_command_line(layout: Layout, limit: Limit, from: Size) -> Filled? {
 fn fill_files(layout: Layout, limit: Limit, from: Size, stem: Str, file_count: Int) -> Filled? {
   require from < layout.operand_count()
   claim if result is some(filled) { filled.is_sound(layout, limit, from) }
+  claim if result is some(filled) { follows(layout, filled.invocation) }
 
   support = try layout.tool.argument_files
   opening = try quoting.file_text(support.syntax, layout.opening(from))
@@ -96,6 +139,13 @@ fn fill_files(layout: Layout, limit: Limit, from: Size, stem: Str, file_count: I
       support.allows(last.contents.size + closing.size + ending.size)
     }
 
+    invariant from <= to <= layout.operand_count() and layout.can_share(from, to)
+    invariant arguments == layout.tool.command + files.map(file => support.prefix + file.path)
+    invariant every file in files { has_outline(layout, support.syntax, from, file, false) }
+    invariant if to > from {
+      are_in_file(layout.tool, support.syntax, layout.closing_pieces(to - 1), closing)
+    }
+
     (step, next_closing) = step_as_text(layout, support.syntax, from, to) catch blocked {
       obstacle = blocked
       break
@@ -103,8 +153,19 @@ fn fill_files(layout: Layout, limit: Limit, from: Size, stem: Str, file_count: I
 
     needed = step.size + next_closing.size + ending.size
     if edit files.last() is some(file) and support.allows(file.contents.size + needed) {
+      spec so_far = layout.file_outline(from, file.operands, false)
+      proof pieces.file_join(
+        layout.tool,
+        support.syntax,
+        so_far,
+        file.contents,
+        layout.step_pieces(from, to),
+        step,
+      )
       file.contents.add(step)
       file.operands.to = to + 1
+      prove layout.file_outline(from, file.operands, false) == so_far + layout.step_pieces(from, to)
+      prove has_outline(layout, support.syntax, from, file, false)
     } else {
       head = if files.is_empty() { opening[..] } else { "" }
       path = "{stem}.{file_count + files.size + 1}.args"
@@ -116,6 +177,24 @@ fn fill_files(layout: Layout, limit: Limit, from: Size, stem: Str, file_count: I
         break
       }
 
+      proof if files.is_empty() {
+        pieces.file_join(
+          layout.tool,
+          support.syntax,
+          layout.opening_pieces(from),
+          opening,
+          layout.step_pieces(from, to),
+          step,
+        )
+      }
+
+      prove layout.steps_pieces(from, to, to + 1) == layout.step_pieces(from, to)
+      prove are_in_file(
+        layout.tool,
+        support.syntax,
+        layout.file_outline(from, Span { from: to, to: to + 1 }, false),
+        head + step,
+      )
       arguments.extend(reference)
       files.push(ArgumentFile {
         path,
@@ -129,7 +208,30 @@ fn fill_files(layout: Layout, limit: Limit, from: Size, stem: Str, file_count: I
   }
 
   edit last = files.last() else return none
+  spec tail = layout.closing_pieces(to - 1) + layout.ending_pieces(from)
+  proof {
+    pieces.file_join(
+      layout.tool,
+      support.syntax,
+      layout.closing_pieces(to - 1),
+      closing,
+      layout.ending_pieces(from),
+      ending,
+    )
+    pieces.file_join(
+      layout.tool,
+      support.syntax,
+      layout.file_outline(from, last.operands, false),
+      last.contents,
+      tail,
+      closing + ending,
+    )
+  }
+
+  prove layout.file_outline(from, last.operands, true)
+    == layout.file_outline(from, last.operands, false) + tail
   last.contents.add(closing + ending)
+  prove has_outline(layout, support.syntax, from, last, true)
   Filled { invocation: Invocation { arguments, operands: Span { from, to }, files }, obstacle }
 }
 
@@ -137,6 +239,11 @@ fn fill_files(layout: Layout, limit: Limit, from: Size, stem: Str, file_count: I
 fn step_as_text(layout: Layout, syntax: FileSyntax, from: Size, at: Size) -> (Text, Text)
     fails Obstacle {
   proved require from <= at < layout.operand_count()
+  claim if succeeds {
+    layout.can_join(from, at)
+      and are_in_file(layout.tool, syntax, layout.step_pieces(from, at), result.0)
+      and are_in_file(layout.tool, syntax, layout.closing_pieces(at), result.1)
+  }
 
   step = quoting.file_text(syntax, layout.step(from, at)) else fail Obstacle.file_syntax
   closing = quoting.file_text(syntax, layout.closing(at)) else fail Obstacle.file_syntax

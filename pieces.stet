@@ -1,5 +1,6 @@
 // An invocation's arguments, divided into what the tool takes them for. Only claims use this.
 
+import ./quoting { FileSyntax }
 import ./spellings { Values }
 import ./tools { Tool }
 
@@ -36,4 +37,23 @@ pub spec fn arguments_of(tool: Tool, pieces: [Piece]) -> [[u8]] {
 pub proof fn arguments_join(tool: Tool, first: [Piece], second: [Piece]) {
   about arguments_of(tool, first + second)
   claim arguments_of(tool, first + second) == arguments_of(tool, first) + arguments_of(tool, second)
+}
+
+// `text` is the pieces' arguments as they're written in an argument file.
+pub spec fn are_in_file(tool: Tool, syntax: FileSyntax, pieces: [Piece], text: [u8]) -> Bool {
+  quoting.holds(syntax, text, arguments_of(tool, pieces))
+}
+
+pub proof fn file_join(
+  tool: Tool,
+  syntax: FileSyntax,
+  first: [Piece],
+  text: [u8],
+  second: [Piece],
+  more: [u8],
+) {
+  require are_in_file(tool, syntax, first, text), are_in_file(tool, syntax, second, more)
+  claim are_in_file(tool, syntax, first + second, text + more)
+
+  quoting.holds_both(syntax, text, arguments_of(tool, first), more, arguments_of(tool, second))
 }

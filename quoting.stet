@@ -20,10 +20,44 @@ const line_breaks = [
   '\n', '\r', '\u{b}', '\u{c}', '\u{1c}', '\u{1d}', '\u{1e}', '\u{85}', '\u{2028}', '\u{2029}',
 ]
 
+// An argument's line in a file. What the quoting does is left to tests.
+spec fn line_for(syntax: FileSyntax, argument: [u8]) -> [u8]? {
+  if not argument.is_empty() and argument.all(byte => unremarkable.has(byte)) {
+    return argument + "\n"
+  }
+
+  if argument.size > 1 << 48 or not is_utf8(argument) { return none }
+  quoted = try file_argument(syntax, argument)
+  quoted + "\n"
+}
+
+// `text` is a line for each of the arguments, in order, and nothing else.
+pub spec fn holds(syntax: FileSyntax, text: [u8], arguments: [[u8]]) -> Bool {
+  opaque
+
+  text == arguments.flat_map(argument => line_for(syntax, argument) else "")
+    and every argument in arguments { line_for(syntax, argument) is not none }
+}
+
+pub proof fn holds_both(
+  syntax: FileSyntax,
+  text: [u8],
+  arguments: [[u8]],
+  more_text: [u8],
+  more: [[u8]],
+) {
+  require holds(syntax, text, arguments), holds(syntax, more_text, more)
+  claim holds(syntax, text + more_text, arguments + more)
+}
+
 // Returns `arguments` as part of a file, one to a line, or none if the syntax can't hold one.
 pub fn file_text(syntax: FileSyntax, arguments: [Text]) -> Text? {
+  claim if result is some(text) { holds(syntax, text, arguments) }
+
   var text = ""
-  for argument in arguments {
+  for at, argument in arguments {
+    invariant holds(syntax, text, arguments[..at])
+
     is_unremarkable = not argument.is_empty() and argument.bytes.all(byte => unremarkable.has(byte))
     text.add(if is_unremarkable { argument } else { try file_argument(syntax, argument) })
     text.push('\n')
