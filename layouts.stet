@@ -1,14 +1,15 @@
 // The order of an invocation's arguments, whatever its length. They are the tool's command, an
 // opening, a step for each operand, a closing and an ending.
 
-part outlines
+part outlines, proofs/outlines
 
 import ./changes
 import ./invocations { Span }
-import ./jobs { Job, Operand }
+import ./jobs { Job, Operand, Word }
 import ./operands { Spelled }
 import ./options { Scope }
 import ./pieces { Piece, arguments_of }
+import ./readings { Reading, Seen }
 import ./refusals { Obstacle, Refusal }
 import ./settings { SpelledSetting }
 import ./spellings { Values, asked }

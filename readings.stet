@@ -1,0 +1,122 @@
+// What the tool makes of an invocation, and what it means for that to be as the job asked. Only
+// claims use this, and it shares no code with what they judge.
+
+import ./invocations { Span }
+import ./jobs { Job, Word }
+import ./pieces { Piece }
+import ./spellings { Values }
+import ./tools { Tool }
+
+// An operand, and each option's values when the tool came to it.
+pub spec data Seen { text: List<u8>, is_value: Bool, in_force: List<Values> }
+
+// The state of the tool's parser.
+pub spec data Reading {
+  in_force: List<Values>,
+  operands: List<Seen> = [],
+  options_ended: Bool = false,
+  // The tool has taken some piece for something else.
+  is_misread: Bool = false,
+}
+
+pub spec fn start(tool: Tool) -> Reading { Reading { in_force: tool.options.map(_ => []) } }
+
+pub spec fn Reading.after_all(self, tool: Tool, pieces: [Piece]) -> Reading {
+  last = pieces.last() else return self
+  @after_all(tool, pieces[..pieces.size - 1]).after(tool, last)
+}
+
+pub spec fn Reading.after(self, tool: Tool, piece: Piece) -> Reading {
+  if @misreads(tool, piece) { return Reading { ..self, is_misread: true } }
+  match piece {
+    :switches(index, values) => {
+      // A list's values add up, and any other value replaces the last.
+      adds_up = tool.options[index].takes is :list or values.is_empty()
+      @with_values(index, if adds_up { @in_force[index] + values } else { values })
+    }
+    :reset(index) => @with_values(index, [])
+    :marker => Reading { ..self, options_ended: true }
+    :operand(text) => @with_operand(tool, text, false)
+    :operand_value(text) => @with_operand(tool, text, true)
+  }
+}
+
+spec fn Reading.misreads(self, tool: Tool, piece: Piece) -> Bool {
+  if @in_force.size != tool.options.size { return true }
+  is_intact = every argument in piece.arguments(tool) { spellings.is_intact(tool, argument) }
+  match piece {
+    :switches(index, _) => @options_ended or tool.options.get(index) is none
+    :reset(index) => @options_ended
+      or not (tool.options.get(index) is some(option)
+        and option.scope is :sticky(_) | :bracketed(_))
+    :marker => {
+      // A tool with no options between its operands may stop looking for them at the first.
+      is_too_late = not @operands.is_empty()
+        and every option in tool.options { option.scope is :invocation | :after_operands }
+      @options_ended or is_too_late or tool.operands is not :after_marker(_)
+    }
+    :operand(text) =>
+      not is_intact or (spellings.looks_like_option(tool, text) and not @options_ended)
+    :operand_value(_) =>
+      not is_intact or tool.operands is not :escaped_by(_, _) | :introduced_by(_, _)
+  }
+}
+
+spec fn Reading.with_values(self, index: Int, values: Values) -> Reading {
+  require 0 <= index < @in_force.size
+
+  Reading { ..self, in_force: @in_force.with_item_at(index, values) }
+}
+
+// An operand uses up the options that only apply to the next one.
+spec fn Reading.with_operand(self, tool: Tool, text: [u8], is_value: Bool) -> Reading {
+  require @in_force.size == tool.options.size
+
+  in_force = range_list(0, @in_force.size).map(index => {
+    if tool.options[index].scope is :next_operand { [] } else { @in_force[index] }
+  })
+
+  Reading { ..self, in_force, operands: @operands + [Seen { text, is_value, in_force: @in_force }] }
+}
+
+// The tool has seen the job's operands in `span` between its fixed ones, and no others. Each had
+// just the settings that the job asks for, and nothing is left on that has to be reset.
+pub spec fn Reading.is_as_asked(self, tool: Tool, job: Job, span: Span) -> Bool {
+  first = job.leading.size
+  end = first + span.to - span.from
+  not @is_misread
+    and span.from <= span.to <= job.operands.size
+    and @operands.size == end + job.trailing.size
+    and @in_force.size == tool.options.size
+    and are_fixed(tool, @operands[..first], job.leading)
+    and are_fixed(tool, @operands[end..], job.trailing)
+    and (every at in span.from..span.to {
+      @operands[first + at - span.from].is_operand(tool, job, at)
+    })
+    and every index, option in tool.options {
+      match option.scope {
+        :invocation | :after_operands => every at in span.from..span.to {
+          @in_force[index] == spellings.asked(job, at, option)
+        }
+        :bracketed(_) | :next_operand => @in_force[index].is_empty()
+        :sticky(_) | :one_way => true
+      }
+    }
+}
+
+// It's the job's operand `at`, with its settings, apart from those that have to come after it.
+pub spec fn Seen.is_operand(self, tool: Tool, job: Job, at: Int) -> Bool {
+  operand = job.operands.get(at) else return false
+  spellings.names(tool, @text, operand.word)
+    and (if tool.operands is :introduced_by(_, _) { @is_value })
+    and @in_force == tool.options.map(option => {
+      if option.scope is :after_operands { [] } else { spellings.asked(job, at, option) }
+    })
+}
+
+pub spec fn are_fixed(tool: Tool, seen: [Seen], words: [Word]) -> Bool {
+  seen.size == words.size and every at, one in seen {
+    spellings.names(tool, one.text, words[at])
+      and if tool.operands is :introduced_by(_, _) { not one.is_value }
+  }
+}
