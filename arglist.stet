@@ -12,6 +12,7 @@ import ./limits
 import ./options
 import ./packing
 import ./quoting
+import ./readings
 import ./refusals
 import ./settings
 import ./tools
@@ -55,6 +56,11 @@ pub fn plan(tool: Tool, job: Job, limit: Limit) -> List<Invocation> fails Refusa
     every invocation in result { invocation.has_sound_files(tool) }
   }
 
+  // The tool sees the operands in each range, as operands, with just their settings.
+  claim if succeeds {
+    every invocation in result { readings.does_as_asked(tool, job, invocation) }
+  }
+
   claim if succeeds and job.is_indivisible { result.size <= 1 }
   claim terminates
 
@@ -65,6 +71,7 @@ pub fn plan(tool: Tool, job: Job, limit: Limit) -> List<Invocation> fails Refusa
 
   var planned = List<Invocation>(), from = 0, file_count = 0
   while from < job.operands.size {
+    invariant every invocation in planned { readings.does_as_asked(tool, job, invocation) }
     decreases job.operands.size - from
 
     filled =
@@ -74,6 +81,7 @@ pub fn plan(tool: Tool, job: Job, limit: Limit) -> List<Invocation> fails Refusa
       fail Refusal.needs_split(from, obstacle)
     }
 
+    proof packing.outline_does_as_asked(layout, filled.invocation)
     file_count += filled.invocation.files.size
     planned.push(take filled.invocation)
   }

@@ -1,10 +1,13 @@
 // Fills one invocation with as many operands as it has room for.
 
+part proofs/packing
+
 import ./invocations { ArgumentFile, Invocation, Span }
 import ./layouts { Layout }
 import ./limits { Limit }
-import ./pieces { are_in_file, arguments_of }
+import ./pieces { Piece, are_in_file, arguments_of }
 import ./quoting { FileSyntax }
+import ./readings { Division }
 import ./refusals { Obstacle }
 
 // The obstacle is what kept the next operand out. It's none if there are no more.

@@ -34,6 +34,10 @@ pub spec fn arguments_of(tool: Tool, pieces: [Piece]) -> [[u8]] {
   pieces.flat_map(piece => piece.arguments(tool))
 }
 
+pub spec fn operand_count(pieces: [Piece]) -> Int {
+  pieces.count(piece => piece is :operand(_) | :operand_value(_))
+}
+
 pub proof fn arguments_join(tool: Tool, first: [Piece], second: [Piece]) {
   about arguments_of(tool, first + second)
   claim arguments_of(tool, first + second) == arguments_of(tool, first) + arguments_of(tool, second)

@@ -1,7 +1,7 @@
 // What the tool makes of an invocation, and what it means for that to be as the job asked. Only
 // claims use this, and it shares no code with what they judge.
 
-import ./invocations { Span }
+import ./invocations { Invocation, Span }
 import ./jobs { Job, Word }
 import ./pieces { Piece }
 import ./spellings { Values }
@@ -119,4 +119,39 @@ pub spec fn are_fixed(tool: Tool, seen: [Seen], words: [Word]) -> Bool {
     spellings.names(tool, one.text, words[at])
       and if tool.operands is :introduced_by(_, _) { not one.is_value }
   }
+}
+
+// An invocation's pieces, in a part for each of its files.
+pub spec data Division { parts: List<List<Piece>> }
+
+// The invocation is made of pieces that the tool reads as the job asked, and has nothing else.
+pub spec fn does_as_asked(tool: Tool, job: Job, invocation: Invocation) -> Bool {
+  any division: Division { division.explains(tool, job, invocation) }
+}
+
+pub spec fn Division.explains(self, tool: Tool, job: Job, invocation: Invocation) -> Bool {
+  all = @parts.flat_map(part => part)
+  is_written = if invocation.files.is_empty() {
+    invocation.arguments == tool.command + pieces.arguments_of(tool, all)
+  } else {
+    @is_in_files(tool, job, invocation)
+  }
+
+  is_written and start(tool).after_all(tool, all).is_as_asked(tool, job, invocation.operands)
+}
+
+// The command line only names the files. Each has its part, with as many operands as its range
+// says. The fixed operands are in the first and the last.
+spec fn Division.is_in_files(self, tool: Tool, job: Job, invocation: Invocation) -> Bool {
+  support = tool.argument_files else return false
+  files = invocation.files
+  invocation.arguments == tool.command + files.map(file => support.prefix + file.path)
+    and @parts.size == files.size
+    and every at, file in files {
+      leading = if at == 0 { job.leading.size } else { 0 }
+      trailing = if at == files.size - 1 { job.trailing.size } else { 0 }
+      pieces.are_in_file(tool, support.syntax, @parts[at], file.contents)
+        and pieces.operand_count(@parts[at])
+          == leading + file.operands.to - file.operands.from + trailing
+    }
 }

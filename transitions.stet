@@ -25,6 +25,7 @@ pub spec fn change(option: Option, index: Int, before: Values, after: Values) ->
 // The changes of the first `count` options. Each list has a setting for every option.
 pub spec fn changes(tool: Tool, before: [Values], after: [Values], count: Int) -> [Piece] {
   require count <= tool.options.size and before.size == after.size == tool.options.size
+  claim pieces.operand_count(result) == 0
 
   if count <= 0 { return [] }
   last = count - 1

@@ -292,3 +292,37 @@ pub proof fn outline_is_read_as_asked(layout: Layout, span: Span) {
   read_join(tool, start, opening + steps, closing)
   read_join(tool, start, opening + steps + closing, layout.ending_pieces(span.from))
 }
+
+pub proof fn steps_join(layout: Layout, from: Int, middle: Int, to: Int) {
+  require 0 <= from <= middle <= to <= layout.operand_count()
+  claim layout.steps_pieces(from, from, to)
+    == layout.steps_pieces(from, from, middle) + layout.steps_pieces(from, middle, to)
+  decreases to - middle
+
+  if to > middle { steps_join(layout, from, middle, to - 1) }
+}
+
+proof fn count_in_steps(layout: Layout, from: Int, start: Int, end: Int) {
+  require 0 <= from <= start <= end <= layout.operand_count()
+  claim pieces.operand_count(layout.steps_pieces(from, start, end)) == end - start
+  decreases end - start
+
+  if end > start {
+    count_in_steps(layout, from, start, end - 1)
+    prove pieces.operand_count(layout.step_pieces(from, end - 1)) == 1
+  }
+}
+
+pub proof fn count_in_file(layout: Layout, from: Int, span: Span, is_last: Bool) {
+  require 0 <= from <= span.from <= span.to <= layout.operand_count()
+
+  spec leading = if span.from == from { layout.job.leading.size } else { 0 }
+  spec trailing = if is_last { layout.job.trailing.size } else { 0 }
+
+  claim pieces.operand_count(layout.file_outline(from, span, is_last))
+    == leading + span.to - span.from + trailing
+
+  count_in_steps(layout, from, span.from, span.to)
+  prove pieces.operand_count(layout.opening_pieces(from)) == layout.job.leading.size
+  prove pieces.operand_count(layout.ending_pieces(from)) == layout.job.trailing.size
+}

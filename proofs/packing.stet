@@ -1,0 +1,75 @@
+// Proves that an invocation that follows the outline does what the job asked.
+
+part of packing
+
+spec fn parts_of(layout: Layout, from: Size, files: [ArgumentFile], is_whole: Bool) -> [[Piece]] {
+  require every file in files {
+    from <= file.operands.from and file.operands.to <= layout.operand_count()
+  }
+
+  claim result.size == files.size and every at, file in files {
+    result[at] == layout.file_outline(from, file.operands, is_whole and at == files.size - 1)
+  }
+
+  last = files.last() else return []
+  parts_of(layout, from, files[..files.size - 1], false)
+    + [layout.file_outline(from, last.operands, is_whole)]
+}
+
+// Files that cover a range have its outline between them.
+proof fn parts_join(layout: Layout, span: Span, files: [ArgumentFile], is_whole: Bool) {
+  require not files.is_empty(), span.to <= layout.operand_count()
+  require invocations.cover(files.map(file => file.operands), span.from, span.to)
+  require every file in files {
+    span.from <= file.operands.from and file.operands.to <= layout.operand_count()
+  }
+
+  claim parts_of(layout, span.from, files, is_whole).flat_map(part => part)
+    == layout.file_outline(span.from, span, is_whole)
+  decreases files.size
+
+  if files.size > 1 {
+    earlier = files[..files.size - 1]
+    middle = files[files.size - 1].operands.from
+    prove files[files.size - 2].operands.to == middle
+    prove invocations.cover(earlier.map(file => file.operands), span.from, middle)
+    parts_join(layout, Span { from: span.from, to: middle }, earlier, false)
+    layouts.steps_join(layout, span.from, middle, span.to)
+  }
+}
+
+pub proof fn outline_does_as_asked(layout: Layout, invocation: Invocation) {
+  require follows(layout, invocation), invocation.has_sound_files(layout.tool)
+  require invocation.operands.from < invocation.operands.to
+  claim readings.does_as_asked(layout.tool, layout.job, invocation)
+
+  span = invocation.operands
+  files = invocation.files
+  layouts.outline_is_read_as_asked(layout, span)
+  if files.is_empty() {
+    division = Division { parts: [layout.outline(span.from, span.to)] }
+    prove division.parts.flat_map(part => part) == layout.outline(span.from, span.to)
+    prove division.explains(layout.tool, layout.job, invocation)
+  } else {
+    prove every file in files {
+      span.from <= file.operands.from < file.operands.to <= layout.operand_count()
+    }
+
+    prove every at in 1..files.size { files[at].operands.from == files[at - 1].operands.to }
+    prove every at, file in files { (file.operands.from == span.from) == (at == 0) }
+    division = Division { parts: parts_of(layout, span.from, files, true) }
+    parts_join(layout, span, files, true)
+    prove division.parts.flat_map(part => part) == layout.outline(span.from, span.to)
+    prove every at, file in files {
+      pieces.operand_count(division.parts[at])
+        == (if at == 0 { layout.job.leading.size } else { 0 })
+          + file.operands.to
+          - file.operands.from
+          + if at == files.size - 1 { layout.job.trailing.size } else { 0 }
+    } by {
+      layouts.count_in_file(layout, span.from, file.operands, at == files.size - 1)
+    }
+
+    prove division.explains(layout.tool, layout.job, invocation)
+  }
+}
