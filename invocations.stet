@@ -1,5 +1,6 @@
 // What a plan is made of.
 
+import ./limits { Limit }
 import ./quoting
 import ./tools { Tool }
 
@@ -18,7 +19,14 @@ pub data ArgumentFile { path: Text, contents: Text, operands: Span }
 
 // The arguments as one string for CreateProcess, quoted for a program that splits it as Microsoft's
 // C runtime does. It isn't safe for cmd.exe, or for a .bat or .cmd file.
-pub fn Invocation.windows_command_line(self) -> Text { quoting.windows_command_line(@arguments) }
+pub fn Invocation.windows_command_line(self) -> Text {
+  // With its NUL, it's as long as the limit counts.
+  claim if not @arguments.is_empty() {
+    result.utf16_size() + 1 == Limit.windows().total(@arguments)
+  }
+
+  quoting.windows_command_line(@arguments)
+}
 
 // Each of the operands in `from..to` is in exactly one of the spans, in order, and none is empty.
 pub spec fn cover(spans: [Span], from: Int, to: Int) -> Bool {

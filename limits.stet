@@ -37,24 +37,24 @@ pub fn Limit.linux(room: Int) -> Limit {
 pub fn Limit.windows() -> Limit { Limit { max_length: 32_767, measure: :windows } }
 
 // What one argument costs.
-pub spec fn Measure.cost(self, argument: Str) -> Int {
+pub spec fn Measure.cost(self, argument: [u8]) -> Int {
   match self {
     :bytes => argument.size + 1
     :bytes_and_pointers => argument.size + 9
-    :windows => quoting.windows_length(argument) + 1
+    :windows => quoting.windows_units(argument) + 1
   }
 }
 
-pub spec fn Limit.total(self, arguments: [Text]) -> Int {
+pub spec fn Limit.total(self, arguments: [[u8]]) -> Int {
   arguments.sum(argument => @measure.cost(argument))
 }
 
-pub spec fn Limit.allows_each(self, arguments: [Text]) -> Bool {
+pub spec fn Limit.allows_each(self, arguments: [[u8]]) -> Bool {
   most = @max_argument_bytes else return true
   every argument in arguments { argument.size <= most }
 }
 
-pub spec fn Limit.allows(self, arguments: [Text]) -> Bool {
+pub spec fn Limit.allows(self, arguments: [[u8]]) -> Bool {
   @total(arguments) <= @max_length and @allows_each(arguments)
 }
 

@@ -1,5 +1,7 @@
 // Writes arguments as text that the tool splits up again.
 
+part proofs/quoting
+
 // How a tool splits an argument file.
 pub type FileSyntax =
   // gcc, ld, ar and clang.
@@ -88,19 +90,56 @@ fn file_argument(syntax: FileSyntax, argument: Str) -> Text? {
 
 fn with_quotes_escaped(argument: Str) -> Text { argument.replace(`\`, `\\`).replace(`"`, `\"`) }
 
+// What `windows_length` counts, which is proved to be the length of what's written.
+pub spec fn windows_units(argument: [u8]) -> Int {
+  claim result >= 0
+
+  is_quoted = argument.is_empty() or argument.has(' ') or argument.has('\t')
+  units(argument)
+    + escapes_in(argument)
+    + if is_quoted { final_backslashes(argument) + 2 } else { 0 }
+}
+
+spec fn units(text: [u8]) -> Int { utf16_of_utf8(text).size }
+
+spec fn escapes_in(text: [u8]) -> Int {
+  claim result >= 0
+
+  last = text.last() else return 0
+  before = text[..text.size - 1]
+  escapes_in(before) + if last == '"' { final_backslashes(before) + 1 } else { 0 }
+}
+
+spec fn final_backslashes(text: [u8]) -> Int {
+  claim result >= 0
+
+  if text.last() == '\\' { final_backslashes(text[..text.size - 1]) + 1 } else { 0 }
+}
+
 // The command line that Microsoft's C runtime splits into `arguments`.
 pub fn windows_command_line(arguments: [Text]) -> Text {
-  arguments.map(argument => windows_argument(argument, needs_windows_quotes(argument))).join(" ")
+  // Each argument is followed by a space, or by the NUL that ends the line.
+  claim if not arguments.is_empty() {
+    result.utf16_size() + 1 == arguments.sum(argument => windows_units(argument) + 1)
+  }
+
+  words = arguments.map(argument => windows_argument(argument, needs_windows_quotes(argument)))
+  proof if not arguments.is_empty() { joined_units(words) }
+  prove every at, word in words { units(word) == windows_units(arguments[at]) }
+  words.join(" ")
 }
 
 // The UTF-16 units that `argument` takes on that command line.
 pub fn windows_length(argument: Str) -> Int {
   claim never panics
   claim result >= 0
+  claim result == windows_units(argument)
 
   var escapes = 0, backslashes = 0
   for at, byte in argument.bytes {
     invariant 0 <= escapes and 0 <= backslashes and escapes + backslashes <= at
+    invariant escapes == escapes_in(argument.bytes[..at])
+      and backslashes == final_backslashes(argument.bytes[..at])
 
     if byte == '"' { escapes += backslashes + 1 }
     backslashes = if byte == '\\' { backslashes + 1 } else { 0 }
@@ -116,11 +155,37 @@ fn needs_windows_quotes(argument: Str) -> Bool {
 
 // Backslashes are only doubled where a quote follows them.
 fn windows_argument(argument: Str, is_quoted: Bool) -> Text {
+  spec quotes = if is_quoted { final_backslashes(argument) + 2 } else { 0 }
+
+  claim units(result) == units(argument) + escapes_in(argument) + quotes
+
   var text = "", backslashes = 0
+  spec var done: [u8] = []
   for char in argument.chars {
+    invariant done + _rest == argument and is_utf8(done)
+    invariant units(text) == units(done) + escapes_in(done)
+      and backslashes == final_backslashes(done)
+
+    proof {
+      ascii_units("\\".repeat(backslashes + 1))
+      units_join(text, "\\".repeat(backslashes + 1))
+      units_join(done, "{char}")
+      if char is not '"' | '\\' { ordinary_bytes(done, "{char}") }
+    }
+
     if char == '"' { text.add("\\".repeat(backslashes + 1)) }
     backslashes = if char == '\\' { backslashes + 1 } else { 0 }
+    proof units_join(text, "{char}")
     text.push_char(char)
+    spec done = done + "{char}"
+  }
+
+  proof {
+    ascii_units("\"")
+    ascii_units("\\".repeat(backslashes))
+    units_join("\"", text)
+    units_join("\"" + text, "\\".repeat(backslashes))
+    units_join("\"" + text + "\\".repeat(backslashes), "\"")
   }
 
   if is_quoted { "\"{text}{"\\".repeat(backslashes)}\"" } else { text }
