@@ -15,6 +15,7 @@ import ./quoting
 import ./readings
 import ./refusals
 import ./settings
+import ./spellings
 import ./tools
 
 pub type Measure = limits.Measure
@@ -62,6 +63,22 @@ pub fn plan(tool: Tool, job: Job, limit: Limit) -> List<Invocation> fails Refusa
   }
 
   claim if succeeds and job.is_indivisible { result.size <= 1 }
+
+  // Once a job has passed its checks, it's only split, put in files or refused for its length where
+  // a command line couldn't hold it.
+  claim if succeeds and Layout.new(tool, job) returns layout {
+    every invocation in result { packing.is_full(layout, limit, invocation) }
+  }
+
+  claim if fails refusal and Layout.new(tool, job) returns layout {
+    match refusal {
+      :too_long(at) => at < job.operands.size and not layout.fits(limit, at, at + 1)
+      :needs_split(_, _) => job.is_indivisible and not layout.fits(limit, 0, job.operands.size)
+      :bad_file_stem => job.file_stem is some(stem) and not spellings.is_intact(tool, stem)
+      else => false
+    }
+  }
+
   claim terminates
 
   layout = Layout.new(tool, job)
@@ -72,6 +89,7 @@ pub fn plan(tool: Tool, job: Job, limit: Limit) -> List<Invocation> fails Refusa
   var planned = List<Invocation>(), from = 0, file_count = 0
   while from < job.operands.size {
     invariant every invocation in planned { readings.does_as_asked(tool, job, invocation) }
+    invariant every invocation in planned { packing.is_full(layout, limit, invocation) }
     decreases job.operands.size - from
 
     filled =

@@ -1,11 +1,12 @@
 // The order of an invocation's arguments, whatever its length. They are the tool's command, an
 // opening, a step for each operand, a closing and an ending.
 
-part outlines, proofs/outlines
+part outlines, proofs/fitting, proofs/outlines
 
 import ./changes
 import ./invocations { Span }
 import ./jobs { Job, Operand, Word }
+import ./limits { Limit }
 import ./operands { Spelled }
 import ./options { Scope }
 import ./pieces { Piece, arguments_of }

@@ -120,6 +120,15 @@ pub spec fn Layout.command_line(self, from: Int, to: Int) -> [[u8]] {
   @tool.command + arguments_of(@tool, @outline(from, to))
 }
 
+// Whether the operands in `from..to` fit on one command line, without files.
+pub spec fn Layout.fits(self, limit: Limit, from: Int, to: Int) -> Bool {
+  opaque
+
+  0 <= from < to <= @operand_count()
+    and @can_share(from, to)
+    and limit.allows(@command_line(from, to))
+}
+
 // What a file has for the operands in `span`, in an invocation that starts at operand `from`. It's
 // the last file if `is_last`.
 pub spec fn Layout.file_outline(self, from: Int, span: Span, is_last: Bool) -> [Piece] {

@@ -52,12 +52,26 @@ spec fn has_outline(
     )
 }
 
+// No command line that starts where the invocation does could have more operands. If it has files,
+// none could have as many.
+pub spec fn is_full(layout: Layout, limit: Limit, invocation: Invocation) -> Bool {
+  Span { from, to } = invocation.operands
+  (invocation.files.is_empty() or not layout.fits(limit, from, to))
+    and every end in to + 1..=layout.operand_count() { not layout.fits(limit, from, end) }
+}
+
 // Returns the longest invocation that starts at operand `from`, or none if that one doesn't fit.
 // It only uses files if they let it cover more operands. Earlier invocations have `file_count`.
 pub fn fill(layout: Layout, limit: Limit, from: Size, file_stem: Str?, file_count: Int) -> Filled? {
   require from < layout.operand_count()
   claim if result is some(filled) { filled.is_sound(layout, limit, from) }
   claim if result is some(filled) { follows(layout, filled.invocation) }
+  claim if result is some(filled) { is_full(layout, limit, filled.invocation) }
+  claim if result is none { not layout.fits(limit, from, from + 1) }
+
+  proof if not layout.fits(limit, from, from + 1) {
+    layouts.no_more_fit(layout, limit, from, from + 1)
+  }
 
   direct = fill_command_line(layout, limit, from)
   if direct is some(filled) and filled.obstacle != :length { return direct }
@@ -75,7 +89,10 @@ fn fill_command_line(layout: Layout, limit: Limit, from: Size) -> Filled? {
   require from < layout.operand_count()
   claim if result is some(filled) { filled.is_sound(layout, limit, from) }
   claim if result is some(filled) { follows(layout, filled.invocation) }
+  claim if result is some(filled) { is_full(layout, limit, filled.invocation) }
+  claim if result is none { not layout.fits(limit, from, from + 1) }
 
+  proof layouts.fits_by_parts(layout, limit, from, from)
   var arguments = layout.tool.command + layout.opening(from)
   ending = layout.ending(from)
   var room = try limit.room_after(try limit.room_after(limit.max_length, arguments), ending)
@@ -95,6 +112,7 @@ fn fill_command_line(layout: Layout, limit: Limit, from: Size) -> Filled? {
       closing == arguments_of(layout.tool, layout.closing_pieces(to - 1))
     }
 
+    proof layouts.fits_by_parts(layout, limit, from, to)
     step = layout.step(from, to) catch blocked {
       obstacle = blocked
       break
@@ -105,6 +123,7 @@ fn fill_command_line(layout: Layout, limit: Limit, from: Size) -> Filled? {
         and limit.room_after(left, next_closing) is not none {
       room = left
     } else {
+      prove not layout.fits(limit, from, to + 1)
       obstacle = :length
       break
     }
@@ -114,6 +133,8 @@ fn fill_command_line(layout: Layout, limit: Limit, from: Size) -> Filled? {
     to += 1
   }
 
+  prove not layout.fits(limit, from, to + 1)
+  proof if to < layout.operand_count() { layouts.no_more_fit(layout, limit, from, to + 1) }
   if to == from { return none }
   arguments.append(closing + ending)
   Filled { invocation: Invocation { arguments, operands: Span { from, to } }, obstacle }
