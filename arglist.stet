@@ -64,6 +64,8 @@ pub fn plan(tool: Tool, job: Job, limit: Limit) -> List<Invocation> fails Refusa
 
   claim if succeeds and job.is_indivisible { result.size <= 1 }
 
+  claim if Layout.new(tool, job) fails refusal { fails reason and reason == refusal }
+
   // Once a job has passed its checks, it's only split, put in files or refused for its length where
   // a command line couldn't hold it.
   claim if succeeds and Layout.new(tool, job) returns layout {

@@ -62,6 +62,22 @@ pub fn Layout.new(tool: Tool, job: Job) -> Layout fails Refusal {
     result.operand_count() == job.operands.size and result.tool == tool and result.job == job
   }
 
+  // A refusal names something that the job has, and that could be at fault.
+  claim if fails refusal {
+    match refusal {
+      :bad_tool(_, _) => tool.check() fails
+      :bad_setting(none, name, _) => any setting in job.settings { setting.option == name }
+      :bad_setting(some(at), name, _) => job.operands.get(at) is some(operand)
+        and any setting in operand.settings { setting.option == name }
+      :unsafe_operand(at) =>
+        job.operands.get(at) is some(operand) and not spellings.is_ordinary(tool, operand.word)
+      :unsafe_fixed_operand(_) => any word in job.leading + job.trailing {
+        not spellings.is_ordinary(tool, word)
+      }
+      :bad_file_stem | :too_long(_) | :needs_split(_, _) => false
+    }
+  }
+
   tool.check()
   job_settings = settings.spell_all(tool, job.settings, none)
   leading = operands.spell_fixed(tool, job.leading)

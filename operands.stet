@@ -84,13 +84,7 @@ pub fn spell(tool: Tool, word: Word) -> Spelled? {
   claim if tool.operands is :introduced_by(_, _) { result is none | some(:as_value(_)) }
 
   // An operand that needs no protection is passed as it is.
-  claim if word is :path(text) | :literal(text)
-      and text != "-"
-      and spellings.is_intact(tool, text)
-      and not spellings.looks_like_option(tool, text)
-      and tool.operands is not :introduced_by(_, _) {
-    result == :bare(text)
-  }
+  claim if spellings.is_ordinary(tool, word) { result == :bare(word.contents()) }
 
   match word {
     :literal(text) => spell_text(tool, text)
@@ -118,6 +112,10 @@ pub spec fn pass_fixed(tool: Tool, spelled: [Spelled], words: [Word]) -> Bool {
 // Spells a job's leading or trailing operands.
 pub fn spell_fixed(tool: Tool, words: [Word]) -> List<Spelled> fails Refusal {
   claim if succeeds { pass_fixed(tool, result, words) }
+  claim if fails refusal {
+    refusal is :unsafe_fixed_operand(_)
+      and any word in words { not spellings.is_ordinary(tool, word) }
+  }
 
   // They have another role than the operands that an option introduces, as ffmpeg's output does.
   // And they can't count on a marker that only some invocations have.

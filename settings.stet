@@ -45,6 +45,11 @@ internal spec fn are_spelled(tool: Tool, settings: [Setting], spelled: [SpelledS
 internal fn spell_all(tool: Tool, settings: [Setting], operand: Size?) -> List<SpelledSetting>
     fails Refusal {
   claim if succeeds { are_spelled(tool, settings, result) }
+  claim if fails refusal {
+    refusal is :bad_setting(owner, name, _)
+      and owner == operand
+      and any one in settings { one.option == name }
+  }
 
   var spelled = List<SpelledSetting>()
   for at, setting in settings {

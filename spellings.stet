@@ -83,3 +83,15 @@ pub spec fn is_intact(tool: Tool, argument: [u8]) -> Bool {
   not argument.has(0)
     and if tool.argument_files is some(files) { not argument.starts_with(files.prefix) }
 }
+
+// The operand can't be taken for anything else, and the tool takes operands as they are.
+pub spec fn is_ordinary(tool: Tool, word: Word) -> Bool {
+  text = match word {
+    :path(own) | :literal(own) => own
+  }
+
+  text != "-"
+    and is_intact(tool, text)
+    and not looks_like_option(tool, text)
+    and tool.operands is not :introduced_by(_, _)
+}

@@ -110,6 +110,7 @@ internal spec fn Tool.is_coherent(self) -> Bool {
 // Refuses a description under which the rules couldn't be kept.
 internal fn Tool.check(self) fails Refusal {
   claim if succeeds { @is_coherent() }
+  claim if fails refusal { refusal is :bad_tool(_, _) }
 
   if @command.is_empty() or @command[0].is_empty() { fail Refusal.bad_tool("", :no_program) }
   for word in @command {
