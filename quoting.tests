@@ -44,3 +44,8 @@ test "an argument file splits into its arguments" (syntax: FileSyntax, pieces: L
     }
   }
 }
+
+test "a file of lines can't hold anything that Python's splitlines breaks at" {
+  line_break = each("\n\r\u{b}\u{c}\u{1c}\u{1d}\u{1e}\u{85}\u{2028}\u{2029}".char_list())
+  expect file_text(:lines, ["a{line_break}b"]) is none
+}

@@ -80,3 +80,25 @@ test "a file doesn't join operands that need different invocations" {
 test "a stem that the tool would misread is refused" {
   expect lines(ld, Job { ..link, file_stem: each("@t", "t\0") }) fails :bad_file_stem
 }
+
+test "a file isn't used if a command line would cover as much" {
+  job = Job { operands: paths(["first.o", "second.o"]), file_stem: "t" }
+  expect lines(with_max_bytes(9), job, Limit.bytes(13)) == ["ld first.o", "ld second.o"]
+}
+
+test "an operand can fill a file exactly" {
+  job = Job { operands: paths(["x".repeat(19)]), file_stem: "t" }
+  expect lines(with_max_bytes(20), job, Limit.bytes(13)) == ["ld @t.1.args"]
+  expect lines(with_max_bytes(19), job, Limit.bytes(13)) fails :too_long(0)
+}
+
+test "a file isn't used if it couldn't hold the reset after the last operand" {
+  tool = Tool { ..ld, options: [Option { name: "-w", scope: :bracketed(["-W", ""]) }] }
+  job = Job { ..link, settings: [Setting.on("-w")] }
+  expect lines(tool, job, Limit.bytes(20)) fails :needs_split(1, :length)
+}
+
+test "the prefix of argument files can't have a NUL" {
+  tool = Tool { ..ld, argument_files: FileSupport { syntax: :lines, prefix: "@\0" } }
+  expect lines(tool, link) fails :bad_tool("@\0", :would_be_misread)
+}

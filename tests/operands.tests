@@ -129,3 +129,21 @@ test "a tool that has a switch named - can't be passed that operand" {
   expect lines(env, literals(["-"])) fails :bad_tool("-", :used_twice)
   expect lines(Tool { ..env, dash_is_stream: false }, literals(["-"])) fails :unsafe_operand(0)
 }
+
+test "an operand that's joined to its option can't spell another switch" {
+  options = [
+    Option { name: "-inline" },
+    Option { name: "-isystem", takes: :text, spelling: :joined },
+  ]
+  tool = Tool { ..plain, options, operands: :introduced_by("-i", :joined) }
+  name = each("nline", "system/a")
+  expect lines(tool, literals([name])) fails :unsafe_operand(0)
+  expect lines(tool, Job { operands: paths([name]) }) == ["cc -i./{name}"]
+}
+
+test "the path prefix never turns an empty or a rooted path into another" {
+  tool = Tool { ..plain, option_prefixes: ["-", `\`] }
+  expect lines(tool, Job { operands: paths([`\a`]) }) fails :unsafe_operand(0)
+  joined = Tool { ..plain, operands: :introduced_by("-i", :joined) }
+  expect lines(joined, Job { operands: paths([""]) }) fails :unsafe_operand(0)
+}

@@ -131,3 +131,23 @@ test "options that can't be told from operands or from each other are refused" {
     :follows_marker,
   )
 }
+
+test "a value can't spell the option for operands, which would add one" {
+  tool = Tool {
+    command: ["tar"],
+    options: [Option { name: "-", takes: :text, spelling: :joined }],
+    operands: each(:escaped_by("--add", :equals), :introduced_by("--add", :joined)),
+  }
+
+  job = Job { settings: [Setting.text("-", each("-add", "-add=b"))], operands: paths(["a"]) }
+  expect lines(tool, job) fails :bad_setting(none, "-", :would_be_misread)
+}
+
+test "a value after an equals sign can't spell another switch either" {
+  options = [
+    Option { name: "--color", takes: :text, spelling: :equals },
+    Option { name: "--color=no" },
+  ]
+  job = Job { settings: [Setting.text("--color", "no")], operands: paths(["a"]) }
+  expect lines(Tool { ..cc, options }, job) fails :bad_setting(none, "--color", :would_be_misread)
+}

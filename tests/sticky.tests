@@ -188,6 +188,12 @@ test "a reset can begin with another switch if its own option does" {
   expect lines(Tool { ..cc, options }, job) == ["cc -Wall -Wl,-Bstatic a -Wl,-Bdynamic b"]
 }
 
+test "a reset can begin with the option for operands if its own option does" {
+  options = [Option { name: "-inline", scope: :sticky(["-inline-off"]) }]
+  tool = Tool { ..cc, options, operands: :introduced_by("-i", :joined) }
+  expect lines(tool, job_of([[Setting.on("-inline")], []])) == ["cc -inline -ia -inline-off -ib"]
+}
+
 fn with_own_reset(name: Str, spelling: Spelling, reset: List<Text>) -> List<Text> {
   option = Option { name, takes: :text, spelling, scope: :sticky(reset) }
   lines(Tool { ..cc, options: [option] }, job_of([[Setting.text(name, "c")], []]))
