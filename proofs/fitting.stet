@@ -48,6 +48,16 @@ proof fn resets_remain(layout: Layout, limit: Limit, at: Int, count: Int) {
   }
 }
 
+proof fn shorter_is_allowed(limit: Limit, head: [[u8]], short: [[u8]], long: [[u8]], tail: [[u8]]) {
+  require is_no_longer(limit, short, long), limit.allows(head + long + tail)
+  claim limit.allows(head + short + tail)
+
+  allows_both(limit, head + long, tail)
+  allows_both(limit, head, long)
+  allows_both(limit, head + short, tail)
+  allows_both(limit, head, short)
+}
+
 proof fn one_fewer_fits(layout: Layout, limit: Limit, from: Int, to: Int) {
   require 0 <= from < to < layout.operand_count(), layout.fits(limit, from, to + 1)
   claim layout.fits(limit, from, to)
@@ -62,12 +72,13 @@ proof fn one_fewer_fits(layout: Layout, limit: Limit, from: Int, to: Int) {
   next_closing = arguments_of(tool, layout.closing_pieces(to))
   ending = arguments_of(tool, layout.ending_pieces(from))
   prove layout.command_line(from, to) == head + closing + ending
-  prove layout.command_line(from, to + 1) == head + step + next_closing + ending
+  prove layout.command_line(from, to + 1) == head + (step + next_closing) + ending
   prove step == sticky + step[sticky.size..]
   prove limit.total(step[sticky.size..]) >= 0
   prove is_no_longer(limit, sticky, step)
   resets_remain(layout, limit, to, tool.options.size)
   prove is_no_longer(limit, closing, step + next_closing)
+  shorter_is_allowed(limit, head, closing, step + next_closing, ending)
 }
 
 pub proof fn no_more_fit(layout: Layout, limit: Limit, from: Int, to: Int) {
