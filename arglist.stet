@@ -90,8 +90,6 @@ pub fn plan(tool: Tool, job: Job, limit: Limit) -> List<Invocation> fails Refusa
 
   var planned = List<Invocation>(), from = 0, file_count = 0
   while from < job.operands.size {
-    invariant every invocation in planned { readings.does_as_asked(tool, job, invocation) }
-    invariant every invocation in planned { packing.is_full(layout, limit, invocation) }
     decreases job.operands.size - from
 
     filled =

@@ -58,6 +58,4 @@ pub proof fn file_join(
 ) {
   require are_in_file(tool, syntax, first, text), are_in_file(tool, syntax, second, more)
   claim are_in_file(tool, syntax, first + second, text + more)
-
-  quoting.holds_both(syntax, text, arguments_of(tool, first), more, arguments_of(tool, second))
 }

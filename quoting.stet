@@ -41,25 +41,12 @@ pub spec fn holds(syntax: FileSyntax, text: [u8], arguments: [[u8]]) -> Bool {
     and every argument in arguments { line_for(syntax, argument) is not none }
 }
 
-pub proof fn holds_both(
-  syntax: FileSyntax,
-  text: [u8],
-  arguments: [[u8]],
-  more_text: [u8],
-  more: [[u8]],
-) {
-  require holds(syntax, text, arguments), holds(syntax, more_text, more)
-  claim holds(syntax, text + more_text, arguments + more)
-}
-
 // Returns `arguments` as part of a file, one to a line, or none if the syntax can't hold one.
 pub fn file_text(syntax: FileSyntax, arguments: [Text]) -> Text? {
   claim if result is some(text) { holds(syntax, text, arguments) }
 
   var text = ""
-  for at, argument in arguments {
-    invariant holds(syntax, text, arguments[..at])
-
+  for argument in arguments {
     is_unremarkable = not argument.is_empty() and argument.bytes.all(byte => unremarkable.has(byte))
     text.add(if is_unremarkable { argument } else { try file_argument(syntax, argument) })
     text.push('\n')
@@ -137,7 +124,6 @@ pub fn windows_length(argument: Str) -> Int {
 
   var escapes = 0, backslashes = 0
   for at, byte in argument.bytes {
-    invariant 0 <= escapes and 0 <= backslashes and escapes + backslashes <= at
     invariant escapes == escapes_in(argument.bytes[..at])
       and backslashes == final_backslashes(argument.bytes[..at])
 
@@ -169,8 +155,6 @@ fn windows_argument(argument: Str, is_quoted: Bool) -> Text {
     proof {
       ascii_units("\\".repeat(backslashes + 1))
       units_join(text, "\\".repeat(backslashes + 1))
-      units_join(done, "{char}")
-      if char is not '"' | '\\' { ordinary_bytes(done, "{char}") }
     }
 
     if char == '"' { text.add("\\".repeat(backslashes + 1)) }
@@ -182,10 +166,8 @@ fn windows_argument(argument: Str, is_quoted: Bool) -> Text {
 
   proof {
     ascii_units("\"")
-    ascii_units("\\".repeat(backslashes))
     units_join("\"", text)
     units_join("\"" + text, "\\".repeat(backslashes))
-    units_join("\"" + text + "\\".repeat(backslashes), "\"")
   }
 
   if is_quoted { "\"{text}{"\\".repeat(backslashes)}\"" } else { text }

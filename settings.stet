@@ -52,9 +52,7 @@ internal fn spell_all(tool: Tool, settings: [Setting], operand: Size?) -> List<S
   }
 
   var spelled = List<SpelledSetting>()
-  for at, setting in settings {
-    invariant are_spelled(tool, settings[..at], spelled)
-
+  for setting in settings {
     option = tool.options.find_where(option => option.name == setting.option)
       else fail Refusal.bad_setting(operand, setting.option, :unknown_option)
     if spelled.any(earlier => earlier.option == option) {

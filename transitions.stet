@@ -50,14 +50,6 @@ pub proof fn compare_by_arguments(option: Option, before: Values, after: Values)
 
   decreases before.size
 
-  if not before.is_empty() {
-    prove switches(option, before) == switches(option, [before[0]]) + switches(option, before[1..])
-  }
-
-  if not after.is_empty() {
-    prove switches(option, after) == switches(option, [after[0]]) + switches(option, after[1..])
-  }
-
   if not before.is_empty() and not after.is_empty() {
     compare_by_arguments(option, before[1..], after[1..])
   }

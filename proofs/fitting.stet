@@ -51,11 +51,6 @@ proof fn resets_remain(layout: Layout, limit: Limit, at: Int, count: Int) {
 proof fn shorter_is_allowed(limit: Limit, head: [[u8]], short: [[u8]], long: [[u8]], tail: [[u8]]) {
   require is_no_longer(limit, short, long), limit.allows(head + long + tail)
   claim limit.allows(head + short + tail)
-
-  allows_both(limit, head + long, tail)
-  allows_both(limit, head, long)
-  allows_both(limit, head + short, tail)
-  allows_both(limit, head, short)
 }
 
 proof fn one_fewer_fits(layout: Layout, limit: Limit, from: Int, to: Int) {

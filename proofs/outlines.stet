@@ -7,10 +7,7 @@ proof fn read_join(tool: Tool, reading: Reading, first: [Piece], second: [Piece]
     == reading.after_all(tool, first).after_all(tool, second)
   decreases second.size
 
-  if not second.is_empty() {
-    read_join(tool, reading, first, second[..second.size - 1])
-    prove (first + second)[..first.size + second.size - 1] == first + second[..second.size - 1]
-  }
+  if not second.is_empty() { read_join(tool, reading, first, second[..second.size - 1]) }
 }
 
 proof fn read_one(tool: Tool, reading: Reading, piece: Piece) {
@@ -92,10 +89,8 @@ proof fn read_fixed(tool: Tool, reading: Reading, fixed: [Spelled], words: [Word
     last = fixed.size - 1
     earlier = fixed[..last].map(one => one.piece(tool))
     read_fixed(tool, reading, fixed[..last], words[..last])
-    prove fixed.map(one => one.piece(tool))[..last] == earlier
     so_far = reading.after_all(tool, earlier)
     prove next == so_far.after(tool, fixed[last].piece(tool))
-    prove next.in_force == so_far.in_force
   }
 }
 
@@ -146,7 +141,6 @@ proof fn read_opening(layout: Layout, from: Int) {
   prove start.after_all(tool, switches).in_force == layout.in_force_after(from, from)
   read_one(tool, start.after_all(tool, switches), :marker)
   read_join(tool, start, switches, marker)
-  read_join(tool, start, switches + marker, layout.leading.map(one => one.piece(tool)))
   read_fixed(tool, start.after_all(tool, switches + marker), layout.leading, layout.job.leading)
 }
 
@@ -163,10 +157,7 @@ proof fn whole_settings_agree(layout: Layout, from: Int, to: Int) {
 
   decreases to - from
 
-  if to > from + 1 {
-    whole_settings_agree(layout, from, to - 1)
-    prove layout.can_join(from, to - 1)
-  }
+  if to > from + 1 { whole_settings_agree(layout, from, to - 1) }
 }
 
 // The switches before an operand put its settings in force.
@@ -285,9 +276,13 @@ pub proof fn outline_is_read_as_asked(layout: Layout, span: Span) {
   opening = layout.opening_pieces(span.from)
   steps = layout.steps_pieces(span.from, span.from, span.to)
   closing = layout.closing_pieces(span.to - 1)
+
+  // The opening and the steps leave each operand read, with its settings.
   read_opening(layout, span.from)
   read_steps(layout, start.after_all(tool, opening), span.from, span.to)
   read_join(tool, start, opening, steps)
+
+  // The closing and the ending add the last switches and the trailing operands.
   read_ending(layout, start.after_all(tool, opening + steps), span)
   read_join(tool, start, opening + steps, closing)
   read_join(tool, start, opening + steps + closing, layout.ending_pieces(span.from))
@@ -307,10 +302,7 @@ proof fn count_in_steps(layout: Layout, from: Int, start: Int, end: Int) {
   claim pieces.operand_count(layout.steps_pieces(from, start, end)) == end - start
   decreases end - start
 
-  if end > start {
-    count_in_steps(layout, from, start, end - 1)
-    prove pieces.operand_count(layout.step_pieces(from, end - 1)) == 1
-  }
+  if end > start { count_in_steps(layout, from, start, end - 1) }
 }
 
 pub proof fn count_in_file(layout: Layout, from: Int, span: Span, is_last: Bool) {

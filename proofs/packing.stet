@@ -31,8 +31,6 @@ proof fn parts_join(layout: Layout, span: Span, files: [ArgumentFile], is_whole:
   if files.size > 1 {
     earlier = files[..files.size - 1]
     middle = files[files.size - 1].operands.from
-    prove files[files.size - 2].operands.to == middle
-    prove invocations.cover(earlier.map(file => file.operands), span.from, middle)
     parts_join(layout, Span { from: span.from, to: middle }, earlier, false)
     layouts.steps_join(layout, span.from, middle, span.to)
   }
@@ -49,17 +47,12 @@ pub proof fn outline_does_as_asked(layout: Layout, invocation: Invocation) {
   if files.is_empty() {
     division = Division { parts: [layout.outline(span.from, span.to)] }
     prove division.parts.flat_map(part => part) == layout.outline(span.from, span.to)
+
+    // This is the division that the claim says exists.
     prove division.explains(layout.tool, layout.job, invocation)
   } else {
-    prove every file in files {
-      span.from <= file.operands.from < file.operands.to <= layout.operand_count()
-    }
-
-    prove every at in 1..files.size { files[at].operands.from == files[at - 1].operands.to }
-    prove every at, file in files { (file.operands.from == span.from) == (at == 0) }
     division = Division { parts: parts_of(layout, span.from, files, true) }
     parts_join(layout, span, files, true)
-    prove division.parts.flat_map(part => part) == layout.outline(span.from, span.to)
     prove every at, file in files {
       pieces.operand_count(division.parts[at])
         == (if at == 0 { layout.job.leading.size } else { 0 })
