@@ -177,19 +177,9 @@ fn fill_files(layout: Layout, limit: Limit, from: Size, stem: Str, file_count: I
 
     needed = step.size + next_closing.size + ending.size
     if edit files.last() is some(file) and support.allows(file.contents.size + needed) {
-      spec so_far = layout.file_outline(from, file.operands, false)
-      proof pieces.file_join(
-        layout.tool,
-        support.syntax,
-        so_far,
-        file.contents,
-        layout.step_pieces(from, to),
-        step,
-      )
+      proof file_grows(layout, support.syntax, from, file, step)
       file.contents.add(step)
       file.operands.to = to + 1
-      prove layout.file_outline(from, file.operands, false) == so_far + layout.step_pieces(from, to)
-      prove has_outline(layout, support.syntax, from, file, false)
     } else {
       head = if files.is_empty() { opening[..] } else { "" }
       path = "{stem}.{file_count + files.size + 1}.args"
@@ -201,24 +191,7 @@ fn fill_files(layout: Layout, limit: Limit, from: Size, stem: Str, file_count: I
         break
       }
 
-      proof if files.is_empty() {
-        pieces.file_join(
-          layout.tool,
-          support.syntax,
-          layout.opening_pieces(from),
-          opening,
-          layout.step_pieces(from, to),
-          step,
-        )
-      }
-
-      prove layout.steps_pieces(from, to, to + 1) == layout.step_pieces(from, to)
-      prove are_in_file(
-        layout.tool,
-        support.syntax,
-        layout.file_outline(from, Span { from: to, to: to + 1 }, false),
-        head + step,
-      )
+      proof file_starts(layout, support.syntax, from, to, head, step)
       arguments.extend(reference)
       files.push(ArgumentFile {
         path,
@@ -232,30 +205,8 @@ fn fill_files(layout: Layout, limit: Limit, from: Size, stem: Str, file_count: I
   }
 
   edit last = files.last() else return none
-  spec tail = layout.closing_pieces(to - 1) + layout.ending_pieces(from)
-  proof {
-    pieces.file_join(
-      layout.tool,
-      support.syntax,
-      layout.closing_pieces(to - 1),
-      closing,
-      layout.ending_pieces(from),
-      ending,
-    )
-    pieces.file_join(
-      layout.tool,
-      support.syntax,
-      layout.file_outline(from, last.operands, false),
-      last.contents,
-      tail,
-      closing + ending,
-    )
-  }
-
-  prove layout.file_outline(from, last.operands, true)
-    == layout.file_outline(from, last.operands, false) + tail
+  proof file_ends(layout, support.syntax, from, last, closing, ending)
   last.contents.add(closing + ending)
-  prove has_outline(layout, support.syntax, from, last, true)
   Filled { invocation: Invocation { arguments, operands: Span { from, to }, files }, obstacle }
 }
 

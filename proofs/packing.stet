@@ -1,6 +1,79 @@
-// Proves that an invocation that follows the outline does what the job asked.
+// Proves that files follow the outline as they're filled, and that an invocation that follows it
+// does what the job asked.
 
 part of packing
+
+proof fn file_starts(
+  layout: Layout,
+  syntax: FileSyntax,
+  from: Size,
+  at: Size,
+  head: [u8],
+  step: [u8],
+) {
+  require from <= at < layout.operand_count()
+  require are_in_file(layout.tool, syntax, layout.step_pieces(from, at), step)
+  require if at == from {
+    are_in_file(layout.tool, syntax, layout.opening_pieces(from), head)
+  } else {
+    head.is_empty()
+  }
+
+  spec outline = layout.file_outline(from, Span { from: at, to: at + 1 }, false)
+
+  claim are_in_file(layout.tool, syntax, outline, head + step)
+
+  step_pieces = layout.step_pieces(from, at)
+  prove layout.steps_pieces(from, at, at + 1) == step_pieces
+  if at == from {
+    pieces.file_join(layout.tool, syntax, layout.opening_pieces(from), head, step_pieces, step)
+  }
+}
+
+proof fn file_grows(
+  layout: Layout,
+  syntax: FileSyntax,
+  from: Size,
+  file: ArgumentFile,
+  step: [u8],
+) {
+  require has_outline(layout, syntax, from, file, false), file.operands.to < layout.operand_count()
+  require are_in_file(layout.tool, syntax, layout.step_pieces(from, file.operands.to), step)
+
+  spec outline =
+    layout.file_outline(from, Span { ..file.operands, to: file.operands.to + 1 }, false)
+
+  claim are_in_file(layout.tool, syntax, outline, file.contents + step)
+
+  so_far = layout.file_outline(from, file.operands, false)
+  step_pieces = layout.step_pieces(from, file.operands.to)
+  prove outline == so_far + step_pieces
+  pieces.file_join(layout.tool, syntax, so_far, file.contents, step_pieces, step)
+}
+
+proof fn file_ends(
+  layout: Layout,
+  syntax: FileSyntax,
+  from: Size,
+  file: ArgumentFile,
+  closing: [u8],
+  ending: [u8],
+) {
+  require has_outline(layout, syntax, from, file, false)
+  require are_in_file(layout.tool, syntax, layout.closing_pieces(file.operands.to - 1), closing)
+  require are_in_file(layout.tool, syntax, layout.ending_pieces(from), ending)
+
+  spec outline = layout.file_outline(from, file.operands, true)
+
+  claim are_in_file(layout.tool, syntax, outline, file.contents + (closing + ending))
+
+  so_far = layout.file_outline(from, file.operands, false)
+  closing_pieces = layout.closing_pieces(file.operands.to - 1)
+  tail = closing_pieces + layout.ending_pieces(from)
+  prove outline == so_far + tail
+  pieces.file_join(layout.tool, syntax, closing_pieces, closing, layout.ending_pieces(from), ending)
+  pieces.file_join(layout.tool, syntax, so_far, file.contents, tail, closing + ending)
+}
 
 spec fn parts_of(layout: Layout, from: Size, files: [ArgumentFile], is_whole: Bool) -> [[Piece]] {
   require every file in files {
