@@ -103,7 +103,7 @@ pub fn Layout.operand_count(self) -> Size { @entries.size }
 
 // What follows the command in an invocation that starts at operand `from`.
 pub fn Layout.opening(self, from: Size) -> List<Text> {
-  proved require from < @operand_count()
+  require from < @operand_count()
   claim result == arguments_of(@tool, @opening_pieces(from))
 
   var arguments = @settings_in(:invocation, from)
@@ -176,7 +176,7 @@ pub fn Layout.step(self, from: Size, at: Size) -> List<Text> fails Obstacle {
 
 // The resets that have to follow operand `last`, if it's the last in its invocation.
 pub fn Layout.closing(self, last: Size) -> List<Text> {
-  proved require last < @operand_count()
+  require last < @operand_count()
   claim result == arguments_of(@tool, @closing_pieces(last))
 
   var arguments = List<Text>()
@@ -194,21 +194,22 @@ pub fn Layout.closing(self, last: Size) -> List<Text> {
 
 // What follows the closing in an invocation that starts at operand `from`.
 pub fn Layout.ending(self, from: Size) -> List<Text> {
-  proved require from < @operand_count()
+  require from < @operand_count()
   claim result == arguments_of(@tool, @ending_pieces(from))
 
   @settings_in(:after_operands, from) + @arguments_for(@trailing)
 }
 
 fn Layout.arguments_for(self, fixed: [Spelled]) -> List<Text> {
-  proved require every one in fixed { one.arguments() == one.piece(@tool).arguments(@tool) }
-  claim result == arguments_of(@tool, fixed.map(one => one.piece(@tool)))
+  claim if (every one in fixed { one.arguments() == one.piece(@tool).arguments(@tool) }) {
+    result == arguments_of(@tool, fixed.map(one => one.piece(@tool)))
+  }
 
   fixed.flat_map(one => one.arguments())
 }
 
 fn Layout.settings_in(self, scope: Scope, at: Size) -> List<Text> {
-  proved require at < @operand_count()
+  require at < @operand_count()
   claim result == arguments_of(@tool, @settings_pieces(scope, at))
 
   var arguments = List<Text>()
@@ -224,7 +225,7 @@ fn Layout.settings_in(self, scope: Scope, at: Size) -> List<Text> {
 
 // The setting of an option that operand `at` needs.
 fn Layout.wanted(self, at: Size, option: Size) -> [Text] {
-  proved require at < @operand_count() and option < @tool.options.size
+  require at < @operand_count() and option < @tool.options.size
 
   spec described = @tool.options[option]
   spec values = spellings.asked(@job, at, described)
@@ -235,7 +236,7 @@ fn Layout.wanted(self, at: Size, option: Size) -> [Text] {
 }
 
 fn Layout.differ(self, one: Size, other: Size, option: Size) -> Bool {
-  proved require one < @operand_count() and other < @operand_count() and option < @tool.options.size
+  require one < @operand_count() and other < @operand_count() and option < @tool.options.size
   claim result == (@wanted(one, option) != @wanted(other, option))
 
   both_use_the_jobs = lookup(@entries[one].settings, option) is none

@@ -213,7 +213,7 @@ fn fill_files(layout: Layout, limit: Limit, from: Size, stem: Str, file_count: I
 // The step for operand `at`, and the closing that would follow it.
 fn step_as_text(layout: Layout, syntax: FileSyntax, from: Size, at: Size) -> (Text, Text)
     fails Obstacle {
-  proved require from <= at < layout.operand_count()
+  require from <= at < layout.operand_count()
   claim if succeeds {
     layout.can_join(from, at)
       and are_in_file(layout.tool, syntax, layout.step_pieces(from, at), result.0)
