@@ -152,10 +152,7 @@ fn windows_argument(argument: Str, is_quoted: Bool) -> Text {
     invariant units(text) == units(done) + escapes_in(done)
       and backslashes == final_backslashes(done)
 
-    proof {
-      ascii_units("\\".repeat(backslashes + 1))
-      units_join(text, "\\".repeat(backslashes + 1))
-    }
+    proof { units_join(text, "\\".repeat(backslashes + 1)) }
 
     if char == '"' { text.add("\\".repeat(backslashes + 1)) }
     backslashes = if char == '\\' { backslashes + 1 } else { 0 }

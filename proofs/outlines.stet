@@ -87,10 +87,7 @@ proof fn read_fixed(tool: Tool, reading: Reading, fixed: [Spelled], words: [Word
 
   if not fixed.is_empty() {
     last = fixed.size - 1
-    earlier = fixed[..last].map(one => one.piece(tool))
     read_fixed(tool, reading, fixed[..last], words[..last])
-    so_far = reading.after_all(tool, earlier)
-    prove next == so_far.after(tool, fixed[last].piece(tool))
   }
 }
 
@@ -280,11 +277,9 @@ pub proof fn outline_is_read_as_asked(layout: Layout, span: Span) {
   // The opening and the steps leave each operand read, with its settings.
   read_opening(layout, span.from)
   read_steps(layout, start.after_all(tool, opening), span.from, span.to)
-  read_join(tool, start, opening, steps)
 
   // The closing and the ending add the last switches and the trailing operands.
   read_ending(layout, start.after_all(tool, opening + steps), span)
-  read_join(tool, start, opening + steps, closing)
   read_join(tool, start, opening + steps + closing, layout.ending_pieces(span.from))
 }
 

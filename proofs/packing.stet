@@ -22,12 +22,6 @@ proof fn file_starts(
   spec outline = layout.file_outline(from, Span { from: at, to: at + 1 }, false)
 
   claim are_in_file(layout.tool, syntax, outline, head + step)
-
-  step_pieces = layout.step_pieces(from, at)
-  prove layout.steps_pieces(from, at, at + 1) == step_pieces
-  if at == from {
-    pieces.file_join(layout.tool, syntax, layout.opening_pieces(from), head, step_pieces, step)
-  }
 }
 
 proof fn file_grows(
@@ -47,7 +41,6 @@ proof fn file_grows(
 
   so_far = layout.file_outline(from, file.operands, false)
   step_pieces = layout.step_pieces(from, file.operands.to)
-  prove outline == so_far + step_pieces
   pieces.file_join(layout.tool, syntax, so_far, file.contents, step_pieces, step)
 }
 
@@ -70,8 +63,6 @@ proof fn file_ends(
   so_far = layout.file_outline(from, file.operands, false)
   closing_pieces = layout.closing_pieces(file.operands.to - 1)
   tail = closing_pieces + layout.ending_pieces(from)
-  prove outline == so_far + tail
-  pieces.file_join(layout.tool, syntax, closing_pieces, closing, layout.ending_pieces(from), ending)
   pieces.file_join(layout.tool, syntax, so_far, file.contents, tail, closing + ending)
 }
 
