@@ -72,6 +72,24 @@ test "what a file can't hold stays on a command line" {
   )
 }
 
+test "an empty value stays on a command line, since LLVM's tools would drop it from a file" {
+  tool = Tool {
+    command: ["ld.lld"],
+    options: [Option { name: "-soname", takes: :text }],
+    argument_files: FileSupport { syntax: :gnu },
+  }
+
+  job = Job {
+    settings: [Setting.text("-soname", "")],
+    operands: paths(["first.o", "second.o"]),
+    file_stem: "t",
+  }
+
+  limit = Limit.bytes(25)
+  expect lines(tool, job, limit) == ["ld.lld -soname  first.o", "ld.lld -soname  second.o"]
+  expect lines(tool, Job { ..job, is_indivisible: true }, limit) fails :needs_split(1, :length)
+}
+
 test "a file doesn't join operands that need different invocations" {
   job = Job { ..link, operands: link.operands + [Operand.path("a", [Setting.off("-s")])] }
   expect lines(ld, job, Limit.bytes(20)) fails :needs_split(3, :setting("-s"))
