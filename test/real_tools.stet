@@ -1,7 +1,7 @@
 // Runs plans with real programs, since the model only has this package's beliefs about them. The
 // checks of a program that isn't installed are skipped.
 
-import arglist { FileSupport, Invocation, Job, Limit, Operand, Option, Setting, Tool }
+import arglist { FileSupport, Invocation, Job, Limit, Operand, Option, Setting, Tool, Word }
 import exec
 import io
 
@@ -23,12 +23,15 @@ const awkward: List<Text> = [
   "é𝄞",
 ]
 
-// Saves an invocation's files in `folder`, runs it there, and returns what it printed.
-fn run(folder: Path, invocation: Invocation) -> Text {
+fn save_files(folder: Path, invocation: Invocation) {
   for file in invocation.files {
     io.save("{folder}/{file.path}", file.contents, durable: false)
   }
+}
 
+// Saves an invocation's files in `folder`, runs it there, and returns what it printed.
+fn run(folder: Path, invocation: Invocation) -> Text {
+  save_files(folder, invocation)
   exec.output(exec.any_command(invocation.arguments), start_in(folder), timeout: 60s)
 }
 
@@ -96,10 +99,51 @@ fn check_file_syntax(folder: Path, tool: Tool, texts: [Text]) {
   check(run_all(folder, planned) == texts.join("\n") + "\n", "{tool.command[0]} reads its file")
 }
 
+// Every text of up to two of the characters that some reader of argument files treats specially.
+fn short_texts() -> List<Text> {
+  chars = "n \t\n\r\u{c}\\\"'#\u{1a}\u{feff}".char_list()
+  [""] + chars.flat_map(first => ["{first}"] + chars.map(second => "{first}{second}"))
+}
+
+// `tool` prints something for each argument. Whichever of them a plan puts in files, it has to
+// print the same as when they're all on its command line.
+fn check_reader(folder: Path, tool: Tool, leading: List<Word> = []) {
+  job = Job { leading, operands: literals(short_texts()) }
+  direct = arglist.plan(tool, job, Limit.bytes(100_000))
+  limit = Limit.bytes(tool.command.join(" ").size + 40)
+  planned = arglist.plan(tool, Job { ..job, file_stem: "short" }, limit)
+  name = tool.command[0]
+  check(planned.any(invocation => not invocation.files.is_empty()), "{name} is given files")
+
+  expected = printed_by(folder, direct)
+  check(expected.size >= job.operands.size, "{name} prints its arguments")
+  check(printed_by(folder, planned) == expected, "{name} reads a file as it does a command line")
+}
+
+// It ignores the exit codes, since llvm-undname fails after it prints a name that isn't mangled.
+fn printed_by(folder: Path, planned: [Invocation]) -> List<u8> {
+  planned.flat_map(invocation => {
+    save_files(folder, invocation)
+    exec.run(
+      exec.any_command(invocation.arguments),
+      start_in(folder),
+      timeout: 60s,
+    ).unchecked_output
+  })
+}
+
+fn check_llvm(folder: Path) {
+  check_reader(folder, Tool {
+    command: ["llvm-undname"],
+    argument_files: FileSupport { syntax: :gnu },
+  })
+}
+
 fn check_binutils(folder: Path) {
   // c++filt prints a name that isn't mangled as it is.
   tool = Tool { command: ["c++filt"], argument_files: FileSupport { syntax: :gnu } }
   check_file_syntax(folder, tool, awkward.filter(text => text != "$HOME") + ["", "a\r\nb"])
+  check_reader(folder, tool)
 }
 
 fn check_java(folder: Path) {
@@ -118,6 +162,7 @@ fn check_java(folder: Path) {
 
   printed = run_all(folder, arglist.plan(java, job, Limit.bytes(20)))
   check(printed == texts.join("\n") + "\n", "java reads its file")
+  check_reader(folder, java, job.leading)
 }
 
 fn check_python(folder: Path) {
@@ -134,6 +179,7 @@ fn check_python(folder: Path) {
   }
 
   check_file_syntax(folder, python, awkward + ["-h"])
+  check_reader(folder, python)
 
   // Python builds the command lines for Windows itself, on any system.
   quote = "import subprocess, sys; print(subprocess.list2cmdline(['tool'] + sys.argv[1:]), end='')"
@@ -177,6 +223,7 @@ fn main() {
   io.with_temp_folder(folder => {
     if is_installed("gcc") { check_gcc(folder) }
     if is_installed("c++filt") { check_binutils(folder) }
+    if is_installed("llvm-undname") { check_llvm(folder) }
     if is_installed("java") { check_java(folder) }
     if is_installed("python3") { check_python(folder) }
     check_linux(folder)

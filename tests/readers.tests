@@ -4,7 +4,8 @@ import arglist { FileSyntax }
 
 pub fn split_file(syntax: FileSyntax, contents: Str) -> List<Text> {
   match syntax {
-    :gnu => split_quoted(contents, is_java: false)
+    // LLVM's tools drop an empty argument, even in quotes. Otherwise they read as GNU's do.
+    :gnu => split_quoted(contents, is_java: false).filter(argument => not argument.is_empty())
     :java => split_quoted(contents, is_java: true)
     :windows => contents.lines().flat_map(line => split_windows(line))
     :lines => contents.lines().map(line => "{line}")
