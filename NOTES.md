@@ -42,5 +42,6 @@
   Then everything after the command goes in them.
 - A file ends between operands. The first also holds the opening options, and each keeps room for
   what follows the last operand.
-- A `:lines` or `:windows` file can't hold a line break, and `:lines` can't hold an empty argument or
-  one that begins with a byte order mark. An operand that needs one goes in an invocation without files.
+- A `:lines` or `:windows` file can't hold a line break. A `:lines` or `:gnu` file can't hold an empty
+  argument, and `:lines` can't hold one that begins with a byte order mark. An operand that needs one
+  goes in an invocation without files.

@@ -4,7 +4,7 @@ part proofs/quoting
 
 // How a tool splits an argument file.
 pub type FileSyntax =
-  // gcc, ld, ar and clang.
+  // gcc, ld and ar, and LLVM's tools such as clang and lld.
   | gnu
   // javac and the JDK's other tools.
   | java
@@ -57,7 +57,11 @@ pub fn file_text(syntax: FileSyntax, arguments: [Text]) -> Text? {
 
 fn file_argument(syntax: FileSyntax, argument: Str) -> Text? {
   match syntax {
-    :gnu => "\"{with_quotes_escaped(argument)}\""
+    :gnu => {
+      // LLVM's tools drop an empty argument, so a switch before it would take the next one.
+      if argument.is_empty() { return none }
+      "\"{with_quotes_escaped(argument)}\""
+    }
     :java => "\"{with_quotes_escaped(argument).replace("\n", `\n`).replace("\r", `\r`)}\""
     :windows => {
       if argument.has('\n') or argument.has('\r') { return none }

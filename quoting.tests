@@ -17,14 +17,16 @@ test "a Windows command line splits into its arguments, and is as long as was co
 }
 
 test file_text {
-  :gnu, ["-I/a,b=c", "a b", `"\`, ""] => "-I/a,b=c\n\"a b\"\n\"\\\"\\\\\"\n\"\"\n"
-  :java, ["#\r\n"]                    => "\"#\\r\\n\"\n"
-  :windows, [`c:\a\`]                 => "\"c:\\a\\\\\"\n"
-  :windows, ["a\nb"]                  => none
-  :lines, [" a \"b"]                  => " a \"b\n"
-  :lines, [""]                        => none
-  :lines, ["a\u{2028}b"]              => none
-  :lines, ["\u{feff}a"]               => none
+  :gnu, ["-I/a,b=c", "a b", `"\`] => "-I/a,b=c\n\"a b\"\n\"\\\"\\\\\"\n"
+  :gnu, [""]                      => none
+  :java, [""]                     => "\"\"\n"
+  :java, ["#\r\n"]                => "\"#\\r\\n\"\n"
+  :windows, [`c:\a\`]             => "\"c:\\a\\\\\"\n"
+  :windows, ["a\nb"]              => none
+  :lines, [" a \"b"]              => " a \"b\n"
+  :lines, [""]                    => none
+  :lines, ["a\u{2028}b"]          => none
+  :lines, ["\u{feff}a"]           => none
 }
 
 test "an argument file splits into its arguments" (syntax: FileSyntax, pieces: List<List<Piece>>) {
@@ -32,7 +34,8 @@ test "an argument file splits into its arguments" (syntax: FileSyntax, pieces: L
     argument = readers.text_of(one)
     has_break = one.has(:newline) or one.has(:carriage_return)
     is_writable = match syntax {
-      :gnu | :java => true
+      :gnu => not one.is_empty()
+      :java => true
       :windows => not has_break
       :lines => not has_break and not one.is_empty()
     }

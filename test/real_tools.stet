@@ -110,7 +110,9 @@ fn short_texts() -> List<Text> {
 fn check_reader(folder: Path, tool: Tool, leading: List<Word> = []) {
   job = Job { leading, operands: literals(short_texts()) }
   direct = arglist.plan(tool, job, Limit.bytes(100_000))
-  limit = Limit.bytes(tool.command.join(" ").size + 40)
+
+  // There's room for a file's name, or for a few of the texts that a file can't hold.
+  limit = Limit.bytes(tool.command.join(" ").size + 20)
   planned = arglist.plan(tool, Job { ..job, file_stem: "short" }, limit)
   name = tool.command[0]
   check(planned.any(invocation => not invocation.files.is_empty()), "{name} is given files")
@@ -142,7 +144,7 @@ fn check_llvm(folder: Path) {
 fn check_binutils(folder: Path) {
   // c++filt prints a name that isn't mangled as it is.
   tool = Tool { command: ["c++filt"], argument_files: FileSupport { syntax: :gnu } }
-  check_file_syntax(folder, tool, awkward.filter(text => text != "$HOME") + ["", "a\r\nb"])
+  check_file_syntax(folder, tool, awkward.filter(text => text != "$HOME") + ["a\r\nb"])
   check_reader(folder, tool)
 }
 

@@ -97,7 +97,7 @@ const stem = "a b"
 
 // The bytes that arguments take in a file. It only knows the characters in the model's names.
 fn size_in_file(syntax: FileSyntax, arguments: [Text]) -> Int? {
-  if syntax is :lines and arguments.any(argument => argument.is_empty()) { return none }
+  if syntax is :gnu | :lines and arguments.any(argument => argument.is_empty()) { return none }
   arguments.sum(argument => {
     has_quotes = argument.is_empty() or argument.bytes.any(byte => byte is ' ' | '@' | '"')
     added = match syntax {
