@@ -229,3 +229,9 @@ test "an item of a list can't be a value in the list's reset, however that's wri
   job = job_of([[Setting.list("-e", ["1", "none"])]])
   expect lines(tool, job) fails :bad_setting(some(0), "-e", :would_be_misread)
 }
+
+test "a trailing operand doesn't get the last operand's setting, wherever the work is split" {
+  job = Job { ..job_of([[c], []]), trailing: [:path("lib.a")] }
+  expect lines(cc, job) == ["cc -x c a -x none b lib.a"]
+  expect lines(cc, job, Limit.bytes(24)) == ["cc -x c a -x none lib.a", "cc b lib.a"]
+}
