@@ -114,10 +114,18 @@ pub spec fn Seen.is_operand(self, tool: Tool, job: Job, at: Int) -> Bool {
     })
 }
 
+// They're the fixed operands, with no setting but those of the whole invocation.
 pub spec fn are_fixed(tool: Tool, seen: [Seen], words: [Word]) -> Bool {
   seen.size == words.size and every at, one in seen {
     spellings.names(tool, one.text, words[at])
-      and if tool.operands is :introduced_by(_, _) { not one.is_value }
+      and (if tool.operands is :introduced_by(_, _) { not one.is_value })
+      and only_whole_settings(tool, one.in_force)
+  }
+}
+
+pub spec fn only_whole_settings(tool: Tool, in_force: [Values]) -> Bool {
+  in_force.size == tool.options.size and every index, option in tool.options {
+    option.scope is :invocation | :after_operands or in_force[index].is_empty()
   }
 }
 

@@ -73,9 +73,7 @@ proof fn read_changes(tool: Tool, reading: Reading, before: [Values], after: [Va
 proof fn read_fixed(tool: Tool, reading: Reading, fixed: [Spelled], words: [Word]) {
   require operands.pass_fixed(tool, fixed, words), reading.in_force.size == tool.options.size
   require if tool.has_early_marker() { reading.options_ended }
-  require every index, option in tool.options {
-    if option.scope is :next_operand { reading.in_force[index].is_empty() }
-  }
+  require fixed.is_empty() or readings.only_whole_settings(tool, reading.in_force)
 
   spec next = reading.after_all(tool, fixed.map(one => one.piece(tool)))
 

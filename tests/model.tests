@@ -65,6 +65,10 @@ pub fn Case.parse(self, arguments: [Text]) -> Parsed {
       panic("{one.seen.operand} has the wrong role")
     }
 
+    if is_fixed and one.seen.in_force.any((option, _) => option is not "-O" | "-I" | "-l") {
+      panic("{one.seen.operand} has another operand's setting")
+    }
+
     if one.follows_library and at < to { panic("{one.seen.operand} follows a library") }
   }
 
