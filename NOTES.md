@@ -9,6 +9,8 @@
 - Is a reset such as `-Ox` a switch of its own, if `-O` takes joined text? Here the description is
   refused, unless the option that it resets begins with `-O` too. That lets gcc have both `-W` and
   `-Wl,-Bstatic`, which `-Wl,-Bdynamic` resets.
+- Should fixed operands have the job's sticky settings? Here they have none, so a job with trailing
+  operands is refused if it uses a `:one_way` option, even as a setting of the whole job.
 
 ## Rules that must always hold
 1. Each of my operands is passed once, in my order, and the plan says truly which list has it.
@@ -36,8 +38,7 @@
   too, but a single value that spells its own, as in `-x none`, is passed.
 - A `:separate` value may look like an option. For a tool that rejects that, use `:equals`.
 - The words of `command` are passed as they are, and always stay on the command line.
-- Fixed operands are never introduced by an option, and can't use a marker that comes late. No sticky
-  setting is promised for them.
+- Fixed operands are never introduced by an option, and can't use a marker that comes late.
 - An invocation uses files only if it's too long without them and they let it cover more operands.
   Then everything after the command goes in them.
 - A file ends between operands. The first also holds the opening options, and each keeps room for

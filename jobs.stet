@@ -3,7 +3,8 @@
 import ./settings { Setting }
 
 pub data Job {
-  // Every operand has these, apart from the options that it sets itself.
+  // Each of `operands` has these, apart from the options that it sets itself. Fixed operands only
+  // have the settings of a whole invocation.
   settings: List<Setting> = [],
   // Fixed operands that go before the others in every invocation, such as chmod's mode.
   leading: List<Word> = [],

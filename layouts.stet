@@ -8,7 +8,7 @@ import ./invocations { Span }
 import ./jobs { Job, Operand, Word }
 import ./limits { Limit }
 import ./operands { Spelled }
-import ./options { Scope }
+import ./options { Option, Scope }
 import ./pieces { Piece, arguments_of }
 import ./readings { Reading, Seen }
 import ./refusals { Obstacle, Refusal }
@@ -34,6 +34,7 @@ pub type Layout {
   claim @entries.size == @job.operands.size
     and every at, entry in @entries { entry.stands_for(@tool, @job.operands[at]) }
   claim every at, entry in @entries { is_last_marked(@entries, at, entry.last_marked) }
+  claim @trailing.is_empty() or every at, entry in @entries { entry.can_be_undone(@tool, @job, at) }
 
 type Entry {
   operand: Spelled,
@@ -46,6 +47,18 @@ spec fn Entry.stands_for(self, tool: Tool, operand: Operand) -> Bool {
   @operand.passes(tool, operand.word)
     and (if tool.operands is :introduced_by(_, _) { @operand is :as_value(_) })
     and settings.are_spelled(tool, operand.settings, @settings)
+}
+
+// The entry is for operand `at`, which needs the option, and no reset can follow it.
+spec fn Entry.leaves_on(self, job: Job, at: Int, option: Option) -> Bool {
+  not asked(job, at, option).is_empty()
+    and (option.scope is :one_way or (option.scope is :sticky(_) and @operand is :after_marker(_)))
+}
+
+spec fn Entry.can_be_undone(self, tool: Tool, job: Job, at: Int) -> Bool {
+  opaque
+
+  every option in tool.options { not @leaves_on(job, at, option) }
 }
 
 spec fn is_last_marked(entries: [Entry], end: Int, last: Size?) -> Bool {
@@ -74,6 +87,16 @@ pub fn Layout.new(tool: Tool, job: Job) -> Layout fails Refusal {
       :unsafe_fixed_operand(_) => any word in job.leading + job.trailing {
         not spellings.is_ordinary(tool, word)
       }
+      :stays_on(at, name) => not job.trailing.is_empty()
+        and job.operands.get(at) is some(operand)
+        and any option in tool.options {
+          option.name == name and not asked(job, at, option).is_empty() and match option.scope {
+            :one_way => true
+            :sticky(_) =>
+              tool.operands is :after_marker(_) and not spellings.is_ordinary(tool, operand.word)
+            else => false
+          }
+        }
       :bad_file_stem | :too_long(_) | :needs_split(_, _) => false
     }
   }
@@ -85,6 +108,8 @@ pub fn Layout.new(tool: Tool, job: Job) -> Layout fails Refusal {
   var entries = List<Entry>(), last_marked: Size? = none
   for index, operand in job.operands {
     invariant entries.size == index and is_last_marked(entries, index, last_marked)
+    invariant trailing.is_empty()
+      or every at, entry in entries { entry.can_be_undone(tool, job, at) }
 
     entry = Entry {
       operand: operands.spell(tool, operand.word) else fail Refusal.unsafe_operand(index),
@@ -92,11 +117,27 @@ pub fn Layout.new(tool: Tool, job: Job) -> Layout fails Refusal {
       last_marked,
     }
 
+    proof left_on_is_found(tool, job, index, entry, job_settings)
+    if not trailing.is_empty() and entry.find_left_on(tool, job_settings) is some(option) {
+      fail Refusal.stays_on(index, tool.options[option].name)
+    }
+
     if entry.operand is :after_marker(_) { last_marked = index }
     entries.push(entry)
   }
 
   Layout { tool, job_settings, leading, entries, trailing, job: proof_only(job) }
+}
+
+// The first option that the operand needs, and that no reset could follow.
+fn Entry.find_left_on(self, tool: Tool, job_settings: [SpelledSetting]) -> Size? {
+  for index, option in tool.options {
+    stays_on =
+      option.scope is :one_way or (option.scope is :sticky(_) and @operand is :after_marker(_))
+    if stays_on and not @wanted(job_settings, index).is_empty() { return index }
+  }
+
+  none
 }
 
 pub fn Layout.operand_count(self) -> Size { @entries.size }
@@ -174,7 +215,8 @@ pub fn Layout.step(self, from: Size, at: Size) -> List<Text> fails Obstacle {
   arguments
 }
 
-// The resets that have to follow operand `last`, if it's the last in its invocation.
+// The resets that have to follow operand `last`, if it's the last in its invocation. A sticky
+// option only needs one if there are trailing operands for it to apply to.
 pub fn Layout.closing(self, last: Size) -> List<Text> {
   require last < @operand_count()
   claim result == arguments_of(@tool, @closing_pieces(last))
@@ -182,9 +224,10 @@ pub fn Layout.closing(self, last: Size) -> List<Text> {
   var arguments = List<Text>()
   for index, option in @tool.options {
     invariant arguments
-      == arguments_of(@tool, transitions.changes(@tool, @asked_bracketed(last), @defaults(), index))
+      == arguments_of(@tool, transitions.changes(@tool, @asked_closed(last), @defaults(), index))
 
-    if option.scope is :bracketed(reset) and not @wanted(last, index).is_empty() {
+    if option.scope is :sticky(_) and @trailing.is_empty() { continue }
+    if option.reset() is some(reset) and not @wanted(last, index).is_empty() {
       arguments.extend(reset)
     }
   }
@@ -232,7 +275,11 @@ fn Layout.wanted(self, at: Size, option: Size) -> [Text] {
 
   claim spellings.suit(described, values) and result == spellings.switches(described, values)
 
-  lookup(@entries[at].settings, option) else lookup(@job_settings, option) else []
+  @entries[at].wanted(@job_settings, option)
+}
+
+fn Entry.wanted(self, job_settings: [SpelledSetting], option: Size) -> [Text] {
+  lookup(@settings, option) else lookup(job_settings, option) else []
 }
 
 fn Layout.differ(self, one: Size, other: Size, option: Size) -> Bool {

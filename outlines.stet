@@ -13,11 +13,12 @@ spec fn Layout.asked_sticky(self, at: Int) -> [Values] {
   })
 }
 
-spec fn Layout.asked_bracketed(self, at: Int) -> [Values] {
-  @tool.options.map(option => if option.scope is :bracketed(_) {
-    asked(@job, at, option)
-  } else {
-    []
+// The settings that are reset after operand `at`, if it's the last in its invocation.
+spec fn Layout.asked_closed(self, at: Int) -> [Values] {
+  @tool.options.map(option => {
+    is_reset =
+      option.scope is :bracketed(_) or (option.scope is :sticky(_) and not @job.trailing.is_empty())
+    if is_reset { asked(@job, at, option) } else { [] }
   })
 }
 
@@ -78,7 +79,7 @@ pub spec fn Layout.step_pieces(self, from: Int, at: Int) -> [Piece] {
 }
 
 pub spec fn Layout.closing_pieces(self, last: Int) -> [Piece] {
-  all_changes(@tool, @asked_bracketed(last), @defaults())
+  all_changes(@tool, @asked_closed(last), @defaults())
 }
 
 pub spec fn Layout.ending_pieces(self, from: Int) -> [Piece] {

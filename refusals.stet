@@ -9,6 +9,9 @@ pub type Refusal =
   | unsafe_operand(Size)
   // The same, for this one of the job's leading or trailing operands.
   | unsafe_fixed_operand(Text)
+  // The operand needs this option, and the trailing operands would get it too, since it's
+  // `:one_way` or its reset would follow the marker.
+  | stays_on(Size, Text)
   // The tool wouldn't find an argument file whose path begins with the job's `file_stem`.
   | bad_file_stem
   // The operand doesn't fit even in an invocation of its own.
@@ -53,6 +56,8 @@ Refusal is Shown {
         "operand {operand} can't set {option}: {problem.explanation}"
       :unsafe_operand(operand) => "the tool would misread operand {operand}, however it was written"
       :unsafe_fixed_operand(text) => "the tool would misread the fixed operand '{text}'"
+      :stays_on(operand, option) =>
+        "operand {operand} needs {option}, which can't be reset before the trailing operands"
       :bad_file_stem => "the tool would misread the names of the argument files"
       :too_long(operand) => "operand {operand} is over the limit even in an invocation of its own"
       :needs_split(operand, obstacle) =>

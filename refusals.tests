@@ -5,6 +5,7 @@ test message {
   :bad_setting(none, "-g", :unknown_option) => "the job can't set -g: the tool has no such option"
   :bad_setting(3, "-g", :given_twice)       => "operand 3 can't set -g: it's set twice"
   :unsafe_operand(3)                        => "the tool would misread operand 3, however it was written"
+  :stays_on(3, "-C")                        => "operand 3 needs -C, which can't be reset before the trailing operands"
   :too_long(3)                              => "operand 3 is over the limit even in an invocation of its own"
   :needs_split(3, :length)                  => "the job is indivisible, but operand 3 would pass the limit"
   :needs_split(3, :setting("-C"))           => "the job is indivisible, but operand 3 needs a setting of -C that takes a new invocation"

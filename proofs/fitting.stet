@@ -13,10 +13,9 @@ proof fn resets_remain(layout: Layout, limit: Limit, at: Int, count: Int) {
   require 0 <= count <= layout.tool.options.size
 
   spec tool = layout.tool
-  spec closing = transitions.changes(tool, layout.asked_bracketed(at - 1), layout.defaults(), count)
+  spec closing = transitions.changes(tool, layout.asked_closed(at - 1), layout.defaults(), count)
   spec step = transitions.changes(tool, layout.asked_sticky(at - 1), layout.asked_sticky(at), count)
-  spec next_closing =
-    transitions.changes(tool, layout.asked_bracketed(at), layout.defaults(), count)
+  spec next_closing = transitions.changes(tool, layout.asked_closed(at), layout.defaults(), count)
 
   claim is_no_longer(
     limit,
@@ -31,7 +30,7 @@ proof fn resets_remain(layout: Layout, limit: Limit, at: Int, count: Int) {
     option = tool.options[last]
     resets_remain(layout, limit, at, last)
     closed =
-      arguments_of(tool, transitions.change(option, last, layout.asked_bracketed(at - 1)[last], []))
+      arguments_of(tool, transitions.change(option, last, layout.asked_closed(at - 1)[last], []))
     changed = arguments_of(
       tool,
       transitions.change(
@@ -42,7 +41,7 @@ proof fn resets_remain(layout: Layout, limit: Limit, at: Int, count: Int) {
       ),
     )
     closed_later =
-      arguments_of(tool, transitions.change(option, last, layout.asked_bracketed(at)[last], []))
+      arguments_of(tool, transitions.change(option, last, layout.asked_closed(at)[last], []))
     prove closed.is_empty() or closed == changed or closed == closed_later
     prove limit.total(changed) >= 0 and limit.total(closed_later) >= 0
   }

@@ -90,6 +90,22 @@ test "the tool sees each operand with its settings, in as few invocations as can
   }
 }
 
+test "trailing operands are refused just when a setting can't be undone before them" (draw: Draw) {
+  case = model.case_for(Draw { ..draw, trailing: none }, none)
+  job = Job { ..case.job, trailing: [:path("z")] }
+  if case.expected.seen.find_where(seen => model.leaves_setting_on(case.dialect, seen))
+      is some(first) {
+    expect arglist.plan(case.tool, job, roomy) fails :stays_on(at, option)
+      and at == first
+      and case.expected.seen[at].in_force.has(option)
+    return
+  }
+
+  parsed = arglist.plan(case.tool, job, roomy).map(one => Case { ..case, job }.parse(one.arguments))
+  expect parsed.flat_map(one => one.seen) == case.expected.seen
+  expect parsed.all(one => one.trailing == ["z"])
+}
+
 // The smaller files don't have room for every operand's switches.
 type MaxBytes = Int where 30 <= it <= 250
 

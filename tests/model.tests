@@ -184,8 +184,13 @@ pub data Case { dialect: Dialect, tool: Tool, job: Job, expected: Parsed }
 pub fn case_for(draw: Draw, argument_files: FileSupport?) -> Case {
   dialect = draw.dialect
   tool = tool_for(dialect, argument_files)
+
+  // A job with trailing operands is refused if it leaves a setting on, which has its own test.
+  must_reset = draw.trailing is some([_, ..])
+  options = tool.options.filter(option => not must_reset or option.scope is not :one_way)
+
   var job_state = InForce()
-  job_settings = grant(tool.options, draw.wishes.first_items(2), edit job_state)
+  job_settings = grant(options, draw.wishes.first_items(2), edit job_state)
 
   var operands = List<Operand>(), seen = List<Seen>(), wishes = List<Wish>()
   for sample in draw.samples {
@@ -196,8 +201,10 @@ pub fn case_for(draw: Draw, argument_files: FileSupport?) -> Case {
     }
 
     var in_force = copy job_state
-    settings = grant(tool.options, wishes, edit in_force)
-    (word, operand) = word_for(sample.name, dialect, argument_files is not none)
+    settings = grant(options, wishes, edit in_force)
+    avoids_marker = must_reset and dialect is :late_marker and has_sticky(in_force)
+    name = Name { ..sample.name, is_path: sample.name.is_path or avoids_marker }
+    (word, operand) = word_for(name, dialect, argument_files is not none)
     operands.push(Operand { word, settings })
     seen.push(Seen { operand, in_force })
   }
@@ -305,6 +312,14 @@ pub fn needs_two_invocations(dialect: Dialect, run: [Seen]) -> Bool {
   }
 
   false
+}
+
+fn has_sticky(in_force: InForce) -> Bool { in_force.has("-x") or in_force.has("--skip") }
+
+// Whether the tool has no way to undo this operand's settings before another operand.
+pub fn leaves_setting_on(dialect: Dialect, seen: Seen) -> Bool {
+  needs_marker = dialect is :late_marker and seen.operand.starts_with("-") and seen.operand != "-"
+  seen.in_force.has("-C") or seen.in_force.has("-k") or (needs_marker and has_sticky(seen.in_force))
 }
 
 fn values_of(seen: Seen, option: Str) -> List<Text> { seen.in_force.get(option) else [] }

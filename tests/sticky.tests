@@ -235,3 +235,13 @@ test "a trailing operand doesn't get the last operand's setting, wherever the wo
   expect lines(cc, job) == ["cc -x c a -x none b lib.a"]
   expect lines(cc, job, Limit.bytes(24)) == ["cc -x c a -x none lib.a", "cc b lib.a"]
 }
+
+test "a setting that can't be reset before the trailing operands is refused" {
+  job = Job { ..job_of([[], [Setting.text("-C", "/p")]]), trailing: [:path("z")] }
+  expect lines(cc, job) fails :stays_on(1, "-C")
+  expect lines(cc, Job { ..job, settings: [Setting.list("-k", ["1"])] }) fails :stays_on(0, "-k")
+
+  expect lines(cc, Job { ..job, operands: [Operand.literal("-a", [c])] }) fails :stays_on(0, "-x")
+  operands = [Operand.path("-a", [c]), Operand.literal("-b", [Setting.on("-n")])]
+  expect lines(cc, Job { ..job, operands }) == ["cc -x c ./-a -x none -n -- -b z"]
+}
