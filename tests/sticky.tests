@@ -245,3 +245,13 @@ test "a setting that can't be reset before the trailing operands is refused" {
   operands = [Operand.path("-a", [c]), Operand.literal("-b", [Setting.on("-n")])]
   expect lines(cc, Job { ..job, operands }) == ["cc -x c ./-a -x none -n -- -b z"]
 }
+
+test "an item can't be the value of a reset that's spelled another way than the list is" {
+  option = Option { name: "--skip", takes: :list, scope: :sticky(["--skip=none"]) }
+  job = job_of([[Setting.list("--skip", ["p", "none"])]])
+  expect lines(Tool { ..cc, options: [option] }, job) fails :bad_setting(
+    some(0),
+    "--skip",
+    :would_be_misread,
+  )
+}
