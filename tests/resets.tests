@@ -106,3 +106,47 @@ test "a reset is refused unless the tool would only take it for that" {
     expect (reset, planned.flat_map(one => parse(tool, one.arguments))) == (reset, expected)
   }
 }
+
+fn spelled(spelling: Spelling, value: Str) -> List<Text> {
+  match spelling {
+    :separate => ["-a", value]
+    :joined => ["-a{value}"]
+    :equals => ["-a={value}"]
+  }
+}
+
+// The items that the last operand has, in a tool that takes a value of -a in any spelling, as most
+// do. The value `emptying` empties the list.
+fn items_in_force(arguments: [Text], emptying: Str) -> List<Text> {
+  var items = List<Text>(), at = 1
+  while arguments[at].strip_prefix("-a") is some(attached) {
+    if attached.is_empty() { at += 1 }
+    value = if attached.is_empty() { arguments[at][..] } else { attached.trim_prefix("=") }
+    if value == emptying { items.clear() } else { items.push(value) }
+    at += 1
+  }
+
+  items
+}
+
+test "a list is refused just when an item would empty it, however it and its reset are spelled" {
+  spelling = each(Spelling.all)
+  reset_spelling = each(Spelling.all)
+  emptying = each("none", "")
+  item = each("none", "no", "nones", "")
+
+  // A joined value can't be empty, which has its own tests.
+  if spelling is :joined and item.is_empty() { return }
+  if reset_spelling is :joined and emptying.is_empty() { return }
+
+  own = spelled(reset_spelling, emptying)
+  reset = each(own, ["-A"] + own, own + ["-A"])
+  option = Option { name: "-a", takes: :list, spelling, scope: :sticky(reset) }
+  job = Job { operands: [Operand.path("p", [Setting.list("-a", ["first", item])])] }
+  planned = arglist.plan(Tool { command: ["tool"], options: [option] }, job, roomy) catch refusal {
+    expect refusal == :bad_setting(0, "-a", :would_be_misread) and item == emptying
+    return
+  }
+
+  expect items_in_force(planned[0].arguments, emptying) == ["first", item]
+}
