@@ -34,8 +34,8 @@
   option's own, as in `-x --`. Only a switch can follow such a value.
 - Setting an option twice in one list of settings is refused.
 - A value is refused if it has a NUL, would be read as an argument file, would spell another declared
-  switch, or is empty and `:joined`. A list's item that's a value in the list's reset is refused
-  too, but a single value that spells its own, as in `-x none`, is passed.
+  switch, or is empty and `:joined`. A list's item that's a value in the list's reset, in any
+  spelling, is refused too, but a single value that spells its own, as in `-x none`, is passed.
 - A `:separate` value may look like an option. For a tool that rejects that, use `:equals`.
 - The words of `command` are passed as they are, and always stay on the command line.
 - Fixed operands are never introduced by an option, and can't use a marker that comes late.

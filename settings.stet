@@ -96,11 +96,13 @@ fn spell(tool: Tool, option: Option, value: Value) -> List<Text> fails SettingPr
 fn spell_item(tool: Tool, option: Option, text: Str) -> List<Text> fails SettingProblem {
   arguments = spell_text(tool, option, text)
 
-  // An item that's a value in the list's reset would wipe out those before it.
+  // An item that's a value in the list's reset would wipe out those before it. The reset may spell
+  // it another way than the list does, since most tools take several.
   reset = option.reset() else return arguments
   for at, word in reset {
-    is_attached = arguments is [only] and word == only
-    is_separate = word == option.name and at + 1 < reset.size and reset[at + 1] == text
+    rest = word.strip_prefix(option.name) else continue
+    is_attached = not rest.is_empty() and (rest == text or rest == "={text}")
+    is_separate = rest.is_empty() and at + 1 < reset.size and reset[at + 1] == text
     if is_attached or is_separate { fail SettingProblem.would_be_misread }
   }
 
