@@ -90,7 +90,7 @@ pub spec fn is_ordinary(tool: Tool, word: Word) -> Bool {
     :path(own) | :literal(own) => own
   }
 
-  text != "-"
+  not (tool.dash_is_stream and word is :path(_) and text == "-")
     and is_intact(tool, text)
     and not looks_like_option(tool, text)
     and tool.operands is not :introduced_by(_, _)
