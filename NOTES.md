@@ -9,6 +9,12 @@
 - Is a reset such as `-Ox` a switch of its own, if `-O` takes joined text? Here the description is
   refused, unless the option that it resets begins with `-O` too. That lets gcc have both `-W` and
   `-Wl,-Bstatic`, which `-Wl,-Bdynamic` resets.
+- Should a joined value be refused if it spells its own option's reset? Here it's passed, which is
+  right for `-xnone`. But `ff` for an `-o` that `-off` resets leaves the operand at the default.
+- Should `command` be checked for the tool's own switches? Here it isn't, since its words may belong
+  to a wrapper, as in `sudo -- rm`. So `["rm", "--"]` with the marker `--` passes an extra operand.
+- Does a job "fit" if only another layout would? Here it's refused if its opening options are larger
+  than one file, though several could hold them, or if it only fits without a needless early marker.
 - Should fixed operands have the job's sticky settings? Here they have none, so a job with trailing
   operands is refused if it uses a `:one_way` option, even as a setting of the whole job.
 
