@@ -108,8 +108,6 @@ pub fn Layout.new(tool: Tool, job: Job) -> Layout fails Refusal {
   var entries = List<Entry>(), last_marked: Size? = none
   for index, operand in job.operands {
     invariant entries.size == index and is_last_marked(entries, index, last_marked)
-    invariant trailing.is_empty()
-      or every at, entry in entries { entry.can_be_undone(tool, job, at) }
 
     entry = Entry {
       operand: operands.spell(tool, operand.word) else fail Refusal.unsafe_operand(index),

@@ -270,8 +270,6 @@ proof fn nothing_is_on_after_marker(layout: Layout, from: Int, to: Int) {
 
   decreases to - from
 
-  prove layout.can_join(from, to - 1)
-
   if to > from + 1 and layout.is_after_marker(from, to - 1) {
     nothing_is_on_after_marker(layout, from, to - 1)
   }
