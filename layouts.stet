@@ -129,6 +129,8 @@ pub fn Layout.new(tool: Tool, job: Job) -> Layout fails Refusal {
 
 // The first option that the operand needs, and that no reset could follow.
 fn Entry.find_left_on(self, tool: Tool, job_settings: [SpelledSetting]) -> Size? {
+  claim if result is some(index) { index < tool.options.size }
+
   for index, option in tool.options {
     stays_on =
       option.scope is :one_way or (option.scope is :sticky(_) and @operand is :after_marker(_))
