@@ -1,22 +1,7 @@
 # Notes
 
 ## Open questions
-- SPEC.md doesn't say what a job with no operands does. Here it makes no invocation, since a tool
-  that's given none often reads its input or works on everything.
-- Does an indivisible job "fit" if it needs argument files? Here it does, if the job offers a
-  `file_stem`, since it's still one invocation.
-- Does an operand still "appear" if it's passed as `./-f`? Here a path does, and a literal doesn't.
-- Is a reset such as `-Ox` a switch of its own, if `-O` takes joined text? Here the description is
-  refused, unless the option that it resets begins with `-O` too. That lets gcc have both `-W` and
-  `-Wl,-Bstatic`, which `-Wl,-Bdynamic` resets.
-- Should a joined value be refused if it spells its own option's reset? Here it's passed, which is
-  right for `-xnone`. But `ff` for an `-o` that `-off` resets leaves the operand at the default.
-- Should `command` be checked for the tool's own switches? Here it isn't, since its words may belong
-  to a wrapper, as in `sudo -- rm`. So `["rm", "--"]` with the marker `--` passes an extra operand.
-- Does a job "fit" if only another layout would? Here it's refused if its opening options are larger
-  than one file, though several could hold them, or if it only fits without a needless early marker.
-- Should fixed operands have the job's sticky settings? Here they have none, so a job with trailing
-  operands is refused if it uses a `:one_way` option, even as a setting of the whole job.
+None.
 
 ## Rules that must always hold
 1. Each of my operands is passed once, in my order, and the plan says truly which list has it.
@@ -27,6 +12,12 @@
 6. Work that fits on command lines isn't refused as too long, or split more often than it has to be.
 
 ## Other rules
+- A job with no operands makes no invocation, since a tool that's given none often reads its input or
+  works on everything.
+- An indivisible job fits if it needs files and offers a `file_stem`, since it's still one invocation.
+- A job only fits if this package's layout does. It's refused if its opening options are larger than
+  one argument file, or if it only fits without a needless early marker.
+- A path may be passed with the prefix, as `./-f`. A literal is never changed.
 - Operands are never reordered to save a switch or a split, and earlier invocations are filled first.
 - Between operands, sticky switches come first, then those for the next operand, then the marker.
 - If a tool has no options between its operands, its marker comes before all of them in every
@@ -38,12 +29,19 @@
 - Every switch has to begin with one of `option_prefixes`, and mean just one thing.
 - Each word of a reset that looks like an option counts as a switch, unless it's the value of the
   option's own, as in `-x --`. Only a switch can follow such a value.
+- A description is refused if a reset such as `-Ox` begins with a switch that takes joined text,
+  unless the option that it resets begins with that switch too. So gcc can have both `-W` and
+  `-Wl,-Bstatic`, which `-Wl,-Bdynamic` resets.
 - Setting an option twice in one list of settings is refused.
 - A value is refused if it has a NUL, would be read as an argument file, would spell another declared
   switch, or is empty and `:joined`. A list's item that's a value in the list's reset, in any
-  spelling, is refused too, but a single value that spells its own, as in `-x none`, is passed.
+  spelling, is refused too.
+- A single value that spells its own option's reset is passed, as in `-x none` or `-xnone`.
 - A `:separate` value may look like an option. For a tool that rejects that, use `:equals`.
-- The words of `command` are passed as they are, and always stay on the command line.
+- The words of `command` are passed as they are, and always stay on the command line. They aren't
+  checked for the tool's switches, since they may belong to a wrapper, as in `sudo -- rm`.
+- Fixed operands have none of the job's sticky settings. So a job with trailing operands is refused
+  if it uses a `:one_way` option, even as a setting of the whole job.
 - Fixed operands are never introduced by an option, and can't use a marker that comes late.
 - An invocation uses files only if it's too long without them and they let it cover more operands.
   Then everything after the command goes in them.
