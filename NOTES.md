@@ -1,15 +1,23 @@
 # Notes
 
 ## Open questions
-None.
+- Can a list of lines hold an entry that begins with a byte order mark, which a `:lines` file can't?
+  Here it can, since that isn't among the exceptions given for lists. For a tool that drops the mark,
+  make it a special beginning.
+- What's named if an indivisible job has an operand that a sole list can't hold, and another fault
+  too? Here it's whatever stopped the longest invocation, which may be either.
 
 ## Rules that must always hold
-1. Each of my operands is passed once, in my order, and the plan says truly which list has it.
+1. Each of my operands is passed once, in my order, and the plan says truly which invocation and which
+   file has it.
 2. Each operand gets just the settings that I asked for, wherever the work was split.
 3. The tool never takes one of my operands for an option, or for a file of more arguments.
 4. No invocation is longer than my limit, and no argument file is larger than the tool can read.
 5. A job that I mark as indivisible is one invocation, or else it's refused.
 6. Work that fits on command lines isn't refused as too long, or split more often than it has to be.
+7. A list never changes what the tool sees: each entry is read as exactly one operand, with the text
+   and settings that it would have on a command line. The rules above hold through lists too.
+8. A tool that I describe without lists gets the plans that it did before lists, as fast.
 
 ## Other rules
 - A job with no operands makes no invocation, since a tool that's given none often reads its input or
@@ -44,9 +52,27 @@ None.
   if it uses a `:one_way` option, even as a setting of the whole job.
 - Fixed operands are never introduced by an option, and can't use a marker that comes late.
 - An invocation uses files only if it's too long without them and they let it cover more operands.
-  Then everything after the command goes in them.
-- A file ends between operands. The first also holds the opening options, and each keeps room for
-  what follows the last operand.
+  Then it covers as many as it can. It has argument files or lists, whichever cover more, and
+  argument files on a tie. Their names share one count.
+- With argument files, everything after the command goes in them. One ends between operands. The
+  first also holds the opening options, and each keeps room for what follows the last operand.
 - A `:lines` or `:windows` file can't hold a line break. A `:lines` or `:gnu` file can't hold an empty
   argument, and `:lines` can't hold one that begins with a byte order mark. An operand that needs one
-  goes in an invocation without files.
+  goes in an invocation without argument files.
+- A list's switch and its companions follow the rules for other switches, and its path those for a
+  value. A `file_stem` that breaks them in the first list's name is refused even if no list is needed.
+- A tool can't have a sole list and options between operands, or positional lists and a marker.
+- An entry is the text that the tool would get from the command line, with any path prefix, and with
+  no marker, switch or quoting. An operand that's unsafe on a command line is refused, list or not.
+- No list holds an entry that's empty, has a special beginning, or is the `-` that means a stream. A
+  list of lines holds none that has a line break, as for `:lines`, or a space or tab at either end.
+- A list's switch and path stand where its operands would. The companions are written once, just
+  before the first list's switch. Options stay on the command line, and all of this counts toward the
+  limit. A list has no limit of its own.
+- A sole list holds all of its invocation's operands, and no marker is written. An operand that it
+  can't hold goes in an invocation without a list. A job with fixed operands never uses one.
+- Positional lists hold every operand that they can, even one that's shorter than a list's name, and
+  one ends wherever anything else has to be written. Fixed operands, those with a next-operand
+  setting, and those that no list can hold keep their place on the command line.
+- If an indivisible job is refused only because a sole list can't hold some operand, the refusal
+  says so and names the first such operand, wherever a command line would have run out.
