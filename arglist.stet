@@ -9,6 +9,7 @@ import ./invocations
 import ./jobs
 import ./layouts { Layout }
 import ./limits
+import ./lists
 import ./options
 import ./packing
 import ./quoting
@@ -28,6 +29,9 @@ pub type Spelling = options.Spelling
 pub type Scope = options.Scope
 pub type FileSupport = tools.FileSupport
 pub type FileSyntax = quoting.FileSyntax
+pub type ListSupport = lists.ListSupport
+pub type EntryEnding = lists.EntryEnding
+pub type ListKind = lists.ListKind
 pub type Job = jobs.Job
 pub type Operand = jobs.Operand
 pub type Word = jobs.Word

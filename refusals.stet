@@ -25,6 +25,8 @@ pub table ToolProblem | explanation: Str {
   used_twice          | "a switch can only mean one thing"
   empty_reset         | "a sticky option needs a reset, and one that has none is one_way"
   follows_marker      | "nothing after the marker is an option, so none can follow the operands"
+  splits_sole_list    | "a sole list has all of the operands, so no option can go between them"
+  list_follows_marker | "a positional list could follow the marker, where nothing is a switch"
   would_be_misread    | "it wouldn't reach the tool as it's written"
 }
 

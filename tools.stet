@@ -1,5 +1,6 @@
 // What a caller says about the program that it launches.
 
+import ./lists { ListSupport }
 import ./options { Option, Spelling }
 import ./quoting { FileSyntax }
 import ./refusals { Refusal }
@@ -20,6 +21,7 @@ pub data Tool {
   dash_is_stream: Bool = true,
   // Describe these even if no job uses them, so that no operand or value is taken for one.
   argument_files: FileSupport? = none,
+  operand_lists: ListSupport? = none,
 }
 
 // The tool replaces an argument of the form `{prefix}{path}` with those in that file, before it
@@ -90,6 +92,7 @@ internal fn Tool.spell_value(self, name: Str, spelling: Spelling, value: Str) ->
 // A value that's joined to one switch can spell another, as "l,-x" after "-W" spells "-Wl,".
 fn Tool.spells_another_switch(self, argument: Str, meant: Str) -> Bool {
   if @options.any(option => option.captures(argument, meant)) { return true }
+  if @operand_lists is some(support) and support.captures(argument, meant) { return true }
   match @operands {
     :plain => false
     :after_marker(marker) => argument == marker
@@ -165,6 +168,21 @@ internal fn Tool.check(self) fails Refusal {
         is some(late) {
     fail Refusal.bad_tool(late.name, :follows_marker)
   }
+
+  if @operand_lists is some(support) { @check_lists(support) }
+}
+
+fn Tool.check_lists(self, support: ListSupport) fails Refusal {
+  match support.kind {
+    :sole => {
+      if @options.first_where(option => option.goes_between_operands()) is some(between) {
+        fail Refusal.bad_tool(between.name, :splits_sole_list)
+      }
+    }
+    :positional => {
+      if @marker() is not none { fail Refusal.bad_tool(support.name, :list_follows_marker) }
+    }
+  }
 }
 
 fn Tool.switches(self) -> List<Text> {
@@ -177,6 +195,8 @@ fn Tool.switches(self) -> List<Text> {
     :plain => {}
     :after_marker(name) | :escaped_by(name, _) | :introduced_by(name, _) => switches.push(name)
   }
+
+  if @operand_lists is some(support) { switches.append([support.name] + support.companions) }
 
   switches
 }
@@ -218,4 +238,7 @@ fn Tool.mistakes_reset(self, option: Option, switch: Str) -> Bool {
     or (@operands is :escaped_by(name, spelling) | :introduced_by(name, spelling)
       and spelling.attaches(name, switch)
       and not spelling.attaches(name, option.name))
+    or (@operand_lists is some(support)
+      and support.spelling.attaches(support.name, switch)
+      and not support.spelling.attaches(support.name, option.name))
 }

@@ -1,0 +1,32 @@
+// How a tool reads operands from a list, as with tar's "-T".
+
+import ./options { Spelling }
+
+pub data ListSupport {
+  // The switch that names a list, without the list's path.
+  name: Text,
+  spelling: Spelling = :separate,
+  // Switches that say how lists are read, such as "--null". They're written before the first.
+  companions: List<Text> = [],
+  ending: EntryEnding,
+  // The tool takes an entry that begins with one of these for something else.
+  special_beginnings: List<Text> = [],
+  kind: ListKind,
+}
+
+// What follows each entry, including the last.
+pub type EntryEnding = nul | line_feed
+
+pub type ListKind =
+  // The tool takes one list in place of all of its operands, as git and sort do.
+  | sole
+  // It takes any number, and reads each where it stands, as tar does.
+  | positional
+
+// Whether the tool could take `argument` for one of these switches, in place of the one named
+// `meant`.
+internal fn ListSupport.captures(self, argument: Str, meant: Str) -> Bool {
+  argument == @name
+    or @companions.any(companion => companion == argument)
+    or (@name.size > meant.size and @spelling.attaches(@name, argument))
+}
