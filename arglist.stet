@@ -92,6 +92,11 @@ pub fn plan(tool: Tool, job: Job, limit: Limit) -> List<Invocation> fails Refusa
   // javac reads "@@name" as the argument "@name".
   if job.file_stem is some(stem) and not tool.arrives_intact(stem) { fail Refusal.bad_file_stem }
 
+  // A stem that a list's switch can't take is refused before a job grows enough to need it.
+  if job.file_stem is some(stem) and tool.operand_lists is some(support) {
+    _ = tool.spell_list(support, lists.path_for(stem, 1))
+  }
+
   var planned = List<Invocation>(), from = 0, file_count = 0
   while from < job.operands.size {
     decreases job.operands.size - from

@@ -11,10 +11,12 @@ pub data Invocation {
   // The program comes first.
   arguments: List<Text>,
   operands: Span,
-  // Save these before the invocation is run. If there are any, they hold all of its operands.
+  // Save these before the invocation is run. They're all argument files, which hold all of its
+  // operands, or all lists, which may leave some on the command line.
   files: List<ArgumentFile> = [],
 }
 
+// A file of arguments, or a list of operands.
 pub data ArgumentFile { path: Text, contents: Text, operands: Span }
 
 // The arguments as one string for CreateProcess, quoted for a program that splits it as Microsoft's

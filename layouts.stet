@@ -7,6 +7,7 @@ import ./changes
 import ./invocations { Span }
 import ./jobs { Job, Operand, Word }
 import ./limits { Limit }
+import ./lists { ListSupport }
 import ./operands { Spelled }
 import ./options { Option, Scope }
 import ./pieces { Piece, arguments_of }
@@ -152,11 +153,44 @@ pub fn Layout.opening(self, from: Size) -> List<Text> {
   arguments + @arguments_for(@leading)
 }
 
+// The same for an invocation with lists, which never has a marker.
+pub fn Layout.unmarked_opening(self, from: Size) -> List<Text> {
+  require from < @operand_count()
+
+  @settings_in(:invocation, from) + @arguments_for(@leading)
+}
+
 // The arguments that add operand `at` to an invocation that has those in `from..at`.
 pub fn Layout.step(self, from: Size, at: Size) -> List<Text> fails Obstacle {
   require from <= at < @operand_count()
   claim succeeds == @can_join(from, at)
   claim if succeeds { result == arguments_of(@tool, @step_pieces(from, at)) }
+
+  var arguments = @lead_in(from, at)
+  arguments.append(@operand_arguments(at))
+  arguments
+}
+
+pub fn Layout.operand_arguments(self, at: Size) -> List<Text> {
+  require at < @operand_count()
+
+  @entries[at].operand.arguments()
+}
+
+// What a list would have for operand `at`, or none if it has to be on a command line.
+pub fn Layout.list_entry(self, support: ListSupport, at: Size) -> Str? {
+  require at < @operand_count()
+
+  text = @entries[at].operand.unswitched(@tool)
+  if @tool.is_stream(text) or not support.holds(text) { return none }
+  if @settings_in(:next_operand, at).is_empty() { text } else { none }
+}
+
+// The part of a step that comes before its operand.
+pub fn Layout.lead_in(self, from: Size, at: Size) -> List<Text> fails Obstacle {
+  require from <= at < @operand_count()
+  claim succeeds == @can_join(from, at)
+  claim if succeeds { result == arguments_of(@tool, @lead_in_pieces(from, at)) }
 
   spec before = @sticky_before(from, at)
   spec after = @asked_sticky(at)
@@ -211,7 +245,6 @@ pub fn Layout.step(self, from: Size, at: Size) -> List<Text> fails Obstacle {
     arguments.push(marker)
   }
 
-  arguments.append(entry.operand.arguments())
   arguments
 }
 

@@ -1,6 +1,7 @@
 // How a tool reads operands from a list, as with tar's "-T".
 
 import ./options { Spelling }
+import ./quoting
 
 pub data ListSupport {
   // The switch that names a list, without the list's path.
@@ -22,6 +23,29 @@ pub type ListKind =
   | sole
   // It takes any number, and reads each where it stands, as tar does.
   | positional
+
+internal fn EntryEnding.text(self) -> Str {
+  match self {
+    :nul => "\0"
+    :line_feed => "\n"
+  }
+}
+
+// Whether the tool would read `entry` as it's written.
+internal fn ListSupport.holds(self, entry: Str) -> Bool {
+  if entry.is_empty() { return false }
+  if @special_beginnings.any(beginning => entry.starts_with(beginning)) { return false }
+  match @ending {
+    :nul => true
+    :line_feed => {
+      // Some readers trim each line.
+      is_padded = entry[0] is ' ' | '\t' or entry[entry.size - 1] is ' ' | '\t'
+      not is_padded and not quoting.has_line_break(entry)
+    }
+  }
+}
+
+internal fn path_for(stem: Str, number: Int) -> Text { "{stem}.{number}.list" }
 
 // Whether the tool could take `argument` for one of these switches, in place of the one named
 // `meant`.

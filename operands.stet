@@ -21,6 +21,22 @@ pub fn Spelled.arguments(self) -> List<Text> {
   }
 }
 
+// The operand without any switch, as a list would have it.
+pub fn Spelled.unswitched(self, tool: Tool) -> Str {
+  match self {
+    :bare(text) | :after_marker(text) => text
+    :as_value(arguments) => {
+      (:escaped_by(name, spelling) | :introduced_by(name, spelling)) =
+        tool.operands else panic("an operand is only a value if the tool has an option for that")
+      match spelling {
+        :separate => arguments[1]
+        :joined => arguments[0][name.size..]
+        :equals => arguments[0][name.size + 1..]
+      }
+    }
+  }
+}
+
 // The operand that the tool would find in the arguments.
 pub spec fn Spelled.text(self, tool: Tool) -> [u8] {
   match self {

@@ -66,7 +66,7 @@ pub spec fn Layout.opening_pieces(self, from: Int) -> [Piece] {
   @settings_pieces(:invocation, from) + marker + @leading.map(one => one.piece(@tool))
 }
 
-pub spec fn Layout.step_pieces(self, from: Int, at: Int) -> [Piece] {
+pub spec fn Layout.lead_in_pieces(self, from: Int, at: Int) -> [Piece] {
   require 0 <= from <= at < @operand_count()
 
   operand = @entries[at].operand
@@ -75,7 +75,12 @@ pub spec fn Layout.step_pieces(self, from: Int, at: Int) -> [Piece] {
   all_changes(@tool, @sticky_before(from, at), @asked_sticky(at))
     + @settings_pieces(:next_operand, at)
     + marker
-    + [operand.piece(@tool)]
+}
+
+pub spec fn Layout.step_pieces(self, from: Int, at: Int) -> [Piece] {
+  require 0 <= from <= at < @operand_count()
+
+  @lead_in_pieces(from, at) + [@entries[at].operand.piece(@tool)]
 }
 
 pub spec fn Layout.closing_pieces(self, last: Int) -> [Piece] {

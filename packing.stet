@@ -5,10 +5,11 @@ part proofs/packing
 import ./invocations { ArgumentFile, Invocation, Span }
 import ./layouts { Layout }
 import ./limits { Limit }
+import ./lists
 import ./pieces { Piece, are_in_file, arguments_of }
 import ./quoting { FileSyntax }
 import ./readings { Division }
-import ./refusals { Obstacle }
+import ./refusals { Obstacle, Refusal }
 
 // The obstacle is what kept the next operand out. It's none if there are no more.
 pub data Filled { invocation: Invocation, obstacle: Obstacle? }
@@ -62,12 +63,13 @@ pub spec fn is_full(layout: Layout, limit: Limit, invocation: Invocation) -> Boo
 
 // Returns the longest invocation that starts at operand `from`, or none if that one doesn't fit.
 // It only uses files if they let it cover more operands. Earlier invocations have `file_count`.
-pub fn fill(layout: Layout, limit: Limit, from: Size, file_stem: Str?, file_count: Int) -> Filled? {
+pub fn fill(layout: Layout, limit: Limit, from: Size, file_stem: Str?, file_count: Int) -> Filled?
+    fails Refusal {
   require from < layout.operand_count()
-  claim if result is some(filled) { filled.is_sound(layout, limit, from) }
-  claim if result is some(filled) { follows(layout, filled.invocation) }
-  claim if result is some(filled) { is_full(layout, limit, filled.invocation) }
-  claim if result is none { not layout.fits(limit, from, from + 1) }
+  claim if succeeds and result is some(filled) { filled.is_sound(layout, limit, from) }
+  claim if succeeds and result is some(filled) { follows(layout, filled.invocation) }
+  claim if succeeds and result is some(filled) { is_full(layout, limit, filled.invocation) }
+  claim if succeeds and result is none { not layout.fits(limit, from, from + 1) }
 
   proof if not layout.fits(limit, from, from + 1) {
     layouts.no_more_fit(layout, limit, from, from + 1)
@@ -76,13 +78,15 @@ pub fn fill(layout: Layout, limit: Limit, from: Size, file_stem: Str?, file_coun
   direct = fill_command_line(layout, limit, from)
   if direct is some(filled) and filled.obstacle != :length { return direct }
   stem = file_stem else return direct
-  through_files = fill_files(layout, limit, from, stem, file_count) else return direct
-  if direct is some(filled)
-      and filled.invocation.operands.to >= through_files.invocation.operands.to {
-    return direct
-  }
+  without_lists = longer(direct, fill_files(layout, limit, from, stem, file_count))
+  longer(without_lists, fill_lists(layout, limit, from, stem, file_count))
+}
 
-  through_files
+// The one that covers more operands, or the first on a tie.
+fn longer(take first: Filled?, take second: Filled?) -> Filled? {
+  first_end = first?.invocation.operands.to else return second
+  second_end = second?.invocation.operands.to else return first
+  if second_end > first_end { second } else { first }
 }
 
 fn fill_command_line(layout: Layout, limit: Limit, from: Size) -> Filled? {
@@ -223,4 +227,64 @@ fn step_as_text(layout: Layout, syntax: FileSyntax, from: Size, at: Size) -> (Te
   step = quoting.file_text(syntax, layout.step(from, at)) else fail Obstacle.file_syntax
   closing = quoting.file_text(syntax, layout.closing(at)) else fail Obstacle.file_syntax
   (step, closing)
+}
+
+// Leaves the options on the command line, and puts each operand that it can in a list. Returns none
+// if that takes no list.
+fn fill_lists(layout: Layout, limit: Limit, from: Size, stem: Str, file_count: Int) -> Filled?
+    fails Refusal {
+  require from < layout.operand_count()
+
+  support = try layout.tool.operand_lists
+  if support.kind is :sole { return none }
+  var arguments = layout.tool.command + layout.unmarked_opening(from), files = List<ArgumentFile>()
+  ending = layout.ending(from)
+  var room = try limit.room_after(try limit.room_after(limit.max_length, arguments), ending)
+  var to = from, closing = List<Text>(), obstacle: Obstacle? = none
+  while to < layout.operand_count() {
+    var step = layout.lead_in(from, to) catch blocked {
+      obstacle = blocked
+      break
+    }
+
+    entry = layout.list_entry(support, to)
+    is_list_open = step.is_empty() and files.last()?.operands.to == to
+    var new_path: Text? = none
+    if entry is none {
+      step.append(layout.operand_arguments(to))
+    } else if not is_list_open {
+      path = lists.path_for(stem, file_count + files.size + 1)
+      if files.is_empty() { step.extend(support.companions) }
+      step.append(layout.tool.spell_list(support, path))
+      new_path = path
+    }
+
+    next_closing = layout.closing(to)
+    if limit.room_after(room, step) is some(left)
+        and limit.room_after(left, next_closing) is not none {
+      room = left
+    } else {
+      obstacle = :length
+      break
+    }
+
+    if new_path is some(path) {
+      files.push(ArgumentFile { path, contents: "", operands: Span { from: to, to } })
+    }
+
+    if entry is some(text) {
+      edit list = files[files.size - 1]
+      list.contents.add(text)
+      list.contents.add(support.ending.text())
+      list.operands.to = to + 1
+    }
+
+    arguments.append(step)
+    closing = next_closing
+    to += 1
+  }
+
+  if files.is_empty() { return none }
+  arguments.append(closing + ending)
+  Filled { invocation: Invocation { arguments, operands: Span { from, to }, files }, obstacle }
 }

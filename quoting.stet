@@ -70,13 +70,18 @@ fn file_argument(syntax: FileSyntax, argument: Str) -> Text? {
     :lines => {
       // Some readers skip a blank line, and some drop a byte order mark.
       if argument.is_empty() or argument.starts_with("\u{feff}") { return none }
-      for char in argument.chars {
-        if line_breaks.has(char) { return none }
-      }
-
+      if has_line_break(argument) { return none }
       argument
     }
   }
+}
+
+pub fn has_line_break(text: Str) -> Bool {
+  for char in text.chars {
+    if line_breaks.has(char) { return true }
+  }
+
+  false
 }
 
 fn with_quotes_escaped(argument: Str) -> Text { argument.replace(`\`, `\\`).replace(`"`, `\"`) }

@@ -12,7 +12,7 @@ pub type Refusal =
   // The operand needs this option, and the trailing operands would get it too, since it's
   // `:one_way` or its reset would follow the marker.
   | stays_on(Size, Text)
-  // The tool wouldn't find an argument file whose path begins with the job's `file_stem`.
+  // The tool wouldn't find an argument file or a list whose path begins with `file_stem`.
   | bad_file_stem
   // The operand doesn't fit even in an invocation of its own.
   | too_long(Size)
@@ -60,7 +60,7 @@ Refusal is Shown {
       :unsafe_fixed_operand(text) => "the tool would misread the fixed operand '{text}'"
       :stays_on(operand, option) =>
         "operand {operand} needs {option}, which can't be reset before the trailing operands"
-      :bad_file_stem => "the tool would misread the names of the argument files"
+      :bad_file_stem => "the tool would misread the names of the argument files or lists"
       :too_long(operand) => "operand {operand} is over the limit even in an invocation of its own"
       :needs_split(operand, obstacle) =>
         "the job is indivisible, but operand {operand} {obstacle.explanation()}"

@@ -89,6 +89,11 @@ internal fn Tool.spell_value(self, name: Str, spelling: Spelling, value: Str) ->
   if words.all(word => @arrives_intact(word)) { words } else { none }
 }
 
+// Returns the arguments that name the list at `path`.
+internal fn Tool.spell_list(self, support: ListSupport, path: Str) -> List<Text> fails Refusal {
+  @spell_value(support.name, support.spelling, path) else fail Refusal.bad_file_stem
+}
+
 // A value that's joined to one switch can spell another, as "l,-x" after "-W" spells "-Wl,".
 fn Tool.spells_another_switch(self, argument: Str, meant: Str) -> Bool {
   if @options.any(option => option.captures(argument, meant)) { return true }

@@ -1,4 +1,4 @@
-import arglist { FileSupport, Job, ListSupport, Operand, Option, Setting, Tool }
+import arglist { FileSupport, Job, Limit, ListSupport, Operand, Option, Setting, Tool }
 import ./helpers { lines, paths }
 
 const files0_from = ListSupport {
@@ -96,4 +96,147 @@ test "a joined value can't spell a list's switch or a companion" {
   job = Job { operands: [Operand.path("x", [Setting.text("-W", each("T", "Tx", "0"))])] }
   expect lines(tool, job) fails :bad_setting(0, "-W", :would_be_misread)
   expect lines(tool, Job { ..short, settings: [Setting.text("-W", "00")] }) == ["tar -W00 x"]
+}
+
+const a = "a".repeat(20)
+const b = "b".repeat(20)
+const c = "c".repeat(20)
+const d = "d".repeat(20)
+
+// Each invocation's range and arguments, followed by the range, path and contents of its files.
+fn outline(tool: Tool, job: Job, max_length: Int) -> List<Text> {
+  arglist.plan(tool, Job { ..job, file_stem: job.file_stem else "s" }, Limit.bytes(max_length))
+    .flat_map(one => {
+      ["{one.operands.from}..{one.operands.to} {one.arguments.join(" ")}"] + one.files.map(
+        file => "{file.operands.from}..{file.operands.to} {file.path}: {file.contents}"
+      )
+    })
+}
+
+fn archive(take operands: List<Operand>) -> Job {
+  Job { settings: [Setting.on("-c"), Setting.text("-f", "o.tar")], operands }
+}
+
+fn under(folder: Str, names: [Str]) -> List<Operand> {
+  names.map(name => Operand.path(name, [Setting.text("-C", folder)]))
+}
+
+const two_folders = archive(under("/p", [a, "-v"]) + under("/q", [b, c]))
+
+test "a positional list ends where a switch has to be written" {
+  expect outline(tar, Job { ..two_folders, is_indivisible: each(false, true) }, 59) == [
+    "0..4 tar -c -f o.tar -C /p --null -T s.1.list -C /q -T s.2.list",
+    "0..2 s.1.list: {a}\0-v\0",
+    "2..4 s.2.list: {b}\0{c}\0",
+  ]
+}
+
+test "lists are only used where they cover more than a command line" {
+  expect outline(tar, two_folders, 58) == [
+    "0..2 tar -c -f o.tar -C /p {a} --add-file=-v",
+    "2..4 tar -c -f o.tar -C /q --null -T s.1.list",
+    "2..4 s.1.list: {b}\0{c}\0",
+  ]
+  expect outline(tar, Job { ..two_folders, is_indivisible: true }, 58) fails :needs_split(
+    2,
+    :length,
+  )
+}
+
+test "lists take the job's leave" {
+  expect lines(
+    tar,
+    Job { ..two_folders, is_indivisible: true },
+    Limit.bytes(59),
+  ) fails :needs_split(2, :length)
+}
+
+const lines_from = ListSupport {
+  name: "-T",
+  ending: :line_feed,
+  special_beginnings: ["-"],
+  kind: :positional,
+}
+
+test "an operand that no list can hold keeps its place on the command line" {
+  expect outline(with_lists(tar, lines_from), archive(paths([a, b, "-v", "x ", c, d])), 60) == [
+    "0..6 tar -c -f o.tar -T s.1.list --add-file=-v x  -T s.2.list",
+    "0..2 s.1.list: {a}\n{b}\n",
+    "4..6 s.2.list: {c}\n{d}\n",
+  ]
+}
+
+test "so do fixed operands, and those with a next-operand setting" {
+  tool = Tool {
+    command: ["t"],
+    options: [
+      Option { name: "-n", scope: :next_operand },
+      Option { name: "-w", scope: :bracketed(["-W"]) },
+    ],
+    operand_lists: ListSupport { name: "-L", ending: :nul, kind: :positional },
+  }
+
+  operands = paths([a, "-f"]) + [Operand.path("x", [Setting.on("-n")]), Operand.path(b)]
+  job = Job { settings: [Setting.on("-w")], operands, trailing: [:path("out")] }
+  expect outline(tool, job, 45) == [
+    "0..4 t -w -L s.1.list -n x -L s.2.list -W out",
+    "0..2 s.1.list: {a}\0./-f\0",
+    "3..4 s.2.list: {b}\0",
+  ]
+}
+
+// Whether a list of that kind gets `text`, when it comes after operands that need one.
+fn is_listed(support: ListSupport, text: Str, dash_is_stream: Bool = true) -> Bool {
+  tool = Tool { ..with_lists(tar, support), dash_is_stream }
+  job = Job {
+    operands: paths([a, b]) + [Operand.literal(text)],
+    is_indivisible: true,
+    file_stem: "s",
+  }
+
+  arglist.plan(tool, job, Limit.bytes(40))[0].files[0].operands.to == 3
+}
+
+test "no list holds an entry that's empty, special or a stream" {
+  support = ListSupport {
+    ..lines_from,
+    ending: each(:nul, :line_feed),
+    special_beginnings: ["\"", "#!"],
+  }
+
+  expect not is_listed(support, each("", "-", "\"", "#!x"))
+  expect is_listed(support, each("x\"", "#", "-x", "a b", "\u{feff}x"))
+  expect is_listed(support, "-", dash_is_stream: false)
+}
+
+test "only a NUL list holds a line break, or a space or tab at either end" {
+  text =
+    each(" x", "x ", "\tx", "x\t", "x\ny", "x\r", "\u{b}", "\u{c}", "\u{1c}", "\u{85}", "x\u{2029}")
+  expect is_listed(files_from, text) and not is_listed(lines_from, text)
+}
+
+test "an entry has no switch, however the tool's option for operands is spelled" {
+  spelling = each(arglist.Spelling.all)
+  tool = Tool { ..tar, operands: each(:escaped_by("-é", spelling), :introduced_by("-é", spelling)) }
+  expect outline(tool, Job { operands: paths([a, "-=é", "-"]) }, 23)
+    == ["0..3 tar --null -T s.1.list", "0..3 s.1.list: {a}\0-=é\0./-\0"]
+}
+
+test "an operand that's unsafe on a command line is refused, though a list could hold it" {
+  job = Job { operands: paths([a, b]) + [Operand.literal("-x")] }
+  expect outline(Tool { ..tar, operands: :plain }, job, 30) fails :unsafe_operand(2)
+}
+
+test "a list can hold an operand that's too long for a command line" {
+  job = Job { operands: paths(["x".repeat(200_000)]), file_stem: "s" }
+  expect lines(tar, job, Limit.linux(2_000_000)) == ["tar --null -T s.1.list"]
+}
+
+test "a stem is refused if a list's name would spell another switch" {
+  joined = with_lists(tar, ListSupport { ..files_from, spelling: :joined })
+  early = with_option(joined, Option { name: "-Ts", takes: :text, spelling: :joined })
+  expect outline(early, short, 1000) fails :bad_file_stem
+
+  late = with_option(joined, Option { name: "-Ts.2.list" })
+  expect outline(late, two_folders, 59) fails :bad_file_stem
 }
