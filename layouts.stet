@@ -143,6 +143,10 @@ fn Entry.find_left_on(self, tool: Tool, job_settings: [SpelledSetting]) -> Size?
 
 pub fn Layout.operand_count(self) -> Size { @entries.size }
 
+pub fn Layout.has_fixed_operands(self) -> Bool {
+  not (@leading.is_empty() and @trailing.is_empty())
+}
+
 // What follows the command in an invocation that starts at operand `from`.
 pub fn Layout.opening(self, from: Size) -> List<Text> {
   require from < @operand_count()

@@ -236,7 +236,7 @@ fn fill_lists(layout: Layout, limit: Limit, from: Size, stem: Str, file_count: I
   require from < layout.operand_count()
 
   support = try layout.tool.operand_lists
-  if support.kind is :sole { return none }
+  if support.kind is :sole and layout.has_fixed_operands() { return none }
   var arguments = layout.tool.command + layout.unmarked_opening(from), files = List<ArgumentFile>()
   ending = layout.ending(from)
   var room = try limit.room_after(try limit.room_after(limit.max_length, arguments), ending)
@@ -248,6 +248,11 @@ fn fill_lists(layout: Layout, limit: Limit, from: Size, stem: Str, file_count: I
     }
 
     entry = layout.list_entry(support, to)
+    if entry is none and support.kind is :sole {
+      obstacle = :sole_list
+      break
+    }
+
     is_list_open = step.is_empty() and files.last()?.operands.to == to
     var new_path: Text? = none
     if entry is none {

@@ -47,6 +47,8 @@ pub type Obstacle =
   | marker
   // It needs an argument file, whose syntax can't hold one of its arguments.
   | file_syntax
+  // The invocation needs a sole list, which can't hold it.
+  | sole_list
 
 Refusal is Shown {
   fn text(self) -> Text {
@@ -74,5 +76,6 @@ fn Obstacle.explanation(self) -> Text {
     :setting(option) => "needs a setting of {option} that takes a new invocation"
     :marker => "needs a switch after the marker that ends the options"
     :file_syntax => "can't be written in an argument file"
+    :sole_list => "can't be written in the tool's list of operands"
   }
 }

@@ -9,4 +9,5 @@ test message {
   :too_long(3)                              => "operand 3 is over the limit even in an invocation of its own"
   :needs_split(3, :length)                  => "the job is indivisible, but operand 3 would pass the limit"
   :needs_split(3, :setting("-C"))           => "the job is indivisible, but operand 3 needs a setting of -C that takes a new invocation"
+  :needs_split(3, :sole_list)               => "the job is indivisible, but operand 3 can't be written in the tool's list of operands"
 }

@@ -240,3 +240,66 @@ test "a stem is refused if a list's name would spell another switch" {
   late = with_option(joined, Option { name: "-Ts.2.list" })
   expect outline(late, two_folders, 59) fails :bad_file_stem
 }
+
+test "a sole list has all of the operands, and no marker is written" {
+  job = Job { settings: [Setting.on("-u")], operands: paths([a, "-f", "-", b]) }
+  expect outline(sort, job, 60) == ["0..4 sort -u -- {a} -f ./- {b}"]
+  expect outline(sort, job, each(59, 31))
+    == ["0..4 sort -u --files0-from=s.1.list", "0..4 s.1.list: {a}\0-f\0./-\0{b}\0"]
+  expect outline(sort, job, 30) fails :too_long(0)
+}
+
+const stream = Operand.literal("-")
+
+test "an operand that a sole list can't hold goes in an invocation without one" {
+  job = Job { operands: paths([a, b, c]) + [stream] + paths([d, a, b]) }
+  expect outline(sort, job, 40) == [
+    "0..3 sort --files0-from=s.1.list",
+    "0..3 s.1.list: {a}\0{b}\0{c}\0",
+    "3..5 sort -- - {d}",
+    "5..7 sort --files0-from=s.2.list",
+    "5..7 s.2.list: {a}\0{b}\0",
+  ]
+  expect outline(sort, Job { ..job, is_indivisible: true }, 40) fails :needs_split(3, :sole_list)
+}
+
+test "a job with fixed operands never uses a sole list" {
+  job = Job { operands: paths([a, b]) }
+  expect outline(sort, Job { ..job, leading: [:path("h")] }, 40)
+    == ["0..1 sort -- h {a}", "1..2 sort -- h {b}"]
+  expect outline(sort, Job { ..job, trailing: [:path("h")] }, 40)
+    == ["0..1 sort -- {a} h", "1..2 sort -- {b} h"]
+}
+
+test "a sole list stands between the options, after its companions" {
+  tool = Tool {
+    command: ["t"],
+    options: [Option { name: "-l", scope: :after_operands }, Option { name: "-u" }],
+    operand_lists: ListSupport { ..files_from, companions: ["-z", "-0"], kind: :sole },
+  }
+
+  job = Job { settings: [Setting.on("-l"), Setting.on("-u")], operands: paths([a, b]) }
+  expect outline(tool, job, 40)[0] == "0..2 t -u -z -0 -T s.1.list -l"
+}
+
+fn sort_with_files(max_bytes: Int?) -> Tool {
+  Tool { ..sort, argument_files: FileSupport { syntax: :lines, max_bytes } }
+}
+
+test "argument files are used unless lists cover more" {
+  job = Job { operands: paths([a, b, c]) }
+  expect outline(sort_with_files(none), job, 30)
+    == ["0..3 sort @s.1.args", "0..3 s.1.args: --\n{a}\n{b}\n{c}\n"]
+  expect outline(sort_with_files(24), job, 30)
+    == ["0..3 sort --files0-from=s.1.list", "0..3 s.1.list: {a}\0{b}\0{c}\0"]
+}
+
+test "lists and argument files share one count" {
+  job = Job {
+    operands: paths([a, "x\ny", b]) + [stream] + paths([c, d, "x\ny", a]),
+    file_stem: "s",
+  }
+
+  expect lines(sort_with_files(none), job, Limit.bytes(30))
+    == ["sort --files0-from=s.1.list", "sort @s.2.args", "sort --files0-from=s.3.list"]
+}
