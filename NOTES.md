@@ -4,8 +4,6 @@
 - Can a list of lines hold an entry that begins with a byte order mark, which a `:lines` file can't?
   Here it can, since that isn't among the exceptions given for lists. For a tool that drops the mark,
   make it a special beginning.
-- What's named if an indivisible job has an operand that a sole list can't hold, and another fault
-  too? Here it's whatever stopped the longest invocation, which may be either.
 
 ## Rules that must always hold
 1. Each of my operands is passed once, in my order, and the plan says truly which invocation and which
@@ -75,4 +73,5 @@
   one ends wherever anything else has to be written. Fixed operands, those with a next-operand
   setting, and those that no list can hold keep their place on the command line.
 - If an indivisible job is refused only because a sole list can't hold some operand, the refusal
-  says so and names the first such operand, wherever a command line would have run out.
+  says so and names the first such operand, wherever a command line would have run out. If a setting
+  would split the job anyway, the refusal names that instead.

@@ -101,8 +101,15 @@ pub fn plan(tool: Tool, job: Job, limit: Limit) -> List<Invocation> fails Refusa
   while from < job.operands.size {
     decreases job.operands.size - from
 
-    filled =
-      packing.fill(layout, limit, from, job.file_stem, file_count) else fail Refusal.too_long(from)
+    longest = packing.fill(layout, limit, from, job.file_stem, file_count)
+    if job.is_indivisible
+        and longest?.invocation.operands.to != job.operands.size
+        and job.file_stem is some(stem)
+        and packing.sole_list_refusal(layout, limit, stem) is some(refusal) {
+      fail refusal
+    }
+
+    filled = take longest else fail Refusal.too_long(from)
     from = filled.invocation.operands.to
     if job.is_indivisible and filled.obstacle is some(obstacle) {
       fail Refusal.needs_split(from, obstacle)

@@ -293,3 +293,27 @@ fn fill_lists(layout: Layout, limit: Limit, from: Size, stem: Str, file_count: I
   arguments.append(closing + ending)
   Filled { invocation: Invocation { arguments, operands: Span { from, to }, files }, obstacle }
 }
+
+// Why a sole list can't have the whole job, if the job could use one and there's room to name it.
+// That needn't be where the longest invocation ends, since a command line may get further.
+pub fn sole_list_refusal(layout: Layout, limit: Limit, stem: Str) -> Refusal? fails Refusal {
+  require layout.operand_count() > 0
+
+  support = try layout.tool.operand_lists
+  if support.kind is not :sole or layout.has_fixed_operands() { return none }
+  arguments = layout.tool.command
+    + layout.unmarked_opening(0)
+    + support.companions
+    + layout.tool.spell_list(support, lists.path_for(stem, 1))
+    + layout.ending(0)
+  if limit.room_after(limit.max_length, arguments) is none { return none }
+
+  var unlisted: Size? = none
+  for at in 0..layout.operand_count() {
+    // A setting that splits the job would do so whatever the list could hold.
+    _ = layout.lead_in(0, at) catch blocked { return Refusal.needs_split(at, blocked) }
+    if unlisted is none and layout.list_entry(support, at) is none { unlisted = at }
+  }
+
+  Refusal.needs_split(try unlisted, :sole_list)
+}

@@ -16,7 +16,7 @@ pub type Refusal =
   | bad_file_stem
   // The operand doesn't fit even in an invocation of its own.
   | too_long(Size)
-  // The job is indivisible, and this operand can't join those before it.
+  // The job is indivisible, and this operand can't be in one invocation with the others.
   | needs_split(Size, Obstacle)
 
 pub table ToolProblem | explanation: Str {
@@ -38,7 +38,7 @@ pub table SettingProblem | explanation: Str {
   would_be_misread       | "the tool would misread the value"
 }
 
-// What keeps an operand out of the invocation that has the one before it.
+// What keeps an operand out of an invocation.
 pub type Obstacle =
   | length
   // This option can't be changed from the one's setting to the other's.
@@ -47,7 +47,7 @@ pub type Obstacle =
   | marker
   // It needs an argument file, whose syntax can't hold one of its arguments.
   | file_syntax
-  // The invocation needs a sole list, which can't hold it.
+  // The job would fit in a sole list, but this is the first operand that the list can't hold.
   | sole_list
 
 Refusal is Shown {

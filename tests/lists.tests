@@ -303,3 +303,41 @@ test "lists and argument files share one count" {
   expect lines(sort_with_files(none), job, Limit.bytes(30))
     == ["sort --files0-from=s.1.list", "sort @s.2.args", "sort --files0-from=s.3.list"]
 }
+
+fn whole(take operands: List<Operand>) -> Job { Job { operands, is_indivisible: true } }
+
+test "the first operand that a sole list can't hold is named, even if something else gets further" {
+  tool = each(sort, sort_with_files(30))
+  expect outline(tool, whole([stream] + paths([a, b, c, d, ""])), 30) fails :needs_split(
+    0,
+    :sole_list,
+  )
+  expect outline(tool, whole(paths(["x", "", a, b, c, d]) + [stream]), 30) fails :needs_split(
+    1,
+    :sole_list,
+  )
+}
+
+test "a sole list is named even if its operand is too long for a command line" {
+  tool = with_lists(sort, ListSupport { ..files0_from, ending: :line_feed })
+  job = Job { operands: paths(["{a}\n{b}"]) }
+  expect outline(tool, job, 40) fails :too_long(0)
+  expect outline(tool, whole(job.operands), 40) fails :needs_split(0, :sole_list)
+}
+
+test "a sole list isn't blamed for a job that would be refused anyway" {
+  job = whole(paths([a, b]) + [stream])
+  expect outline(sort, job, 28) fails :needs_split(2, :sole_list)
+  expect outline(sort, job, 27) fails :too_long(0)
+  expect lines(sort, job, Limit.bytes(40)) fails :needs_split(1, :length)
+  expect outline(sort, Job { ..job, leading: [:path("h")] }, 40) fails :needs_split(1, :length)
+
+  apart = Operand.path("x", [Setting.on("-u")])
+  expect outline(sort, whole(job.operands + [apart]), 40) fails :needs_split(3, :setting("-u"))
+}
+
+test "an indivisible job that fits some other way doesn't need its list" {
+  job = whole(paths([a, b]) + [stream])
+  expect outline(sort, job, 52) == ["0..3 sort -- {a} {b} -"]
+  expect outline(sort_with_files(none), job, 40)[0] == "0..3 sort @s.1.args"
+}
