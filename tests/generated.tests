@@ -1,8 +1,11 @@
 // Plans generated jobs for the model's tools.
 
-import arglist { FileSupport, FileSyntax, Invocation, Job, Limit, Measure, Span }
+import arglist {
+  ArgumentFile, EntryEnding, FileSupport, FileSyntax, Invocation, Job, Limit, ListSupport, Measure,
+  Span,
+}
 import ./helpers { roomy }
-import ./model { Case, Draw }
+import ./model { Case, Draw, Lists }
 import ./readers
 
 type MaxLength = Int where 20 <= it <= 160
@@ -238,4 +241,179 @@ test "an indivisible job is accepted just when it fits, with files or without" (
   expect invocation.operands == Span { from: 0, to: job.operands.size }
   expect is_within(limit, invocation.arguments)
   check_contents(case, syntax, invocation)
+}
+
+// What a job for a tool with lists is generated from. With `is_calm`, no operand has its own
+// settings, so that long lists are common.
+data ListDraw {
+  draw: Draw,
+  ending: EntryEnding,
+  is_dash_special: Bool,
+  is_calm: Bool,
+  max_bytes: MaxBytes?,
+}
+
+// `posix` reads a sole list, and the others positional ones, which rule out a late marker.
+fn ListDraw.case(self) -> Case {
+  var draw = Draw { ..@draw, samples: @draw.samples.first_items(12) }
+  if draw.dialect is :late_marker { draw.dialect = :posix }
+  if @is_calm {
+    for edit sample in draw.samples { sample.wishes.clear() }
+  }
+
+  files = @max_bytes.map(max_bytes => FileSupport { syntax: :gnu, max_bytes })
+  var case = model.case_for(draw, files).with_longer_names()
+  case.tool.operand_lists = ListSupport {
+    name: "-T",
+    spelling: :joined,
+    companions: ["-0"],
+    ending: @ending,
+    special_beginnings: if @is_dash_special { ["-"] } else { [] },
+    kind: if draw.dialect is :posix { :sole } else { :positional },
+  }
+
+  case
+}
+
+// No name in the model has a line break, or a space at either end.
+fn can_be_listed(support: ListSupport, seen: model.Seen) -> Bool {
+  seen.operand is not "" | "-"
+    and not support.special_beginnings.any(beginning => seen.operand.starts_with(beginning))
+    and not seen.in_force.has("-n")
+}
+
+fn ending_of(support: ListSupport) -> Str {
+  if support.ending is :nul { "\0" } else { "\n" }
+}
+
+// Rewrites the command line for the operands in `from..to` with lists, as NOTES.md says. Returns
+// none if they can't be used.
+fn with_lists(case: Case, from: Size, to: Size, file_count: Int) -> Invocation? {
+  support = try case.tool.operand_lists
+  line = try alone(case, from, to)
+  is_sole = support.kind is :sole
+  if is_sole and case.job.leading.size + case.job.trailing.size > 0 { return none }
+
+  var arguments = List<Text>(), files = List<ArgumentFile>(), done = 0, is_open = false
+  for offset, end in case.operand_ends(line) {
+    at = from + offset
+    start = end - if case.dialect is :introduced { 2 } else { 1 }
+    marker = if is_sole and at == from { 1 } else { 0 }
+    arguments.extend(line[done..start - marker])
+    if start > done { is_open = false }
+    done = end
+
+    seen = case.expected.seen[at]
+    if not can_be_listed(support, seen) {
+      if is_sole { return none }
+      arguments.extend(line[start..end])
+      is_open = false
+      continue
+    }
+
+    if not is_open {
+      path = "{stem}.{file_count + files.size + 1}.list"
+      if files.is_empty() { arguments.push("-0") }
+      arguments.push("-T{path}")
+      files.push(ArgumentFile { path, contents: "", operands: Span { from: at, to: at } })
+      is_open = true
+    }
+
+    files[files.size - 1].contents.add(seen.operand + ending_of(support))
+    files[files.size - 1].operands.to += 1
+  }
+
+  Invocation { arguments: arguments + line[done..], operands: Span { from, to }, files }
+}
+
+// Tries every end for an invocation that starts at operand `from`. Returns the furthest, and the
+// invocation if it takes lists to get there.
+fn furthest(case: Case, limit: Limit, from: Size, file_count: Int) -> (Size, Invocation?) {
+  for to in reverse from + 1..case.job.operands.size + 1 {
+    if fits_somehow(case, limit, from, to, file_count) { return (to, none) }
+    if with_lists(case, from, to, file_count) is some(listed)
+        and is_within(limit, listed.arguments) {
+      return (to, listed)
+    }
+  }
+
+  (from, none)
+}
+
+fn check_lists(case: Case, invocation: Invocation) {
+  support = case.tool.operand_lists else panic("the tool has no lists")
+  lists = Map.of(invocation.files, file => {
+    entries =
+      file.contents.strip_suffix(ending_of(support)) else panic("the last entry has no ending")
+    (file.path, entries.split_text(ending_of(support)).map(entry => "{entry}"))
+  })
+
+  span = invocation.operands
+  expect case.parse(invocation.arguments, lists) == case.expected_in(span.from, span.to)
+}
+
+test "the tool sees the same through lists, which are only used where they cover most" (
+  draw: ListDraw,
+  room: Room,
+) {
+  case = draw.case()
+  job = Job { ..case.job, file_stem: stem }
+  limit = room.limit()
+  planned = arglist.plan(case.tool, job, limit) catch refusal {
+    :too_long(at) = refusal else panic("{refusal}")
+    earlier = arglist.plan(case.tool, Job { ..job, operands: job.operands[..at] }, limit)
+    expect furthest(case, limit, at, earlier.sum(one => one.files.size)).0 == at
+    expect fewest_invocations(case, limit) is none
+    return
+  }
+
+  var from = 0, file_count = 0
+  for invocation in planned {
+    (to, listed) = furthest(case, limit, from, file_count)
+    expect invocation.operands == Span { from, to } and is_within(limit, invocation.arguments)
+    if listed is some(expected) {
+      expect invocation == expected
+      check_lists(case, invocation)
+    } else {
+      check_contents(case, :gnu, invocation)
+      for at, file in invocation.files { expect file.path == "{stem}.{file_count + at + 1}.args" }
+    }
+
+    from = to
+    file_count += invocation.files.size
+  }
+
+  expect from == job.operands.size
+  if fewest_invocations(case, limit) is some(fewest) { expect planned.size <= fewest }
+}
+
+// The first operand that a sole list can't hold, if the job would fit with others in place of
+// those.
+fn kept_from_sole_list(case: Case, limit: Limit) -> Size? {
+  support = try case.tool.operand_lists
+  if support.kind is not :sole { return none }
+  var mended = copy case
+  for edit operand in mended.job.operands { operand.word = :path("x") }
+  for edit seen in mended.expected.seen { seen.operand = "x" }
+  listed = try with_lists(mended, 0, case.job.operands.size, 0)
+  if not is_within(limit, listed.arguments) { return none }
+  case.expected.seen.find_where(seen => not can_be_listed(support, seen))
+}
+
+test "an indivisible job is accepted just when it fits, and a sole list is only blamed if it's at fault" (
+  draw: ListDraw,
+  room: Room,
+) {
+  case = draw.case()
+  job = Job { ..case.job, is_indivisible: true, file_stem: stem }
+  limit = room.limit()
+  if furthest(case, limit, 0, 0).0 == job.operands.size {
+    expect arglist.plan(case.tool, job, limit)
+      == arglist.plan(case.tool, Job { ..job, is_indivisible: false }, limit)
+  } else if kept_from_sole_list(case, limit) is some(first) {
+    expect arglist.plan(case.tool, job, limit) fails :needs_split(at, :sole_list) and at == first
+  } else {
+    expect arglist.plan(case.tool, job, limit) fails :too_long(0)
+      | :needs_split(_, :length | :setting(_) | :file_syntax)
+  }
 }

@@ -45,18 +45,21 @@ pub data Seen { operand: Text, in_force: InForce }
 // What the tool makes of an invocation. The job's own operands are between the fixed ones.
 pub data Parsed { leading: List<Text>, seen: List<Seen>, trailing: List<Text> }
 
+// The entries of each list, by its path. The tool reads one at "-Tpath", once it has seen "-0".
+pub type Lists = Map<Text, List<Text>>
+
 // Any operand, and how it was passed. `end` is the index of the argument after it.
 data Found { seen: Seen, end: Size, is_introduced: Bool, follows_library: Bool }
 
 // Returns the operands that the tool would see, once its argument files have been read. It panics
 // at an argument that the tool would reject, and at a switch that changes nothing.
-pub fn Case.parse(self, arguments: [Text]) -> Parsed {
+pub fn Case.parse(self, arguments: [Text], lists: Lists = Lists()) -> Parsed {
   if arguments[0] != "tool" { panic("{arguments[0]} is run") }
   if @tool.argument_files is not none and arguments.any(argument => argument.starts_with("@")) {
     panic("one of {arguments} is read as a file")
   }
 
-  found = find_operands(@dialect, arguments)
+  found = find_operands(@dialect, arguments, lists)
   from = @job.leading.size
   to = found.size - @job.trailing.size
   for at, one in found {
@@ -81,12 +84,13 @@ pub fn Case.parse(self, arguments: [Text]) -> Parsed {
 
 // For each of the job's own operands, the index of the argument after it.
 pub fn Case.operand_ends(self, arguments: [Text]) -> List<Size> {
-  found = find_operands(@dialect, arguments)
+  found = find_operands(@dialect, arguments, Lists())
   found[@job.leading.size..found.size - @job.trailing.size].map(one => one.end)
 }
 
-fn find_operands(dialect: Dialect, arguments: [Text]) -> List<Found> {
+fn find_operands(dialect: Dialect, arguments: [Text], lists: Lists) -> List<Found> {
   var found = List<Found>(), state = InForce(), whole = InForce(), options_ended = false, at = 1
+  var reads_lists = false
   while at < arguments.size {
     argument = arguments[at]
     at += 1
@@ -98,6 +102,19 @@ fn find_operands(dialect: Dialect, arguments: [Text]) -> List<Found> {
       options_ended = true
     } else if dialect is :escaped and argument.strip_prefix("--add=") is some(escaped) {
       operand = escaped
+    } else if argument == "-0" and not reads_lists {
+      reads_lists = true
+    } else if argument.strip_prefix("-T") is some(path) and reads_lists and not state.has("-n") {
+      for entry in lists.get(path) else panic("{path} isn't saved") {
+        found.push(Found {
+          seen: Seen { operand: entry, in_force: state },
+          end: at,
+          is_introduced: dialect is :introduced,
+          follows_library: whole.has("-l"),
+        })
+      }
+
+      if dialect is :posix and at < arguments.size { panic("something follows a sole list") }
     } else if argument is "-i" | "-I" | "-n" | "-x" | "-k" {
       value = arguments[at]
       at += 1
@@ -253,6 +270,22 @@ fn word_for(name: Name, dialect: Dialect, reads_files: Bool) -> (Word, Text) {
 // What the tool should see of an invocation for the operands in `from..to`.
 pub fn Case.expected_in(self, from: Size, to: Size) -> Parsed {
   Parsed { ..@expected, seen: @expected.seen[from..to] }
+}
+
+// The same job with longer names, apart from those whose length gives them their meaning.
+pub fn Case.with_longer_names(self) -> Case {
+  var case = copy self
+  for at, seen in @expected.seen {
+    if seen.operand is "" | "-" | "./-" { continue }
+    suffix = "_______"
+    case.expected.seen[at].operand.add(suffix)
+    case.job.operands[at].word = match @job.operands[at].word {
+      :path(text) => :path(text + suffix)
+      :literal(text) => :literal(text + suffix)
+    }
+  }
+
+  case
 }
 
 // Returns the settings for `wishes`, and records in `state` what they ask for.
