@@ -243,8 +243,8 @@ test "an indivisible job is accepted just when it fits, with files or without" (
   check_contents(case, syntax, invocation)
 }
 
-// What a job for a tool with lists is generated from. With `is_calm`, no operand has its own
-// settings, so that long lists are common.
+// What a job for a tool with lists is generated from. With `is_calm`, few operands have their
+// own settings, and those don't split the job, so that long lists are common.
 data ListDraw {
   draw: Draw,
   ending: EntryEnding,
@@ -258,7 +258,13 @@ fn ListDraw.case(self) -> Case {
   var draw = Draw { ..@draw, samples: @draw.samples.first_items(12) }
   if draw.dialect is :late_marker { draw.dialect = :posix }
   if @is_calm {
-    for edit sample in draw.samples { sample.wishes.clear() }
+    for at, edit sample in draw.samples {
+      // These are the indexes of "-n" and "-x", where the tool has them.
+      option: model.OptionIndex = if at % 2 == 0 { 4 } else { 5 }
+      count = if draw.dialect is not :posix and at % 3 == 2 { 1 } else { 0 }
+      sample.wishes =
+        sample.wishes.first_items(count).map(wish => model.Wish { ..wish, option, count: 1 })
+    }
   }
 
   files = @max_bytes.map(max_bytes => FileSupport { syntax: :gnu, max_bytes })
@@ -358,7 +364,7 @@ test "the tool sees the same through lists, which are only used where they cover
 ) {
   case = draw.case()
   job = Job { ..case.job, file_stem: stem }
-  limit = room.limit()
+  limit = each(room.limit(), Limit.bytes(45), Limit.bytes(80))
   planned = arglist.plan(case.tool, job, limit) catch refusal {
     :too_long(at) = refusal else panic("{refusal}")
     earlier = arglist.plan(case.tool, Job { ..job, operands: job.operands[..at] }, limit)

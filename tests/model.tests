@@ -277,7 +277,7 @@ pub fn Case.with_longer_names(self) -> Case {
   var case = copy self
   for at, seen in @expected.seen {
     if seen.operand is "" | "-" | "./-" { continue }
-    suffix = "_______"
+    suffix = "_".repeat(20)
     case.expected.seen[at].operand.add(suffix)
     case.job.operands[at].word = match @job.operands[at].word {
       :path(text) => :path(text + suffix)
