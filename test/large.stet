@@ -1,6 +1,6 @@
 // Plans jobs of a million operands, in shapes that would take hours if any step were quadratic.
 
-import arglist { FileSupport, Job, Limit, Operand, Option, Setting, Tool }
+import arglist { FileSupport, Job, Limit, ListSupport, Operand, Option, Setting, Tool }
 
 const count = 1_000_000
 
@@ -15,9 +15,9 @@ fn compiler() -> Tool {
   Tool { command: ["cc"], options: options + unused, argument_files: FileSupport { syntax: :gnu } }
 }
 
-fn measure(title: Str, job: Job, limit: Limit) {
+fn measure(title: Str, job: Job, limit: Limit, tool: Tool = compiler()) {
   start = Clock.monotonic()
-  planned = arglist.plan(compiler(), job, limit)
+  planned = arglist.plan(tool, job, limit)
   Console.print("{title}: {planned.size} invocations in {(Clock.monotonic() - start).ms()} ms")
 
   texts = planned.flat_map(one => one.arguments + one.files.map(file => file.contents))
@@ -40,4 +40,37 @@ fn main() {
   job = Job { settings: [includes, Setting.on("-w")], operands: varied }
   measure("with settings", job, Limit.linux(2_000_000))
   measure("in a file", Job { ..job, is_indivisible: true, file_stem: "all" }, Limit.windows())
+
+  support = ListSupport {
+    name: "-T",
+    ending: :line_feed,
+    special_beginnings: ["-"],
+    kind: :positional,
+  }
+
+  positional = Tool { ..compiler(), argument_files: none, operand_lists: support }
+  languages = List.filled_by(count, number => {
+    Operand.path("src/{number}.c", [Setting.text("-x", "language {number / 10}")])
+  })
+
+  measure(
+    "in many lists",
+    Job { operands: languages, file_stem: "all" },
+    Limit.windows(),
+    positional,
+  )
+
+  sole = Tool { command: ["sort"], operand_lists: ListSupport { ..support, kind: :sole } }
+  measure(
+    "in one list",
+    Job { operands: plain, is_indivisible: true, file_stem: "all" },
+    Limit.windows(),
+    sole,
+  )
+
+  padded = List.filled_by(
+    count,
+    number => Operand.path("src/{number}{if number % 5 == 0 { " " } else { ".c" }}"),
+  )
+  measure("in and out of lists", Job { operands: padded, file_stem: "all" }, Limit.bytes(30), sole)
 }

@@ -1,7 +1,9 @@
 // Runs plans with real programs, since the model only has this package's beliefs about them. The
 // checks of a program that isn't installed are skipped.
 
-import arglist { FileSupport, Invocation, Job, Limit, Operand, Option, Setting, Tool, Word }
+import arglist {
+  FileSupport, Invocation, Job, Limit, ListSupport, Operand, Option, Setting, Tool, Word,
+}
 import exec
 import io
 
@@ -194,6 +196,96 @@ fn check_python(folder: Path) {
   check(ours == theirs, "Python quotes for Windows as we do")
 }
 
+// Saves 201 files in `folder`, each with its number, and returns their names.
+fn save_many(folder: Path) -> List<Text> {
+  odd = awkward + ["-", "-v", "--null", "@at", "new\nline", "return\r", `a\n`]
+  names = odd + List.filled_by(201 - odd.size, number => "file number {number}")
+  io.make_folders(folder)
+  for number, name in names { io.save("{folder}/{name}", "{number}\n", durable: false) }
+  names
+}
+
+// Returns what a job printed, which is too long for a command line but has to be one invocation.
+fn run_with_lists(folder: Path, tool: Tool, job: Job) -> Text {
+  run_all(
+    folder,
+    arglist.plan(
+      tool,
+      Job { ..job, is_indivisible: true, file_stem: "-the list" },
+      Limit.bytes(1000),
+    ),
+  )
+}
+
+fn check_tar(folder: Path) {
+  if not exec.output("tar --version").contains("GNU tar") { return }
+
+  // Without "--no-unquote", tar reads backslashes on its command line, but not in a NUL list.
+  tar = Tool {
+    command: ["tar", "--no-unquote", "-c", "-f", "o.tar"],
+    options: [Option { name: "-C", takes: :text, scope: :one_way }],
+    operands: :escaped_by("--add-file", :equals),
+  }
+
+  names = save_many("{folder}/p")
+  _ = save_many("{folder}/q")
+  operands = ["p", "q"].flat_map(inner => {
+    names.map(name => Operand.path(name, [Setting.text("-C", "{folder}/{inner}")]))
+  })
+
+  job = Job { operands }
+  _ = run_all(folder, arglist.plan(tar, job, Limit.bytes(100_000)))
+  expected = io.read("{folder}/o.tar")
+  for support in [
+    ListSupport { name: "-T", companions: ["--null"], ending: :nul, kind: :positional },
+    ListSupport { name: "-T", ending: :line_feed, special_beginnings: ["-"], kind: :positional },
+  ] {
+    io.remove("{folder}/o.tar")
+    _ = run_with_lists(folder, Tool { ..copy tar, operand_lists: support }, job)
+    check(io.read("{folder}/o.tar") == expected, "tar makes the same archive through lists")
+  }
+}
+
+fn check_sort(folder: Path) {
+  sort = Tool {
+    command: ["sort", "-n"],
+    operands: :after_marker("--"),
+    operand_lists: ListSupport {
+      name: "--files0-from",
+      spelling: :equals,
+      ending: :nul,
+      kind: :sole,
+    },
+  }
+
+  names = save_many(folder)
+  printed = run_with_lists(folder, sort, Job { operands: names.map(name => Operand.path(name)) })
+  check(
+    printed == List.filled_by(names.size, number => "{number}\n").join(""),
+    "sort reads each file in its list",
+  )
+}
+
+fn check_git(folder: Path) {
+  git = Tool {
+    command: ["git", "--literal-pathspecs", "add"],
+    operands: :after_marker("--"),
+    operand_lists: ListSupport {
+      name: "--pathspec-from-file",
+      spelling: :equals,
+      companions: ["--pathspec-file-nul"],
+      ending: :nul,
+      kind: :sole,
+    },
+  }
+
+  names = save_many(folder)
+  _ = exec.output("git init --quiet", start_in(folder))
+  _ = run_with_lists(folder, git, Job { operands: names.map(name => Operand.path(name)) })
+  added = exec.output("git ls-files -z", start_in(folder))
+  check(added == names.sorted().join("\0") + "\0", "git adds just the files in its list")
+}
+
 // Fills command lines to the kernel's limit, with the longest argument that it allows among them.
 fn check_linux(folder: Path) {
   if exec.output("uname") != "Linux\n" { return }
@@ -228,6 +320,9 @@ fn main() {
     if is_installed("llvm-undname") { check_llvm(folder) }
     if is_installed("java") { check_java(folder) }
     if is_installed("python3") { check_python(folder) }
+    if is_installed("tar") { check_tar(folder) }
+    if is_installed("sort") { check_sort("{folder}/sort") }
+    if is_installed("git") { check_git("{folder}/git") }
     check_linux(folder)
   })
 }
