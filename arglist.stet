@@ -58,7 +58,9 @@ pub fn plan(tool: Tool, job: Job, limit: Limit) -> List<Invocation> fails Refusa
   }
 
   claim if succeeds {
-    every invocation in result { invocation.has_sound_files(tool) }
+    every invocation in result {
+      invocation.has_sound_files(tool) or invocation.has_sound_lists(tool)
+    }
   }
 
   // The tool sees the operands in each range, as operands, with just their settings.
@@ -80,7 +82,8 @@ pub fn plan(tool: Tool, job: Job, limit: Limit) -> List<Invocation> fails Refusa
     match refusal {
       :too_long(at) => at < job.operands.size and not layout.fits(limit, at, at + 1)
       :needs_split(_, _) => job.is_indivisible and not layout.fits(limit, 0, job.operands.size)
-      :bad_file_stem => job.file_stem is some(stem) and not spellings.is_intact(tool, stem)
+      :bad_file_stem => job.file_stem is some(stem)
+        and (not spellings.is_intact(tool, stem) or tool.misreads_a_list(stem))
       else => false
     }
   }
@@ -94,7 +97,7 @@ pub fn plan(tool: Tool, job: Job, limit: Limit) -> List<Invocation> fails Refusa
 
   // A stem that a list's switch can't take is refused before a job grows enough to need it.
   if job.file_stem is some(stem) and tool.operand_lists is some(support) {
-    _ = tool.spell_list(support, lists.path_for(stem, 1))
+    _ = tool.spell_list(support, stem, 1)
   }
 
   var planned = List<Invocation>(), from = 0, file_count = 0
@@ -115,7 +118,6 @@ pub fn plan(tool: Tool, job: Job, limit: Limit) -> List<Invocation> fails Refusa
       fail Refusal.needs_split(from, obstacle)
     }
 
-    proof packing.outline_does_as_asked(layout, filled.invocation)
     file_count += filled.invocation.files.size
     planned.push(take filled.invocation)
   }

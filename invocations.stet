@@ -48,3 +48,16 @@ pub spec fn Invocation.has_sound_files(self, tool: Tool) -> Bool {
       every file in @files { file.contents.size <= most }
     }
 }
+
+// Each of the files has some of the operands in `from..to`, in order, and no two have the same one.
+pub spec fn are_among(files: [ArgumentFile], from: Int, to: Int) -> Bool {
+  (every file in files { from <= file.operands.from < file.operands.to <= to })
+    and every at in 1..files.size { files[at - 1].operands.to <= files[at].operands.from }
+}
+
+// The files' ranges suit the tool's lists. A sole list has all of the invocation's operands.
+pub spec fn Invocation.has_sound_lists(self, tool: Tool) -> Bool {
+  support = tool.operand_lists else return false
+  are_among(@files, @operands.from, @operands.to)
+    and if support.kind is :sole { @files.size == 1 and @files[0].operands == @operands }
+}

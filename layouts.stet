@@ -1,7 +1,7 @@
 // The order of an invocation's arguments, whatever its length. They are the tool's command, an
 // opening, a step for each operand, a closing and an ending.
 
-part outlines, proofs/fitting, proofs/outlines
+part outlines, proofs/fitting, proofs/lists, proofs/outlines
 
 import ./changes
 import ./invocations { Span }
@@ -10,8 +10,8 @@ import ./limits { Limit }
 import ./lists { ListSupport }
 import ./operands { Spelled }
 import ./options { Option, Scope }
-import ./pieces { Piece, arguments_of }
-import ./readings { Reading, Seen }
+import ./pieces { OperandList, Piece, arguments_of }
+import ./readings { Reading, Seen, SeenList }
 import ./refusals { Obstacle, Refusal }
 import ./settings { SpelledSetting }
 import ./spellings { Values, asked }
@@ -28,7 +28,7 @@ pub type Layout {
   trailing: List<Spelled>,
   pub readonly job: ProofOnly<Job>,
 }
-  claim @tool.is_coherent()
+  claim @tool.is_coherent() and @tool.suits_its_lists()
   claim settings.are_spelled(@tool, @job.settings, @job_settings)
   claim operands.pass_fixed(@tool, @leading, @job.leading)
   claim operands.pass_fixed(@tool, @trailing, @job.trailing)
@@ -160,6 +160,7 @@ pub fn Layout.opening(self, from: Size) -> List<Text> {
 // The same for an invocation with lists, which never has a marker.
 pub fn Layout.unmarked_opening(self, from: Size) -> List<Text> {
   require from < @operand_count()
+  claim result == arguments_of(@tool, @unmarked_opening_pieces(from))
 
   @settings_in(:invocation, from) + @arguments_for(@leading)
 }
@@ -184,7 +185,14 @@ pub fn Layout.operand_arguments(self, at: Size) -> List<Text> {
 // What a list would have for operand `at`, or none if it has to be on a command line.
 pub fn Layout.list_entry(self, support: ListSupport, at: Size) -> Str? {
   require at < @operand_count()
+  claim if result is some(text) { text == @operand_text(at) and @can_list(support, at) }
 
+  proof transitions.changes_show(
+    @tool,
+    @defaults(),
+    @asked_in(:next_operand, at),
+    @tool.options.size,
+  )
   text = @entries[at].operand.unswitched(@tool)
   if @tool.is_stream(text) or not support.holds(text) { return none }
   if @settings_in(:next_operand, at).is_empty() { text } else { none }

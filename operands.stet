@@ -23,6 +23,8 @@ pub fn Spelled.arguments(self) -> List<Text> {
 
 // The operand without any switch, as a list would have it.
 pub fn Spelled.unswitched(self, tool: Tool) -> Str {
+  claim if self is not :as_value(_) or @is_value_of(tool) { result == @text(tool) }
+
   match self {
     :bare(text) | :after_marker(text) => text
     :as_value(arguments) => {
@@ -57,6 +59,12 @@ pub spec fn Spelled.text(self, tool: Tool) -> [u8] {
 
 pub spec fn Spelled.piece(self, tool: Tool) -> Piece {
   if self is :as_value(_) { :operand_value(@text(tool)) } else { :operand(@text(tool)) }
+}
+
+spec fn Spelled.is_value_of(self, tool: Tool) -> Bool {
+  tool.operands is :escaped_by(name, spelling) | :introduced_by(name, spelling)
+    and self is :as_value(arguments)
+    and arguments == spellings.with_value(name, spelling, @text(tool))
 }
 
 // The arguments are a safe way to write `word`, in the place that their case allows.

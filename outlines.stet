@@ -66,6 +66,25 @@ pub spec fn Layout.opening_pieces(self, from: Int) -> [Piece] {
   @settings_pieces(:invocation, from) + marker + @leading.map(one => one.piece(@tool))
 }
 
+pub spec fn Layout.unmarked_opening_pieces(self, from: Int) -> [Piece] {
+  @settings_pieces(:invocation, from) + @leading.map(one => one.piece(@tool))
+}
+
+// What the tool gets for operand `at`, from a command line or from a list.
+pub spec fn Layout.operand_text(self, at: Int) -> [u8] {
+  require 0 <= at < @operand_count()
+
+  @entries[at].operand.text(@tool)
+}
+
+pub spec fn Layout.can_list(self, support: ListSupport, at: Int) -> Bool {
+  require 0 <= at < @operand_count()
+
+  spellings.is_entry(@tool, support, @operand_text(at)) and every option in @tool.options {
+    if option.scope is :next_operand { asked(@job, at, option).is_empty() }
+  }
+}
+
 pub spec fn Layout.lead_in_pieces(self, from: Int, at: Int) -> [Piece] {
   require 0 <= from <= at < @operand_count()
 

@@ -1,15 +1,16 @@
 // Fills one invocation with as many operands as it has room for.
 
-part proofs/packing
+part proofs/listing, proofs/packing
 
 import ./invocations { ArgumentFile, Invocation, Span }
 import ./layouts { Layout }
 import ./limits { Limit }
-import ./lists
-import ./pieces { Piece, are_in_file, arguments_of }
+import ./lists { ListSupport }
+import ./pieces { OperandList, Piece, are_in_file, arguments_of }
 import ./quoting { FileSyntax }
 import ./readings { Division }
 import ./refusals { Obstacle, Refusal }
+import ./spellings
 
 // The obstacle is what kept the next operand out. It's none if there are no more.
 pub data Filled { invocation: Invocation, obstacle: Obstacle? }
@@ -20,7 +21,7 @@ pub spec fn Filled.is_sound(self, layout: Layout, limit: Limit, from: Int) -> Bo
   from == span.from < span.to <= layout.operand_count()
     and (@obstacle is none) == (span.to == layout.operand_count())
     and limit.allows(@invocation.arguments)
-    and @invocation.has_sound_files(layout.tool)
+    and (@invocation.has_sound_files(layout.tool) or @invocation.has_sound_lists(layout.tool))
 }
 
 // The invocation has the layout's outline for its operands, on its command line or in its files.
@@ -67,19 +68,30 @@ pub fn fill(layout: Layout, limit: Limit, from: Size, file_stem: Str?, file_coun
     fails Refusal {
   require from < layout.operand_count()
   claim if succeeds and result is some(filled) { filled.is_sound(layout, limit, from) }
-  claim if succeeds and result is some(filled) { follows(layout, filled.invocation) }
+  claim if succeeds and result is some(filled) {
+    readings.does_as_asked(layout.tool, layout.job, filled.invocation)
+  }
+
   claim if succeeds and result is some(filled) { is_full(layout, limit, filled.invocation) }
-  claim if succeeds and result is none { not layout.fits(limit, from, from + 1) }
+  claim if succeeds and result is none {
+    every end in from + 1..=layout.operand_count() { not layout.fits(limit, from, end) }
+  }
+
+  claim if fails refusal {
+    refusal is :bad_file_stem and file_stem is some(stem) and layout.tool.misreads_a_list(stem)
+  }
 
   proof if not layout.fits(limit, from, from + 1) {
     layouts.no_more_fit(layout, limit, from, from + 1)
   }
 
   direct = fill_command_line(layout, limit, from)
+  proof if direct is some(filled) { outline_does_as_asked(layout, filled.invocation) }
   if direct is some(filled) and filled.obstacle != :length { return direct }
   stem = file_stem else return direct
-  without_lists = longer(direct, fill_files(layout, limit, from, stem, file_count))
-  longer(without_lists, fill_lists(layout, limit, from, stem, file_count))
+  through_files = fill_files(layout, limit, from, stem, file_count)
+  proof if through_files is some(filled) { outline_does_as_asked(layout, filled.invocation) }
+  longer(longer(direct, through_files), fill_lists(layout, limit, from, stem, file_count))
 }
 
 // The one that covers more operands, or the first on a tie.
@@ -92,7 +104,10 @@ fn longer(take first: Filled?, take second: Filled?) -> Filled? {
 fn fill_command_line(layout: Layout, limit: Limit, from: Size) -> Filled? {
   require from < layout.operand_count()
   claim if result is some(filled) { filled.is_sound(layout, limit, from) }
-  claim if result is some(filled) { follows(layout, filled.invocation) }
+  claim if result is some(filled) {
+    follows(layout, filled.invocation) and filled.invocation.files.is_empty()
+  }
+
   claim if result is some(filled) { is_full(layout, limit, filled.invocation) }
   claim if result is none { not layout.fits(limit, from, from + 1) }
 
@@ -150,6 +165,7 @@ fn fill_files(layout: Layout, limit: Limit, from: Size, stem: Str, file_count: I
   require from < layout.operand_count()
   claim if result is some(filled) { filled.is_sound(layout, limit, from) }
   claim if result is some(filled) { follows(layout, filled.invocation) }
+  claim if result is some(filled) { filled.invocation.has_sound_files(layout.tool) }
 
   support = try layout.tool.argument_files
   opening = try quoting.file_text(support.syntax, layout.opening(from))
@@ -234,6 +250,14 @@ fn step_as_text(layout: Layout, syntax: FileSyntax, from: Size, at: Size) -> (Te
 fn fill_lists(layout: Layout, limit: Limit, from: Size, stem: Str, file_count: Int) -> Filled?
     fails Refusal {
   require from < layout.operand_count()
+  claim if succeeds and result is some(filled) { filled.is_sound(layout, limit, from) }
+  claim if succeeds and result is some(filled) {
+    readings.does_as_asked(layout.tool, layout.job, filled.invocation)
+  }
+
+  claim if fails refusal {
+    refusal is :bad_file_stem and layout.tool.misreads_a_list(stem)
+  }
 
   support = try layout.tool.operand_lists
   if support.kind is :sole and layout.has_fixed_operands() { return none }
@@ -241,7 +265,20 @@ fn fill_lists(layout: Layout, limit: Limit, from: Size, stem: Str, file_count: I
   ending = layout.ending(from)
   var room = try limit.room_after(try limit.room_after(limit.max_length, arguments), ending)
   var to = from, closing = List<Text>(), obstacle: Obstacle? = none
+  spec var written = layout.unmarked_opening_pieces(from)
+  proof listing_starts(layout, support, from)
   while to < layout.operand_count() {
+    invariant limit.total(arguments) + limit.total(ending) + room == limit.max_length
+    invariant limit.total(closing) <= room
+      and limit.allows_each(arguments)
+      and limit.allows_each(closing)
+    invariant from <= to <= layout.operand_count() and layout.can_share(from, to)
+    invariant arguments == layout.tool.command + arguments_of(layout.tool, written)
+    invariant is_listed(layout, support, written, files, from, to)
+    invariant if to > from {
+      closing == arguments_of(layout.tool, layout.closing_pieces(to - 1))
+    }
+
     var step = layout.lead_in(from, to) catch blocked {
       obstacle = blocked
       break
@@ -258,10 +295,10 @@ fn fill_lists(layout: Layout, limit: Limit, from: Size, stem: Str, file_count: I
     if entry is none {
       step.append(layout.operand_arguments(to))
     } else if not is_list_open {
-      path = lists.path_for(stem, file_count + files.size + 1)
+      number = file_count + files.size + 1
       if files.is_empty() { step.extend(support.companions) }
-      step.append(layout.tool.spell_list(support, path))
-      new_path = path
+      step.append(layout.tool.spell_list(support, stem, number))
+      new_path = lists.path_for(stem, number)
     }
 
     next_closing = layout.closing(to)
@@ -273,15 +310,26 @@ fn fill_lists(layout: Layout, limit: Limit, from: Size, stem: Str, file_count: I
       break
     }
 
-    if new_path is some(path) {
-      files.push(ArgumentFile { path, contents: "", operands: Span { from: to, to } })
-    }
+    spec before = files
+    if entry is none {
+      proof listing_passes(layout, support, written, files, from, to)
+      spec written = written + layout.step_pieces(from, to)
+    } else if entry is some(text) and new_path is some(path) {
+      files.push(ArgumentFile {
+        path,
+        contents: text + support.ending.text(),
+        operands: Span { from: to, to: to + 1 },
+      })
 
-    if entry is some(text) {
+      proof list_starts(layout, support, written, before, files[files.size - 1], from, to)
+      spec written = written + new_list_pieces(layout, before.is_empty(), path, from, to)
+    } else if entry is some(text) {
       edit list = files[files.size - 1]
       list.contents.add(text)
       list.contents.add(support.ending.text())
       list.operands.to = to + 1
+      proof list_grows(layout, support, written, before, files, from, to)
+      spec written = with_entry(written, text)
     }
 
     arguments.append(step)
@@ -291,20 +339,26 @@ fn fill_lists(layout: Layout, limit: Limit, from: Size, stem: Str, file_count: I
 
   if files.is_empty() { return none }
   arguments.append(closing + ending)
-  Filled { invocation: Invocation { arguments, operands: Span { from, to }, files }, obstacle }
+  invocation = Invocation { arguments, operands: Span { from, to }, files }
+  proof listing_does_as_asked(layout, support, written, invocation)
+  Filled { invocation, obstacle }
 }
 
 // Why a sole list can't have the whole job, if the job could use one and there's room to name it.
 // That needn't be where the longest invocation ends, since a command line may get further.
 pub fn sole_list_refusal(layout: Layout, limit: Limit, stem: Str) -> Refusal? fails Refusal {
   require layout.operand_count() > 0
+  claim if succeeds and result is some(refusal) { refusal is :needs_split(_, _) }
+  claim if fails refusal {
+    refusal is :bad_file_stem and layout.tool.misreads_a_list(stem)
+  }
 
   support = try layout.tool.operand_lists
   if support.kind is not :sole or layout.has_fixed_operands() { return none }
   arguments = layout.tool.command
     + layout.unmarked_opening(0)
     + support.companions
-    + layout.tool.spell_list(support, lists.path_for(stem, 1))
+    + layout.tool.spell_list(support, stem, 1)
     + layout.ending(0)
   if limit.room_after(limit.max_length, arguments) is none { return none }
 

@@ -13,6 +13,11 @@ pub spec type Piece =
   | operand(List<u8>)
   // An operand that's the value of the tool's option for operands.
   | operand_value(List<u8>)
+  // The switch and the path of a list of operands.
+  | list(OperandList)
+
+// The entries aren't among the arguments. The companions come before the list that `is_first`.
+pub spec data OperandList { path: List<u8>, entries: List<List<u8>>, is_first: Bool }
 
 pub spec fn Piece.arguments(self, tool: Tool) -> [[u8]] {
   match self {
@@ -26,6 +31,10 @@ pub spec fn Piece.arguments(self, tool: Tool) -> [[u8]] {
     :operand_value(text)
       if tool.operands is :escaped_by(name, spelling) | :introduced_by(name, spelling) =>
         spellings.with_value(name, spelling, text)
+    :list(list) if tool.operand_lists is some(support) => {
+      companions: [[u8]] = if list.is_first { support.companions } else { [] }
+      companions + spellings.with_value(support.name, support.spelling, list.path)
+    }
     else => []
   }
 }

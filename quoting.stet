@@ -77,8 +77,14 @@ fn file_argument(syntax: FileSyntax, argument: Str) -> Text? {
 }
 
 pub fn has_line_break(text: Str) -> Bool {
+  claim result or (not text.has('\n') and not text.has('\r'))
+
+  spec var done: [u8] = []
   for char in text.chars {
+    invariant done + _rest == text and not done.has('\n') and not done.has('\r')
+
     if line_breaks.has(char) { return true }
+    spec done = done + "{char}"
   }
 
   false

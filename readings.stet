@@ -1,19 +1,24 @@
 // What the tool makes of an invocation, and what it means for that to be as the job asked. Only
 // claims use this, and it shares no code with what they judge.
 
-import ./invocations { Invocation, Span }
+import ./invocations { ArgumentFile, Invocation, Span }
 import ./jobs { Job, Word }
-import ./pieces { Piece }
+import ./lists { ListSupport }
+import ./pieces { OperandList, Piece }
 import ./spellings { Values }
 import ./tools { Tool }
 
 // An operand, and each option's values when the tool came to it.
 pub spec data Seen { text: List<u8>, is_value: Bool, in_force: List<Values> }
 
+// A list that the tool has read, after `start` other operands.
+pub spec data SeenList { path: List<u8>, entries: List<List<u8>>, start: Int }
+
 // The state of the tool's parser.
 pub spec data Reading {
   in_force: List<Values>,
   operands: List<Seen> = [],
+  lists: List<SeenList> = [],
   options_ended: Bool = false,
   // The tool has taken some piece for something else.
   is_misread: Bool = false,
@@ -38,10 +43,11 @@ pub spec fn Reading.after(self, tool: Tool, piece: Piece) -> Reading {
     :marker => Reading { ..self, options_ended: true }
     :operand(text) => @with_operand(tool, text, false)
     :operand_value(text) => @with_operand(tool, text, true)
+    :list(list) => @with_list(list)
   }
 }
 
-spec fn Reading.misreads(self, tool: Tool, piece: Piece) -> Bool {
+pub spec fn Reading.misreads(self, tool: Tool, piece: Piece) -> Bool {
   if @in_force.size != tool.options.size { return true }
   is_intact = every argument in piece.arguments(tool) { spellings.is_intact(tool, argument) }
   match piece {
@@ -59,7 +65,28 @@ spec fn Reading.misreads(self, tool: Tool, piece: Piece) -> Bool {
       not is_intact or (spellings.looks_like_option(tool, text) and not @options_ended)
     :operand_value(_) =>
       not is_intact or tool.operands is not :escaped_by(_, _) | :introduced_by(_, _)
+    :list(list) => @options_ended or not @can_read(tool, list)
   }
+}
+
+// An option for the next operand could be taken to apply to a list's first entry, or to all.
+spec fn Reading.can_read(self, tool: Tool, list: OperandList) -> Bool {
+  require @in_force.size == tool.options.size
+
+  support = tool.operand_lists else return false
+  spellings.names_list(tool, support, list.path)
+    and list.is_first == @lists.is_empty()
+    and (every entry in list.entries { spellings.is_entry(tool, support, entry) })
+    and every index, option in tool.options {
+      if option.scope is :next_operand { @in_force[index].is_empty() }
+    }
+}
+
+// An entry has the same role as the value of the tool's option for operands.
+spec fn Reading.with_list(self, list: OperandList) -> Reading {
+  seen = list.entries.map(text => Seen { text, is_value: true, in_force: @in_force })
+  seen_list = SeenList { path: list.path, entries: list.entries, start: @operands.size }
+  Reading { ..self, operands: @operands + seen, lists: @lists + [seen_list] }
 }
 
 spec fn Reading.with_values(self, index: Int, values: Values) -> Reading {
@@ -129,7 +156,7 @@ pub spec fn only_whole_settings(tool: Tool, in_force: [Values]) -> Bool {
   }
 }
 
-// An invocation's pieces, in a part for each of its files.
+// An invocation's pieces, in a part for each of its argument files.
 pub spec data Division { parts: List<List<Piece>> }
 
 // The invocation is made of pieces that the tool reads as the job asked, and has nothing else.
@@ -139,13 +166,49 @@ pub spec fn does_as_asked(tool: Tool, job: Job, invocation: Invocation) -> Bool 
 
 pub spec fn Division.explains(self, tool: Tool, job: Job, invocation: Invocation) -> Bool {
   all = @parts.flat_map(part => part)
-  is_written = if invocation.files.is_empty() {
-    invocation.arguments == tool.command + pieces.arguments_of(tool, all)
+  reading = start(tool).after_all(tool, all)
+  is_on_command_line = invocation.arguments == tool.command + pieces.arguments_of(tool, all)
+  is_written = if not reading.lists.is_empty() {
+    is_on_command_line and reading.has_lists_of(tool, job, invocation)
+  } else if invocation.files.is_empty() {
+    is_on_command_line
   } else {
-    @is_in_files(tool, job, invocation)
+    @is_in_files(tool, job, invocation) and invocation.has_sound_files(tool)
   }
 
-  is_written and start(tool).after_all(tool, all).is_as_asked(tool, job, invocation.operands)
+  is_written and reading.is_as_asked(tool, job, invocation.operands)
+}
+
+// The invocation's files are the lists that the tool has read. A sole list had all of the operands.
+pub spec fn Reading.has_lists_of(self, tool: Tool, job: Job, invocation: Invocation) -> Bool {
+  support = tool.operand_lists else return false
+  are_saved(support, @lists, invocation.files, invocation.operands.from - job.leading.size)
+    and invocation.has_sound_lists(tool)
+    and if support.kind is :sole { job.leading.is_empty() and job.trailing.is_empty() }
+}
+
+// Each file has the path and the entries of the list in the same place, and its range says which
+// operands those are. The tool's operand `n` is the job's `n + offset`.
+pub spec fn are_saved(
+  support: ListSupport,
+  lists: [SeenList],
+  files: [ArgumentFile],
+  offset: Int,
+) -> Bool {
+  lists.size == files.size
+    and every at, file in files { lists[at].is_saved_as(support, file, offset) }
+}
+
+pub spec fn SeenList.is_saved_as(
+  self,
+  support: ListSupport,
+  file: ArgumentFile,
+  offset: Int,
+) -> Bool {
+  file.path == @path
+    and file.contents == spellings.listed(support, @entries)
+    and file.operands.from == @start + offset
+    and file.operands.to == @start + @entries.size + offset
 }
 
 // The command line only names the files. Each has its part, with as many operands as its range

@@ -2,6 +2,7 @@
 // shares no code with what they judge.
 
 import ./jobs { Job, Word }
+import ./lists { ListSupport }
 import ./options { Option, Spelling }
 import ./settings { Setting, Value }
 import ./tools { Tool }
@@ -94,4 +95,26 @@ pub spec fn is_ordinary(tool: Tool, word: Word) -> Bool {
     and is_intact(tool, text)
     and not looks_like_option(tool, text)
     and tool.operands is not :introduced_by(_, _)
+}
+
+// The tool would read `text` from a list as one operand, and as it's written.
+pub spec fn is_entry(tool: Tool, support: ListSupport, text: [u8]) -> Bool {
+  is_one_line = not text.has('\n') and not text.has('\r')
+  not text.is_empty()
+    and not text.has(0)
+    and not (tool.dash_is_stream and text == "-")
+    and (every beginning in support.special_beginnings { not text.starts_with(beginning) })
+    and if support.ending is :line_feed {
+      is_one_line and text[0] is not ' ' | '\t' and text[text.size - 1] is not ' ' | '\t'
+    }
+}
+
+// The contents of a list with these entries.
+pub spec fn listed(support: ListSupport, entries: [[u8]]) -> [u8] {
+  entries.flat_map(entry => entry + if support.ending is :nul { "\0" } else { "\n" })
+}
+
+// The arguments that name the list at `path` reach the tool as they are.
+pub spec fn names_list(tool: Tool, support: ListSupport, path: [u8]) -> Bool {
+  every argument in with_value(support.name, support.spelling, path) { is_intact(tool, argument) }
 }

@@ -89,9 +89,29 @@ internal fn Tool.spell_value(self, name: Str, spelling: Spelling, value: Str) ->
   if words.all(word => @arrives_intact(word)) { words } else { none }
 }
 
-// Returns the arguments that name the list at `path`.
-internal fn Tool.spell_list(self, support: ListSupport, path: Str) -> List<Text> fails Refusal {
-  @spell_value(support.name, support.spelling, path) else fail Refusal.bad_file_stem
+// Returns the arguments that name the list with this stem and number.
+internal fn Tool.spell_list(self, support: ListSupport, stem: Str, number: Int) -> List<Text>
+    fails Refusal {
+  claim if succeeds {
+    path = lists.path_for(stem, number)
+    result == spellings.with_value(support.name, support.spelling, path)
+      and spellings.names_list(self, support, path)
+  }
+
+  claim if fails refusal {
+    refusal is :bad_file_stem and if @operand_lists == support { @misreads_a_list(stem) }
+  }
+
+  @spell_value(support.name, support.spelling, lists.path_for(stem, number))
+    else fail Refusal.bad_file_stem
+}
+
+// The path of some list with this stem breaks the rules for a switch's value.
+internal spec fn Tool.misreads_a_list(self, stem: Str) -> Bool {
+  support = @operand_lists else return false
+  any number: Int {
+    @spell_value(support.name, support.spelling, lists.path_for(stem, number)) is none
+  }
 }
 
 // A value that's joined to one switch can spell another, as "l,-x" after "-W" spells "-Wl,".
@@ -115,9 +135,18 @@ internal spec fn Tool.is_coherent(self) -> Bool {
   }
 }
 
+// Nothing comes between the operands of a sole list, and no marker comes before a positional one.
+internal spec fn Tool.suits_its_lists(self) -> Bool {
+  support = @operand_lists else return true
+  match support.kind {
+    :sole => every option in @options { option.scope is :invocation | :after_operands }
+    :positional => @operands is not :after_marker(_)
+  }
+}
+
 // Refuses a description under which the rules couldn't be kept.
 internal fn Tool.check(self) fails Refusal {
-  claim if succeeds { @is_coherent() }
+  claim if succeeds { @is_coherent() and @suits_its_lists() }
   claim if fails refusal { refusal is :bad_tool(_, _) }
 
   if @command.is_empty() or @command[0].is_empty() { fail Refusal.bad_tool("", :no_program) }

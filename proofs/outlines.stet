@@ -2,7 +2,7 @@
 
 part of layouts
 
-proof fn read_join(tool: Tool, reading: Reading, first: [Piece], second: [Piece]) {
+pub proof fn read_join(tool: Tool, reading: Reading, first: [Piece], second: [Piece]) {
   claim reading.after_all(tool, first + second)
     == reading.after_all(tool, first).after_all(tool, second)
   decreases second.size
@@ -72,7 +72,7 @@ proof fn read_changes(tool: Tool, reading: Reading, before: [Values], after: [Va
 
 proof fn read_fixed(tool: Tool, reading: Reading, fixed: [Spelled], words: [Word]) {
   require operands.pass_fixed(tool, fixed, words), reading.in_force.size == tool.options.size
-  require if tool.has_early_marker() { reading.options_ended }
+  require fixed.is_empty() or if tool.has_early_marker() { reading.options_ended }
   require fixed.is_empty() or readings.only_whole_settings(tool, reading.in_force)
 
   spec next = reading.after_all(tool, fixed.map(one => one.piece(tool)))
@@ -98,12 +98,13 @@ spec fn Layout.in_force_after(self, from: Int, to: Int) -> [Values] {
   })
 }
 
-spec fn Layout.has_read(self, reading: Reading, from: Int, to: Int) -> Bool {
+// An invocation with lists doesn't write the marker, so `is_marked` is false for it.
+pub spec fn Layout.has_read(self, reading: Reading, from: Int, to: Int, is_marked: Bool) -> Bool {
   require 0 <= from <= to <= @operand_count()
 
   first = @job.leading.size
   not reading.is_misread
-    and reading.options_ended == @is_after_marker(from, to)
+    and reading.options_ended == (is_marked and @is_after_marker(from, to))
     and reading.in_force == @in_force_after(from, to)
     and reading.operands.size == first + to - from
     and readings.are_fixed(@tool, reading.operands[..first], @job.leading)
@@ -117,11 +118,9 @@ proof fn read_opening(layout: Layout, from: Int) {
 
   spec tool = layout.tool
 
-  claim layout.has_read(
-    readings.start(tool).after_all(tool, layout.opening_pieces(from)),
-    from,
-    from,
-  )
+  spec next = readings.start(tool).after_all(tool, layout.opening_pieces(from))
+
+  claim layout.has_read(next, from, from, true) and next.lists.is_empty()
 
   start = readings.start(tool)
   switches = layout.settings_pieces(:invocation, from)
@@ -159,7 +158,7 @@ proof fn whole_settings_agree(layout: Layout, from: Int, to: Int) {
 proof fn read_switches(layout: Layout, reading: Reading, from: Int, at: Int) {
   require 0 <= from <= at < layout.operand_count(), layout.can_share(from, at + 1)
   require reading.in_force == layout.in_force_after(from, at)
-  require reading.options_ended == layout.is_after_marker(from, at)
+  require if reading.options_ended { layout.is_after_marker(from, at) }
 
   spec tool = layout.tool
   spec sticky = all_changes(tool, layout.sticky_before(from, at), layout.asked_sticky(at))
@@ -186,14 +185,14 @@ proof fn read_switches(layout: Layout, reading: Reading, from: Int, at: Int) {
     == in_force
 }
 
-proof fn read_step(layout: Layout, reading: Reading, from: Int, at: Int) {
+pub proof fn read_step(layout: Layout, reading: Reading, from: Int, at: Int) {
   require 0 <= from <= at < layout.operand_count(), layout.can_share(from, at + 1)
-  require layout.has_read(reading, from, at)
+  require layout.has_read(reading, from, at, true)
 
   spec tool = layout.tool
   spec next = reading.after_all(tool, layout.step_pieces(from, at))
 
-  claim layout.has_read(next, from, at + 1)
+  claim layout.has_read(next, from, at + 1, true) and next.lists == reading.lists
 
   operand = layout.entries[at].operand
   switches = all_changes(tool, layout.sticky_before(from, at), layout.asked_sticky(at))
@@ -223,12 +222,12 @@ proof fn read_step(layout: Layout, reading: Reading, from: Int, at: Int) {
 
 proof fn read_steps(layout: Layout, reading: Reading, from: Int, to: Int) {
   require 0 <= from <= to <= layout.operand_count(), layout.can_share(from, to)
-  require layout.has_read(reading, from, from)
-  claim layout.has_read(
-    reading.after_all(layout.tool, layout.steps_pieces(from, from, to)),
-    from,
-    to,
-  )
+  require layout.has_read(reading, from, from, true)
+
+  spec next = reading.after_all(layout.tool, layout.steps_pieces(from, from, to))
+
+  claim layout.has_read(next, from, to, true) and next.lists == reading.lists
+
   decreases to - from
 
   if to > from {
@@ -275,14 +274,16 @@ proof fn nothing_is_on_after_marker(layout: Layout, from: Int, to: Int) {
   }
 }
 
-proof fn read_ending(layout: Layout, reading: Reading, span: Span) {
+pub proof fn read_ending(layout: Layout, reading: Reading, span: Span, is_marked: Bool) {
   require span.from < span.to <= layout.operand_count(), layout.can_share(span.from, span.to)
-  require layout.has_read(reading, span.from, span.to)
+  require layout.has_read(reading, span.from, span.to, is_marked)
+  require is_marked or layout.job.trailing.is_empty() or not layout.tool.has_early_marker()
 
   spec tool = layout.tool
   spec closed = reading.after_all(tool, layout.closing_pieces(span.to - 1))
+  spec next = closed.after_all(tool, layout.ending_pieces(span.from))
 
-  claim closed.after_all(tool, layout.ending_pieces(span.from)).is_as_asked(tool, layout.job, span)
+  claim next.is_as_asked(tool, layout.job, span) and next.lists == reading.lists
 
   count = tool.options.size
   switches = layout.settings_pieces(:after_operands, span.from)
@@ -302,10 +303,9 @@ pub proof fn outline_is_read_as_asked(layout: Layout, span: Span) {
   require span.from < span.to <= layout.operand_count(), layout.can_share(span.from, span.to)
 
   spec tool = layout.tool
+  spec reading = readings.start(tool).after_all(tool, layout.outline(span.from, span.to))
 
-  claim readings.start(tool)
-    .after_all(tool, layout.outline(span.from, span.to))
-    .is_as_asked(tool, layout.job, span)
+  claim reading.is_as_asked(tool, layout.job, span) and reading.lists.is_empty()
 
   start = readings.start(tool)
   opening = layout.opening_pieces(span.from)
@@ -317,7 +317,7 @@ pub proof fn outline_is_read_as_asked(layout: Layout, span: Span) {
   read_steps(layout, start.after_all(tool, opening), span.from, span.to)
 
   // The closing and the ending add the last switches and the trailing operands.
-  read_ending(layout, start.after_all(tool, opening + steps), span)
+  read_ending(layout, start.after_all(tool, opening + steps), span, true)
   read_join(tool, start, opening + steps + closing, layout.ending_pieces(span.from))
 }
 

@@ -100,7 +100,7 @@ proof fn parts_join(layout: Layout, span: Span, files: [ArgumentFile], is_whole:
   }
 }
 
-pub proof fn outline_does_as_asked(layout: Layout, invocation: Invocation) {
+proof fn outline_does_as_asked(layout: Layout, invocation: Invocation) {
   require follows(layout, invocation), invocation.has_sound_files(layout.tool)
   require invocation.operands.from < invocation.operands.to
   claim readings.does_as_asked(layout.tool, layout.job, invocation)

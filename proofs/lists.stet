@@ -1,0 +1,190 @@
+// Proves that the tool reads an operand in a list as it would on a command line.
+
+part of layouts
+
+// The tool reads such lists, and the job may use them.
+pub spec fn Layout.may_use(self, support: ListSupport) -> Bool {
+  @tool.operand_lists == support
+    and if support.kind is :sole { @job.leading.is_empty() and @job.trailing.is_empty() }
+}
+
+pub proof fn read_unmarked_opening(layout: Layout, support: ListSupport, from: Int) {
+  require 0 <= from < layout.operand_count(), layout.may_use(support)
+
+  spec tool = layout.tool
+  spec next = readings.start(tool).after_all(tool, layout.unmarked_opening_pieces(from))
+
+  claim layout.has_read(next, from, from, false) and next.lists.is_empty()
+
+  start = readings.start(tool)
+  switches = layout.settings_pieces(:invocation, from)
+  read_changes(
+    tool,
+    start,
+    layout.defaults(),
+    layout.asked_in(:invocation, from),
+    tool.options.size,
+  )
+  prove start.after_all(tool, switches).in_force == layout.in_force_after(from, from)
+  read_fixed(tool, start.after_all(tool, switches), layout.leading, layout.job.leading)
+  read_join(tool, start, switches, layout.leading.map(one => one.piece(tool)))
+}
+
+// No marker comes between the operands of a tool that reads lists.
+proof fn lead_in_is_switches(layout: Layout, from: Int, at: Int) {
+  require 0 <= from <= at < layout.operand_count(), layout.tool.operand_lists is not none
+  claim layout.lead_in_pieces(from, at)
+    == all_changes(layout.tool, layout.sticky_before(from, at), layout.asked_sticky(at))
+      + layout.settings_pieces(:next_operand, at)
+
+  prove layout.entries[at].stands_for(layout.tool, layout.job.operands[at])
+}
+
+proof fn no_changes(tool: Tool, before: [Values], after: [Values], count: Int) {
+  require 0 <= count <= tool.options.size, before.size == after.size == tool.options.size
+  require every index in 0..count { before[index] == after[index] }
+  claim transitions.changes(tool, before, after, count).is_empty()
+
+  if count > 0 { no_changes(tool, before, after, count - 1) }
+}
+
+// A lead-in that takes no arguments has no pieces, and nothing comes between those of a sole list.
+pub proof fn lead_in_shows(layout: Layout, support: ListSupport, from: Int, at: Int) {
+  require 0 <= from <= at < layout.operand_count(),
+    layout.may_use(support),
+    layout.can_join(from, at)
+  claim if support.kind is :sole
+      or arguments_of(layout.tool, layout.lead_in_pieces(from, at)).is_empty() {
+    layout.lead_in_pieces(from, at).is_empty()
+  }
+
+  tool = layout.tool
+  count = tool.options.size
+  lead_in_is_switches(layout, from, at)
+  transitions.changes_show(tool, layout.sticky_before(from, at), layout.asked_sticky(at), count)
+  transitions.changes_show(tool, layout.defaults(), layout.asked_in(:next_operand, at), count)
+  if support.kind is :sole or arguments_of(tool, layout.lead_in_pieces(from, at)).is_empty() {
+    no_changes(tool, layout.sticky_before(from, at), layout.asked_sticky(at), count)
+    no_changes(tool, layout.defaults(), layout.asked_in(:next_operand, at), count)
+  }
+}
+
+pub proof fn read_unlisted(
+  layout: Layout,
+  support: ListSupport,
+  reading: Reading,
+  from: Int,
+  at: Int,
+) {
+  require 0 <= from <= at < layout.operand_count(), layout.can_share(from, at + 1)
+  require layout.may_use(support), support.kind is :positional
+  require layout.has_read(reading, from, at, false)
+
+  spec next = reading.after_all(layout.tool, layout.step_pieces(from, at))
+
+  claim layout.has_read(next, from, at + 1, false) and next.lists == reading.lists
+
+  prove every entry in layout.entries { entry.operand is not :after_marker(_) }
+  prove not layout.is_after_marker(from, at) and not layout.is_after_marker(from, at + 1)
+  read_step(layout, reading, from, at)
+}
+
+// After its lead-in, an entry is all that an operand needs.
+proof fn read_entry(layout: Layout, support: ListSupport, reading: Reading, from: Int, at: Int) {
+  require 0 <= from <= at < layout.operand_count(), layout.can_share(from, at + 1)
+  require layout.may_use(support), layout.can_list(support, at)
+  require layout.has_read(reading, from, at, false)
+
+  spec tool = layout.tool
+  spec in_force = layout.in_force_after(from, at + 1)
+  spec seen = Seen { text: layout.operand_text(at), is_value: true, in_force }
+
+  claim reading.after_all(tool, layout.lead_in_pieces(from, at)) == Reading { ..reading, in_force }
+  claim every next: Reading {
+    if next
+        == Reading { ..reading, in_force, operands: reading.operands + [seen], lists: next.lists } {
+      layout.has_read(next, from, at + 1, false)
+    }
+  }
+
+  lead_in_is_switches(layout, from, at)
+  read_switches(layout, reading, from, at)
+  whole_settings_agree(layout, from, at + 1)
+  prove in_force == tool.options.map(option => {
+    if option.scope is :after_operands { [] } else { asked(layout.job, at, option) }
+  })
+
+  prove layout.entries[at].stands_for(tool, layout.job.operands[at])
+  prove seen.is_operand(tool, layout.job, at)
+}
+
+pub proof fn read_new_list(
+  layout: Layout,
+  support: ListSupport,
+  reading: Reading,
+  from: Int,
+  at: Int,
+  list: OperandList,
+) {
+  require 0 <= from <= at < layout.operand_count(), layout.can_share(from, at + 1)
+  require layout.may_use(support), layout.can_list(support, at)
+  require layout.has_read(reading, from, at, false)
+  require list.entries == [layout.operand_text(at)], list.is_first == reading.lists.is_empty()
+  require spellings.names_list(layout.tool, support, list.path)
+
+  spec tool = layout.tool
+  spec next = reading.after_all(tool, layout.lead_in_pieces(from, at) + [:list(list)])
+
+  claim layout.has_read(next, from, at + 1, false)
+  claim next.lists
+    == reading.lists
+      + [SeenList { path: list.path, entries: list.entries, start: reading.operands.size }]
+
+  read_entry(layout, support, reading, from, at)
+  switched = reading.after_all(tool, layout.lead_in_pieces(from, at))
+  read_join(tool, reading, layout.lead_in_pieces(from, at), [:list(list)])
+  read_one(tool, switched, :list(list))
+  seen = Seen { text: layout.operand_text(at), is_value: true, in_force: switched.in_force }
+  prove not switched.misreads(tool, :list(list))
+  prove next.operands == reading.operands + [seen]
+  prove next == Reading {
+    ..reading,
+    in_force: switched.in_force,
+    operands: reading.operands + [seen],
+    lists: next.lists,
+  }
+}
+
+// `earlier` is the reading before the list.
+pub proof fn read_longer_list(
+  layout: Layout,
+  support: ListSupport,
+  earlier: Reading,
+  from: Int,
+  at: Int,
+  list: OperandList,
+) {
+  require 0 <= from <= at < layout.operand_count(), layout.can_share(from, at + 1)
+  require layout.may_use(support), layout.can_list(support, at)
+  require layout.has_read(earlier.after(layout.tool, :list(list)), from, at, false)
+  require layout.lead_in_pieces(from, at).is_empty()
+
+  spec tool = layout.tool
+  spec reading = earlier.after(tool, :list(list))
+  spec entries = list.entries + [layout.operand_text(at)]
+  spec next = earlier.after(tool, :list(OperandList { ..list, entries }))
+  spec start = earlier.operands.size
+
+  claim layout.has_read(next, from, at + 1, false)
+  claim reading.lists
+    == earlier.lists + [SeenList { path: list.path, entries: list.entries, start }]
+  claim next.lists == earlier.lists + [SeenList { path: list.path, entries, start }]
+
+  read_entry(layout, support, reading, from, at)
+  prove not earlier.misreads(tool, :list(list))
+  prove not earlier.misreads(tool, :list(OperandList { ..list, entries }))
+  prove earlier.in_force == layout.in_force_after(from, at + 1)
+  seen = Seen { text: layout.operand_text(at), is_value: true, in_force: earlier.in_force }
+  prove next.operands == reading.operands + [seen]
+  prove next == Reading { ..reading, operands: reading.operands + [seen], lists: next.lists }
+}
