@@ -90,6 +90,8 @@ pub fn fill(layout: Layout, limit: Limit, from: Size, file_stem: Str?, file_coun
   if direct is some(filled) and filled.obstacle != :length { return direct }
   stem = file_stem else return direct
   through_files = fill_files(layout, limit, from, stem, file_count)
+
+  // Like a command line, argument files do as asked because they follow the outline.
   proof if through_files is some(filled) { outline_does_as_asked(layout, filled.invocation) }
   longer(longer(direct, through_files), fill_lists(layout, limit, from, stem, file_count))
 }

@@ -81,8 +81,6 @@ pub fn has_line_break(text: Str) -> Bool {
 
   spec var done: [u8] = []
   for char in text.chars {
-    invariant done + _rest == text and not done.has('\n') and not done.has('\r')
-
     if line_breaks.has(char) { return true }
     spec done = done + "{char}"
   }

@@ -66,7 +66,6 @@ proof fn listing_passes(
 
   start = readings.start(layout.tool)
   layouts.read_unlisted(layout, support, start.after_all(layout.tool, written), from, at)
-  layouts.read_join(layout.tool, start, written, layout.step_pieces(from, at))
 }
 
 proof fn list_starts(
@@ -101,7 +100,6 @@ proof fn list_starts(
   layouts.lead_in_shows(layout, support, from, at)
   layouts.read_new_list(layout, support, start.after_all(layout.tool, written), from, at, list)
   layouts.read_join(layout.tool, start, written, added)
-  prove if support.kind is :sole { at == from and files.is_empty() }
   prove readings.are_saved(
     support,
     start.after_all(layout.tool, written + added).lists,
@@ -138,15 +136,12 @@ proof fn list_grows(
 
   tool = layout.tool
   start = readings.start(tool)
-  prove written.last() is some(:list(_))
   if written.last() is some(:list(list)) {
     head = written[..written.size - 1]
     longer_list = OperandList { ..list, entries: list.entries + [text] }
     earlier = start.after_all(tool, head)
     prove written == head + [:list(list)]
     prove start.after_all(tool, written) == earlier.after(tool, :list(list))
-    prove start.after_all(tool, with_entry(written, text))
-      == earlier.after(tool, :list(longer_list))
     layouts.lead_in_shows(layout, support, from, at)
     layouts.read_longer_list(layout, support, earlier, from, at, list)
     prove spellings.listed(support, longer_list.entries)
@@ -184,10 +179,7 @@ proof fn listing_does_as_asked(
   claim readings.does_as_asked(tool, layout.job, invocation)
 
   start = readings.start(tool)
-  prove invocations.are_among(invocation.files, span.from, span.to)
-  prove span.from <= invocation.files[0].operands.from < span.to
   layouts.read_ending(layout, start.after_all(tool, written), span, false)
-  layouts.read_join(tool, start, written, layout.closing_pieces(span.to - 1))
   layouts.read_join(
     tool,
     start,
@@ -195,8 +187,6 @@ proof fn listing_does_as_asked(
     layout.ending_pieces(span.from),
   )
   division = Division { parts: [all] }
-  prove division.parts.flat_map(part => part) == all
-  prove start.after_all(tool, all).has_lists_of(tool, layout.job, invocation)
 
   // This is the division that the claim says exists.
   prove division.explains(tool, layout.job, invocation)

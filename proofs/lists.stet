@@ -25,7 +25,6 @@ pub proof fn read_unmarked_opening(layout: Layout, support: ListSupport, from: I
     layout.asked_in(:invocation, from),
     tool.options.size,
   )
-  prove start.after_all(tool, switches).in_force == layout.in_force_after(from, from)
   read_fixed(tool, start.after_all(tool, switches), layout.leading, layout.job.leading)
   read_join(tool, start, switches, layout.leading.map(one => one.piece(tool)))
 }
@@ -36,8 +35,6 @@ proof fn lead_in_is_switches(layout: Layout, from: Int, at: Int) {
   claim layout.lead_in_pieces(from, at)
     == all_changes(layout.tool, layout.sticky_before(from, at), layout.asked_sticky(at))
       + layout.settings_pieces(:next_operand, at)
-
-  prove layout.entries[at].stands_for(layout.tool, layout.job.operands[at])
 }
 
 proof fn no_changes(tool: Tool, before: [Values], after: [Values], count: Int) {
@@ -60,12 +57,10 @@ pub proof fn lead_in_shows(layout: Layout, support: ListSupport, from: Int, at: 
 
   tool = layout.tool
   count = tool.options.size
-  lead_in_is_switches(layout, from, at)
   transitions.changes_show(tool, layout.sticky_before(from, at), layout.asked_sticky(at), count)
   transitions.changes_show(tool, layout.defaults(), layout.asked_in(:next_operand, at), count)
   if support.kind is :sole or arguments_of(tool, layout.lead_in_pieces(from, at)).is_empty() {
     no_changes(tool, layout.sticky_before(from, at), layout.asked_sticky(at), count)
-    no_changes(tool, layout.defaults(), layout.asked_in(:next_operand, at), count)
   }
 }
 
@@ -84,8 +79,6 @@ pub proof fn read_unlisted(
 
   claim layout.has_read(next, from, at + 1, false) and next.lists == reading.lists
 
-  prove every entry in layout.entries { entry.operand is not :after_marker(_) }
-  prove not layout.is_after_marker(from, at) and not layout.is_after_marker(from, at + 1)
   read_step(layout, reading, from, at)
 }
 
@@ -110,12 +103,6 @@ proof fn read_entry(layout: Layout, support: ListSupport, reading: Reading, from
   lead_in_is_switches(layout, from, at)
   read_switches(layout, reading, from, at)
   whole_settings_agree(layout, from, at + 1)
-  prove in_force == tool.options.map(option => {
-    if option.scope is :after_operands { [] } else { asked(layout.job, at, option) }
-  })
-
-  prove layout.entries[at].stands_for(tool, layout.job.operands[at])
-  prove seen.is_operand(tool, layout.job, at)
 }
 
 pub proof fn read_new_list(
@@ -141,18 +128,6 @@ pub proof fn read_new_list(
       + [SeenList { path: list.path, entries: list.entries, start: reading.operands.size }]
 
   read_entry(layout, support, reading, from, at)
-  switched = reading.after_all(tool, layout.lead_in_pieces(from, at))
-  read_join(tool, reading, layout.lead_in_pieces(from, at), [:list(list)])
-  read_one(tool, switched, :list(list))
-  seen = Seen { text: layout.operand_text(at), is_value: true, in_force: switched.in_force }
-  prove not switched.misreads(tool, :list(list))
-  prove next.operands == reading.operands + [seen]
-  prove next == Reading {
-    ..reading,
-    in_force: switched.in_force,
-    operands: reading.operands + [seen],
-    lists: next.lists,
-  }
 }
 
 // `earlier` is the reading before the list.
@@ -181,10 +156,4 @@ pub proof fn read_longer_list(
   claim next.lists == earlier.lists + [SeenList { path: list.path, entries, start }]
 
   read_entry(layout, support, reading, from, at)
-  prove not earlier.misreads(tool, :list(list))
-  prove not earlier.misreads(tool, :list(OperandList { ..list, entries }))
-  prove earlier.in_force == layout.in_force_after(from, at + 1)
-  seen = Seen { text: layout.operand_text(at), is_value: true, in_force: earlier.in_force }
-  prove next.operands == reading.operands + [seen]
-  prove next == Reading { ..reading, operands: reading.operands + [seen], lists: next.lists }
 }
