@@ -63,7 +63,8 @@ pub spec fn is_full(layout: Layout, limit: Limit, invocation: Invocation) -> Boo
 }
 
 // Returns the longest invocation that starts at operand `from`, or none if that one doesn't fit.
-// It only uses files if they let it cover more operands. Earlier invocations have `file_count`.
+// It only uses argument files or lists if they let it cover more operands, and prefers argument
+// files on a tie. Earlier invocations have `file_count` of them.
 pub fn fill(layout: Layout, limit: Limit, from: Size, file_stem: Str?, file_count: Int) -> Filled?
     fails Refusal {
   require from < layout.operand_count()
@@ -313,25 +314,25 @@ fn fill_lists(layout: Layout, limit: Limit, from: Size, stem: Str, file_count: I
     }
 
     spec before = files
-    if entry is none {
-      proof listing_passes(layout, support, written, files, from, to)
-      spec written = written + layout.step_pieces(from, to)
-    } else if entry is some(text) and new_path is some(path) {
-      files.push(ArgumentFile {
-        path,
-        contents: text + support.ending.text(),
-        operands: Span { from: to, to: to + 1 },
-      })
-
-      proof list_starts(layout, support, written, before, files[files.size - 1], from, to)
-      spec written = written + new_list_pieces(layout, before.is_empty(), path, from, to)
-    } else if entry is some(text) {
-      edit list = files[files.size - 1]
-      list.contents.add(text)
-      list.contents.add(support.ending.text())
-      list.operands.to = to + 1
-      proof list_grows(layout, support, written, before, files, from, to)
-      spec written = with_entry(written, text)
+    match (entry, new_path) {
+      (none, _) => {
+        proof listing_passes(layout, support, written, files, from, to)
+        spec written = written + layout.step_pieces(from, to)
+      }
+      (some(text), some(path)) => {
+        contents = text + support.ending.text()
+        files.push(ArgumentFile { path, contents, operands: Span { from: to, to: to + 1 } })
+        proof list_starts(layout, support, written, before, files[files.size - 1], from, to)
+        spec written = written + new_list_pieces(layout, before.is_empty(), path, from, to)
+      }
+      (some(text), none) => {
+        edit list = files[files.size - 1]
+        list.contents.add(text)
+        list.contents.add(support.ending.text())
+        list.operands.to = to + 1
+        proof list_grows(layout, support, written, before, files, from, to)
+        spec written = with_entry(written, text)
+      }
     }
 
     arguments.append(step)
