@@ -1,9 +1,8 @@
 # Notes
 
 ## Open questions
-- Can a list of lines hold an entry that begins with a byte order mark, which a `:lines` file can't?
-  Here it can, since that isn't among the exceptions given for lists. For a tool that drops the mark,
-  make it a special beginning.
+- Should a fixed operand's sticky switch be written again if it's already in force? Here it isn't,
+  as for any operand, since that could cost a split. So it's `-x c a.inc end.inc` if both set `-x c`.
 
 ## Rules that must always hold
 1. Each of my operands is passed once, in my order, and the plan says truly which invocation and which
@@ -16,6 +15,9 @@
 7. A list never changes what the tool sees: each entry is read as exactly one operand, with the text
    and settings that it would have on a command line. The rules above hold through lists too.
 8. A tool that I describe without lists gets the plans that it did before lists, as fast.
+9. Each fixed operand has the settings that I gave it, in every invocation.
+10. A job whose fixed operands have no settings gets the plan that it did before they could, as
+    fast, apart from the byte order mark in a list of lines.
 
 ## Other rules
 - A job with no operands makes no invocation, since a tool that's given none often reads its input or
@@ -46,8 +48,17 @@
 - A `:separate` value may look like an option. For a tool that rejects that, use `:equals`.
 - The words of `command` are passed as they are, and always stay on the command line. They aren't
   checked for the tool's switches, since they may belong to a wrapper, as in `sudo -- rm`.
-- Fixed operands have none of the job's sticky settings. So a job with trailing operands is refused
-  if it uses a `:one_way` option, even as a setting of the whole job.
+- A fixed operand may set any option that goes between operands, and has none of the job's settings
+  of those. Setting an `:invocation` or `:after_operands` option is refused, even with `Setting.off`.
+  Its settings are otherwise checked like any operand's, and a refusal gives its text and the option.
+- A fixed operand's switches go just before it, in the same file, and count toward the limit.
+- After the last operand come the resets of what the first trailing operand doesn't set, then the
+  `:after_operands` options, and then that operand's switches. A `:bracketed` option is never on for
+  `:after_operands` ones, and is reset after the last trailing operand if that sets it.
+- A job is refused if a `:one_way` setting would have to be undone after a fixed operand, or before a
+  trailing one, even if it's a setting of the whole job. A new invocation wouldn't help.
+- A job is refused if one of its operands needs a late marker, and a trailing operand would need a
+  switch or a reset after it.
 - Fixed operands are never introduced by an option, and can't use a marker that comes late.
 - An invocation uses files only if it's too long without them and they let it cover more operands.
   Then it covers as many as it can. It has argument files or lists, whichever cover more, and
@@ -63,7 +74,8 @@
 - An entry is the text that the tool would get from the command line, with any path prefix, and with
   no marker, switch or quoting. An operand that's unsafe on a command line is refused, list or not.
 - No list holds an entry that's empty, has a special beginning, or is the `-` that means a stream. A
-  list of lines holds none that has a line break, as for `:lines`, or a space or tab at either end.
+  list of lines holds none that has a line break or begins with a byte order mark, as for `:lines`,
+  or that has a space or tab at either end.
 - A list's switch and path stand where its operands would. The companions are written once, just
   before the first list's switch. Options stay on the command line, and all of this counts toward the
   limit. A list has no limit of its own.
