@@ -40,7 +40,7 @@ internal fn ListSupport.holds(self, entry: Str) -> Bool {
     :line_feed => {
       // Some readers trim each line.
       is_padded = entry[0] is ' ' | '\t' or entry[entry.size - 1] is ' ' | '\t'
-      not is_padded and not quoting.has_line_break(entry)
+      not is_padded and not quoting.has_byte_order_mark(entry) and not quoting.has_line_break(entry)
     }
   }
 }

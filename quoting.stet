@@ -69,12 +69,14 @@ fn file_argument(syntax: FileSyntax, argument: Str) -> Text? {
     }
     :lines => {
       // Some readers skip a blank line, and some drop a byte order mark.
-      if argument.is_empty() or argument.starts_with("\u{feff}") { return none }
+      if argument.is_empty() or has_byte_order_mark(argument) { return none }
       if has_line_break(argument) { return none }
       argument
     }
   }
 }
+
+pub fn has_byte_order_mark(text: Str) -> Bool { text.starts_with("\u{feff}") }
 
 pub fn has_line_break(text: Str) -> Bool {
   claim result or (not text.has('\n') and not text.has('\r'))

@@ -105,7 +105,10 @@ pub spec fn is_entry(tool: Tool, support: ListSupport, text: [u8]) -> Bool {
     and not (tool.dash_is_stream and text == "-")
     and (every beginning in support.special_beginnings { not text.starts_with(beginning) })
     and if support.ending is :line_feed {
-      is_one_line and text[0] is not ' ' | '\t' and text[text.size - 1] is not ' ' | '\t'
+      is_one_line
+        and not text.starts_with("\u{feff}")
+        and text[0] is not ' ' | '\t'
+        and text[text.size - 1] is not ' ' | '\t'
     }
 }
 

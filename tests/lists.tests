@@ -205,7 +205,7 @@ test "no list holds an entry that's empty, special or a stream" {
   }
 
   expect not is_listed(support, each("", "-", "\"", "#!x"))
-  expect is_listed(support, each("x\"", "#", "-x", "a b", "\u{feff}x"))
+  expect is_listed(support, each("x\"", "#", "-x", "a b", "x\u{feff}"))
   expect is_listed(support, "-", dash_is_stream: false)
 }
 
@@ -213,6 +213,20 @@ test "only a NUL list holds a line break, or a space or tab at either end" {
   text =
     each(" x", "x ", "\tx", "x\t", "x\ny", "x\r", "\u{b}", "\u{c}", "\u{1c}", "\u{85}", "x\u{2029}")
   expect is_listed(files_from, text) and not is_listed(lines_from, text)
+}
+
+test "only a NUL list holds an entry that begins with a byte order mark" {
+  support = ListSupport { name: "-L", ending: :nul, kind: :positional }
+  tool = Tool { command: ["t"], options: [Option { name: "-n", scope: :next_operand }] }
+  marked = "\u{feff}x"
+  job = Job { operands: paths([a, b, marked, c]) }
+  expect outline(with_lists(tool, support), job, 40)
+    == ["0..4 t -L s.1.list", "0..4 s.1.list: {a}\0{b}\0{marked}\0{c}\0"]
+  expect outline(with_lists(tool, ListSupport { ..support, ending: :line_feed }), job, 40) == [
+    "0..4 t -L s.1.list {marked} -L s.2.list",
+    "0..2 s.1.list: {a}\n{b}\n",
+    "3..4 s.2.list: {c}\n",
+  ]
 }
 
 test "an entry has no switch, however the tool's option for operands is spelled" {
