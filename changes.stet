@@ -7,6 +7,11 @@ import ./options { Option }
 // What to write: the option's reset, or not, and then these arguments.
 pub data Change { resets: Bool, arguments: [Text] }
 
+pub fn Change.write(self, option: Option, edit arguments: List<Text>) {
+  if @resets and option.reset() is some(reset) { arguments.extend(reset) }
+  arguments.extend(@arguments)
+}
+
 // What the tool does. A reset goes back to the default, a list's values add up, and any other value
 // replaces the last.
 spec fn in_force_after(option: Option, before: [Text], resets: Bool, arguments: [Text]) -> [Text] {

@@ -4,10 +4,10 @@ import ./settings { Setting }
 
 pub data Job {
   // Each of `operands` has these, apart from the options that it sets itself. Fixed operands only
-  // have the settings of a whole invocation.
+  // take those of a whole invocation, and may set any other option themselves.
   settings: List<Setting> = [],
   // Fixed operands that go before the others in every invocation, such as chmod's mode.
-  leading: List<Word> = [],
+  leading: List<Operand> = [],
   operands: List<Operand>,
   // Fixed operands that end every invocation, such as cp's destination.
   trailing: List<Word> = [],

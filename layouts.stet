@@ -4,6 +4,7 @@
 part outlines, proofs/fitting, proofs/lists, proofs/outlines
 
 import ./changes
+import ./fixed_operands { FixedOperands }
 import ./invocations { Span }
 import ./jobs { Job, Operand, Word }
 import ./limits { Limit }
@@ -13,7 +14,7 @@ import ./options { Option, Scope }
 import ./pieces { OperandList, Piece, arguments_of }
 import ./readings { Reading, Seen, SeenList }
 import ./refusals { Obstacle, Refusal }
-import ./settings { SpelledSetting }
+import ./settings { SpelledSetting, lookup }
 import ./spellings { Values, asked }
 import ./tools { Tool }
 import ./transitions { all_changes, can_change }
@@ -23,14 +24,14 @@ import ./transitions { all_changes, can_change }
 pub type Layout {
   pub readonly tool: Tool,
   job_settings: List<SpelledSetting>,
-  leading: List<Spelled>,
+  leading: FixedOperands,
   entries: List<Entry>,
   trailing: List<Spelled>,
   pub readonly job: ProofOnly<Job>,
 }
   claim @tool.is_coherent() and @tool.suits_its_lists()
   claim settings.are_spelled(@tool, @job.settings, @job_settings)
-  claim operands.pass_fixed(@tool, @leading, @job.leading)
+  claim operands.pass_fixed(@tool, @leading.spelled, @job.leading.map(one => one.word))
   claim operands.pass_fixed(@tool, @trailing, @job.trailing)
   claim @entries.size == @job.operands.size
     and every at, entry in @entries { entry.stands_for(@tool, @job.operands[at]) }
@@ -83,9 +84,12 @@ pub fn Layout.new(tool: Tool, job: Job) -> Layout fails Refusal {
       :bad_setting(none, name, _) => any setting in job.settings { setting.option == name }
       :bad_setting(some(at), name, _) => job.operands.get(at) is some(operand)
         and any setting in operand.settings { setting.option == name }
+      :bad_fixed_setting(_, name, _) => any operand in job.leading {
+        any setting in operand.settings { setting.option == name }
+      }
       :unsafe_operand(at) =>
         job.operands.get(at) is some(operand) and not spellings.is_ordinary(tool, operand.word)
-      :unsafe_fixed_operand(_) => any word in job.leading + job.trailing {
+      :unsafe_fixed_operand(_) => any word in job.leading.map(one => one.word) + job.trailing {
         not spellings.is_ordinary(tool, word)
       }
       :stays_on(at, name) => not job.trailing.is_empty()
@@ -104,7 +108,7 @@ pub fn Layout.new(tool: Tool, job: Job) -> Layout fails Refusal {
 
   tool.check()
   job_settings = settings.spell_all(tool, job.settings, none)
-  leading = operands.spell_fixed(tool, job.leading)
+  leading = FixedOperands.new(tool, job.leading)
   trailing = operands.spell_fixed(tool, job.trailing)
   var entries = List<Entry>(), last_marked: Size? = none
   for index, operand in job.operands {
@@ -114,6 +118,11 @@ pub fn Layout.new(tool: Tool, job: Job) -> Layout fails Refusal {
       operand: operands.spell(tool, operand.word) else fail Refusal.unsafe_operand(index),
       settings: settings.spell_all(tool, operand.settings, index),
       last_marked,
+    }
+
+    if job.leading.last() is some(last)
+        and entry.find_inherited(tool, job_settings, leading) is some(option) {
+      fail Refusal.bad_fixed_setting(last.word.contents(), tool.options[option].name, :stays_on)
     }
 
     proof left_on_is_found(tool, job, index, entry, job_settings)
@@ -126,6 +135,25 @@ pub fn Layout.new(tool: Tool, job: Job) -> Layout fails Refusal {
   }
 
   Layout { tool, job_settings, leading, entries, trailing, job: proof_only(job) }
+}
+
+// An option that can't go from the last leading operand's setting to this operand's.
+fn Entry.find_inherited(
+  self,
+  tool: Tool,
+  job_settings: [SpelledSetting],
+  leading: FixedOperands,
+) -> Size? {
+  for setting in try leading.settings.last() {
+    index = setting.option
+    option = tool.options[index]
+    if option.scope is :one_way
+        and changes.between(option, setting.arguments, @wanted(job_settings, index)) is none {
+      return index
+    }
+  }
+
+  none
 }
 
 // The first option that the operand needs, and that no reset could follow.
@@ -154,7 +182,7 @@ pub fn Layout.opening(self, from: Size) -> List<Text> {
 
   var arguments = @settings_in(:invocation, from)
   if @tool.has_early_marker() and @tool.marker() is some(marker) { arguments.push(marker) }
-  arguments + @arguments_for(@leading)
+  arguments + @leading.arguments
 }
 
 // The same for an invocation with lists, which never has a marker.
@@ -162,7 +190,7 @@ pub fn Layout.unmarked_opening(self, from: Size) -> List<Text> {
   require from < @operand_count()
   claim result == arguments_of(@tool, @unmarked_opening_pieces(from))
 
-  @settings_in(:invocation, from) + @arguments_for(@leading)
+  @settings_in(:invocation, from) + @leading.arguments
 }
 
 // The arguments that add operand `at` to an invocation that has those in `from..at`.
@@ -226,13 +254,11 @@ pub fn Layout.lead_in(self, from: Size, at: Size) -> List<Text> fails Obstacle {
         if at > from and @differ(at - 1, at, index) { fail Obstacle.setting(option.name) }
       }
       :sticky(_) | :bracketed(_) | :one_way => {
-        if at == from {
-          arguments.extend(@wanted(at, index))
-        } else if @differ(at - 1, at, index) {
-          change = changes.between(option, @wanted(at - 1, index), @wanted(at, index))
+        if at == from or @differ(at - 1, at, index) {
+          current = if at == from { @leading.last_wanted(index) } else { @wanted(at - 1, index) }
+          change = changes.between(option, current, @wanted(at, index))
             else fail Obstacle.setting(option.name)
-          if change.resets and option.reset() is some(reset) { arguments.extend(reset) }
-          arguments.extend(change.arguments)
+          change.write(option, edit arguments)
         }
       }
       :next_operand => {}
@@ -334,9 +360,4 @@ fn Layout.differ(self, one: Size, other: Size, option: Size) -> Bool {
   both_use_the_jobs = lookup(@entries[one].settings, option) is none
     and lookup(@entries[other].settings, option) is none
   not both_use_the_jobs and @wanted(one, option) != @wanted(other, option)
-}
-
-fn lookup(spelled: [SpelledSetting], option: Size) -> [Text]? {
-  at = try spelled.find_where(setting => setting.option == option)
-  spelled[at].arguments[..]
 }

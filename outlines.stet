@@ -63,11 +63,11 @@ spec fn Layout.settings_pieces(self, scope: Scope, at: Int) -> [Piece] {
 
 pub spec fn Layout.opening_pieces(self, from: Int) -> [Piece] {
   marker: [Piece] = if @tool.has_early_marker() { [:marker] } else { [] }
-  @settings_pieces(:invocation, from) + marker + @leading.map(one => one.piece(@tool))
+  @settings_pieces(:invocation, from) + marker + @leading.spelled.map(one => one.piece(@tool))
 }
 
 pub spec fn Layout.unmarked_opening_pieces(self, from: Int) -> [Piece] {
-  @settings_pieces(:invocation, from) + @leading.map(one => one.piece(@tool))
+  @settings_pieces(:invocation, from) + @leading.spelled.map(one => one.piece(@tool))
 }
 
 // What the tool gets for operand `at`, from a command line or from a list.

@@ -5,6 +5,8 @@ pub type Refusal =
   | bad_tool(Text, ToolProblem)
   // Something is wrong with an operand's setting of this option, or with the job's if it's none.
   | bad_setting(Size?, Text, SettingProblem)
+  // The same, for the fixed operand with the first text, and the option that the second names.
+  | bad_fixed_setting(Text, Text, SettingProblem)
   // The tool would take the operand for something else, however it was written.
   | unsafe_operand(Size)
   // The same, for this one of the job's leading or trailing operands.
@@ -36,6 +38,9 @@ pub table SettingProblem | explanation: Str {
   wrong_type             | "the option takes another type of value"
   not_allowed            | "the value isn't in the option's range or among its choices"
   would_be_misread       | "the tool would misread the value"
+  // Only a fixed operand's settings have these.
+  whole_invocation       | "the option applies to a whole invocation"
+  stays_on               | "it can't be undone for a later operand"
 }
 
 // What keeps an operand out of an invocation.
@@ -58,6 +63,8 @@ Refusal is Shown {
       :bad_setting(none, option, problem) => "the job can't set {option}: {problem.explanation}"
       :bad_setting(some(operand), option, problem) =>
         "operand {operand} can't set {option}: {problem.explanation}"
+      :bad_fixed_setting(text, option, problem) =>
+        "the fixed operand '{text}' can't set {option}: {problem.explanation}"
       :unsafe_operand(operand) => "the tool would misread operand {operand}, however it was written"
       :unsafe_fixed_operand(text) => "the tool would misread the fixed operand '{text}'"
       :stays_on(operand, option) =>

@@ -30,6 +30,11 @@ pub fn Setting.list(option: Str, take texts: List<Text>) -> Setting {
 // default. So there are none for the default itself.
 internal data SpelledSetting { option: Size, arguments: List<Text> }
 
+internal fn lookup(spelled: [SpelledSetting], option: Size) -> [Text]? {
+  at = try spelled.find_where(setting => setting.option == option)
+  spelled[at].arguments[..]
+}
+
 // Each of `spelled` is the setting in the same place, for the option that it names.
 internal spec fn are_spelled(tool: Tool, settings: [Setting], spelled: [SpelledSetting]) -> Bool {
   spelled.size == settings.size and every at, one in spelled {

@@ -25,8 +25,13 @@ pub proof fn read_unmarked_opening(layout: Layout, support: ListSupport, from: I
     layout.asked_in(:invocation, from),
     tool.options.size,
   )
-  read_fixed(tool, start.after_all(tool, switches), layout.leading, layout.job.leading)
-  read_join(tool, start, switches, layout.leading.map(one => one.piece(tool)))
+  read_fixed(
+    tool,
+    start.after_all(tool, switches),
+    layout.leading.spelled,
+    layout.job.leading.map(one => one.word),
+  )
+  read_join(tool, start, switches, layout.leading.spelled.map(one => one.piece(tool)))
 }
 
 // No marker comes between the operands of a tool that reads lists.

@@ -107,7 +107,7 @@ pub spec fn Layout.has_read(self, reading: Reading, from: Int, to: Int, is_marke
     and reading.options_ended == (is_marked and @is_after_marker(from, to))
     and reading.in_force == @in_force_after(from, to)
     and reading.operands.size == first + to - from
-    and readings.are_fixed(@tool, reading.operands[..first], @job.leading)
+    and readings.are_fixed(@tool, reading.operands[..first], @job.leading.map(one => one.word))
     and every at in from..to {
       reading.operands[first + at - from].is_operand(@tool, @job, at)
     }
@@ -135,7 +135,12 @@ proof fn read_opening(layout: Layout, from: Int) {
   prove start.after_all(tool, switches).in_force == layout.in_force_after(from, from)
   read_one(tool, start.after_all(tool, switches), :marker)
   read_join(tool, start, switches, marker)
-  read_fixed(tool, start.after_all(tool, switches + marker), layout.leading, layout.job.leading)
+  read_fixed(
+    tool,
+    start.after_all(tool, switches + marker),
+    layout.leading.spelled,
+    layout.job.leading.map(one => one.word),
+  )
 }
 
 // Operands that share an invocation agree in the options that apply to all of it.

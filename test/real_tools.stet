@@ -1,9 +1,7 @@
 // Runs plans with real programs, since the model only has this package's beliefs about them. The
 // checks of a program that isn't installed are skipped.
 
-import arglist {
-  FileSupport, Invocation, Job, Limit, ListSupport, Operand, Option, Setting, Tool, Word,
-}
+import arglist { FileSupport, Invocation, Job, Limit, ListSupport, Operand, Option, Setting, Tool }
 import exec
 import io
 
@@ -109,7 +107,7 @@ fn short_texts() -> List<Text> {
 
 // `tool` prints something for each argument. Whichever of them a plan puts in files, it has to
 // print the same as when they're all on its command line.
-fn check_reader(folder: Path, tool: Tool, leading: List<Word> = []) {
+fn check_reader(folder: Path, tool: Tool, leading: List<Operand> = []) {
   job = Job { leading, operands: literals(short_texts()) }
   direct = arglist.plan(tool, job, Limit.bytes(100_000))
 
@@ -158,7 +156,7 @@ fn check_java(folder: Path) {
   java = Tool { command: ["java"], argument_files: FileSupport { syntax: :java } }
   texts = awkward + ["a\r\nb", "last"]
   job = Job {
-    leading: [:path("Echo.java")],
+    leading: [Operand.path("Echo.java")],
     operands: literals(texts),
     is_indivisible: true,
     file_stem: "java",

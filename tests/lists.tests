@@ -279,7 +279,7 @@ test "an operand that a sole list can't hold goes in an invocation without one" 
 
 test "a job with fixed operands never uses a sole list" {
   job = Job { operands: paths([a, b]) }
-  expect outline(sort, Job { ..job, leading: [:path("h")] }, 40)
+  expect outline(sort, Job { ..job, leading: [Operand.path("h")] }, 40)
     == ["0..1 sort -- h {a}", "1..2 sort -- h {b}"]
   expect outline(sort, Job { ..job, trailing: [:path("h")] }, 40)
     == ["0..1 sort -- {a} h", "1..2 sort -- {b} h"]
@@ -344,7 +344,10 @@ test "a sole list isn't blamed for a job that would be refused anyway" {
   expect outline(sort, job, 28) fails :needs_split(2, :sole_list)
   expect outline(sort, job, 27) fails :too_long(0)
   expect lines(sort, job, Limit.bytes(40)) fails :needs_split(1, :length)
-  expect outline(sort, Job { ..job, leading: [:path("h")] }, 40) fails :needs_split(1, :length)
+  expect outline(sort, Job { ..job, leading: [Operand.path("h")] }, 40) fails :needs_split(
+    1,
+    :length,
+  )
 
   apart = Operand.path("x", [Setting.on("-u")])
   expect outline(sort, whole(job.operands + [apart]), 40) fails :needs_split(3, :setting("-u"))

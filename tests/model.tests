@@ -232,7 +232,7 @@ pub fn case_for(draw: Draw, argument_files: FileSupport?) -> Case {
   trailing = fixed_words(draw.trailing else [], for_fixed, argument_files is not none)
   job = Job {
     settings: job_settings,
-    leading: leading.map(pair => pair.0),
+    leading: leading.map(pair => Operand { word: pair.0 }),
     operands,
     trailing: trailing.map(pair => pair.0),
   }

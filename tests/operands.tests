@@ -71,7 +71,12 @@ test "a description that can't be right is refused" {
 }
 
 test "fixed operands are in every invocation, and count against the limit" {
-  job = Job { leading: [:literal("-w")], operands: paths(["a", "b"]), trailing: [:path("-d")] }
+  job = Job {
+    leading: [Operand.literal("-w")],
+    operands: paths(["a", "b"]),
+    trailing: [:path("-d")],
+  }
+
   expect lines(rm, job, Limit.bytes(16)) == ["rm -- -w a b -d"]
   expect lines(rm, job, Limit.bytes(15)) == ["rm -- -w a -d", "rm -- -w b -d"]
 }
@@ -80,7 +85,9 @@ test "fixed operands are protected too" {
   job = Job { operands: paths(["a"]), trailing: [:path("-d")] }
   expect lines(plain, job) == ["cc a ./-d"]
   expect lines(tar, job) == ["tar a --add-file=-d"]
-  expect lines(plain, Job { ..job, leading: [:literal("-w")] }) fails :unsafe_fixed_operand("-w")
+  expect lines(plain, Job { ..job, leading: [Operand.literal("-w")] }) fails :unsafe_fixed_operand(
+    "-w"
+  )
 
   late_marker = Tool { ..rm, options: [Option { name: "-n", scope: :next_operand }] }
   expect lines(late_marker, job) == ["rm a ./-d"]

@@ -1,0 +1,85 @@
+// A job's leading or trailing operands, and the switches that give them their settings.
+
+import ./changes
+import ./jobs { Operand }
+import ./operands { Spelled }
+import ./refusals { Refusal }
+import ./settings { SpelledSetting }
+import ./tools { Tool }
+
+pub data FixedOperands {
+  spelled: List<Spelled>,
+  // Those of the operand in the same place.
+  settings: List<List<SpelledSetting>>,
+  // They're the same in every invocation, so they're only worked out once.
+  arguments: List<Text> = [],
+}
+
+pub fn FixedOperands.new(tool: Tool, given: [Operand]) -> FixedOperands fails Refusal {
+  var fixed = FixedOperands {
+    spelled: operands.spell_fixed(tool, given.map(operand => operand.word)),
+    settings: given.map(operand => spell_settings(tool, operand)),
+  }
+
+  var arguments = List<Text>()
+  for at, operand in fixed.spelled {
+    arguments.append(fixed.sticky_switches(tool, given, at))
+    arguments.append(fixed.next_operand_switches(tool, at))
+    arguments.append(operand.arguments())
+  }
+
+  fixed.arguments = arguments
+  fixed
+}
+
+fn spell_settings(tool: Tool, operand: Operand) -> List<SpelledSetting> fails Refusal {
+  text = operand.word.contents()
+  spelled = settings.spell_all(tool, operand.settings, none) catch :bad_setting(_, name, problem) {
+    fail Refusal.bad_fixed_setting(text, name, problem)
+  }
+
+  for setting in spelled {
+    option = tool.options[setting.option]
+    if not option.goes_between_operands() {
+      fail Refusal.bad_fixed_setting(text, option.name, :whole_invocation)
+    }
+  }
+
+  spelled
+}
+
+pub fn FixedOperands.is_empty(self) -> Bool { @spelled.is_empty() }
+
+// The setting of an option that operand `at` needs. It's the default if there's no such operand.
+pub fn FixedOperands.wanted(self, at: Int, option: Size) -> [Text] {
+  own = @settings.get(at) else return []
+  settings.lookup(own, option) else []
+}
+
+// The same for the last of them.
+pub fn FixedOperands.last_wanted(self, option: Size) -> [Text] {
+  @wanted(@settings.size - 1, option)
+}
+
+// What takes the options that stay in force from the previous operand's settings to those of `at`.
+fn FixedOperands.sticky_switches(self, tool: Tool, given: [Operand], at: Size) -> List<Text>
+    fails Refusal {
+  var arguments = List<Text>()
+  for index, option in tool.options {
+    if option.scope is not :sticky(_) | :bracketed(_) | :one_way { continue }
+    change = changes.between(option, @wanted(at - 1, index), @wanted(at, index))
+      else fail Refusal.bad_fixed_setting(given[at - 1].word.contents(), option.name, :stays_on)
+    change.write(option, edit arguments)
+  }
+
+  arguments
+}
+
+fn FixedOperands.next_operand_switches(self, tool: Tool, at: Size) -> List<Text> {
+  var arguments = List<Text>()
+  for index, option in tool.options {
+    if option.scope is :next_operand { arguments.extend(@wanted(at, index)) }
+  }
+
+  arguments
+}
