@@ -7,15 +7,18 @@ import ./refusals { Refusal }
 import ./settings { SpelledSetting }
 import ./tools { Tool }
 
+pub type Side = leading | trailing
+
 pub data FixedOperands {
   spelled: List<Spelled>,
   // Those of the operand in the same place.
   settings: List<List<SpelledSetting>>,
-  // They're the same in every invocation, so they're only worked out once.
+  // They're the same in every invocation, so they're only worked out once. The first trailing
+  // operand's sticky switches aren't among them, since those depend on the operand before it.
   arguments: List<Text> = [],
 }
 
-pub fn FixedOperands.new(tool: Tool, given: [Operand]) -> FixedOperands fails Refusal {
+pub fn FixedOperands.new(tool: Tool, given: [Operand], side: Side) -> FixedOperands fails Refusal {
   var fixed = FixedOperands {
     spelled: operands.spell_fixed(tool, given.map(operand => operand.word)),
     settings: given.map(operand => spell_settings(tool, operand)),
@@ -23,11 +26,12 @@ pub fn FixedOperands.new(tool: Tool, given: [Operand]) -> FixedOperands fails Re
 
   var arguments = List<Text>()
   for at, operand in fixed.spelled {
-    arguments.append(fixed.sticky_switches(tool, given, at))
+    if at > 0 or side is :leading { arguments.append(fixed.sticky_switches(tool, given, at)) }
     arguments.append(fixed.next_operand_switches(tool, at))
     arguments.append(operand.arguments())
   }
 
+  if side is :trailing { arguments.append(fixed.final_resets(tool)) }
   fixed.arguments = arguments
   fixed
 }
@@ -82,4 +86,33 @@ fn FixedOperands.next_operand_switches(self, tool: Tool, at: Size) -> List<Text>
   }
 
   arguments
+}
+
+// A `:bracketed` option can't be left on after the last trailing operand either.
+fn FixedOperands.final_resets(self, tool: Tool) -> List<Text> {
+  var arguments = List<Text>()
+  for index, option in tool.options {
+    if option.scope is :bracketed(reset) and not @last_wanted(index).is_empty() {
+      arguments.extend(reset)
+    }
+  }
+
+  arguments
+}
+
+// Refuses trailing operands that need a switch even when the first one's sticky settings are
+// already in force, since none can follow the marker.
+pub fn FixedOperands.check_after_marker(self, tool: Tool, given: [Operand]) fails Refusal {
+  for at, operand in given {
+    for index, option in tool.options {
+      in_force = if option.scope is :next_operand { [] } else { @wanted(0, index) }
+      wanted = @wanted(at, index)
+      if wanted == in_force { continue }
+      if wanted.is_empty() {
+        fail Refusal.bad_fixed_setting(given[0].word.contents(), option.name, :stays_on)
+      }
+
+      fail Refusal.bad_fixed_setting(operand.word.contents(), option.name, :follows_marker)
+    }
+  }
 }

@@ -10,7 +10,7 @@ pub data Job {
   leading: List<Operand> = [],
   operands: List<Operand>,
   // Fixed operands that end every invocation, such as cp's destination.
-  trailing: List<Word> = [],
+  trailing: List<Operand> = [],
   // The job is refused unless one invocation can do all of it.
   is_indivisible: Bool = false,
   // Lets what's too long for a command line go in argument files or lists, if the tool reads them.

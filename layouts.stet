@@ -1,5 +1,5 @@
 // The order of an invocation's arguments, whatever its length. They are the tool's command, an
-// opening, a step for each operand, a closing and an ending.
+// opening, a step for each operand, a closing around the last options, and an ending.
 
 part outlines, proofs/fitting, proofs/lists, proofs/outlines
 
@@ -26,13 +26,13 @@ pub type Layout {
   job_settings: List<SpelledSetting>,
   leading: FixedOperands,
   entries: List<Entry>,
-  trailing: List<Spelled>,
+  trailing: FixedOperands,
   pub readonly job: ProofOnly<Job>,
 }
   claim @tool.is_coherent() and @tool.suits_its_lists()
   claim settings.are_spelled(@tool, @job.settings, @job_settings)
   claim operands.pass_fixed(@tool, @leading.spelled, @job.leading.map(one => one.word))
-  claim operands.pass_fixed(@tool, @trailing, @job.trailing)
+  claim operands.pass_fixed(@tool, @trailing.spelled, @job.trailing.map(one => one.word))
   claim @entries.size == @job.operands.size
     and every at, entry in @entries { entry.stands_for(@tool, @job.operands[at]) }
   claim every at, entry in @entries { is_last_marked(@entries, at, entry.last_marked) }
@@ -84,12 +84,12 @@ pub fn Layout.new(tool: Tool, job: Job) -> Layout fails Refusal {
       :bad_setting(none, name, _) => any setting in job.settings { setting.option == name }
       :bad_setting(some(at), name, _) => job.operands.get(at) is some(operand)
         and any setting in operand.settings { setting.option == name }
-      :bad_fixed_setting(_, name, _) => any operand in job.leading {
+      :bad_fixed_setting(_, name, _) => any operand in job.leading + job.trailing {
         any setting in operand.settings { setting.option == name }
       }
       :unsafe_operand(at) =>
         job.operands.get(at) is some(operand) and not spellings.is_ordinary(tool, operand.word)
-      :unsafe_fixed_operand(_) => any word in job.leading.map(one => one.word) + job.trailing {
+      :unsafe_fixed_operand(_) => any word in (job.leading + job.trailing).map(one => one.word) {
         not spellings.is_ordinary(tool, word)
       }
       :stays_on(at, name) => not job.trailing.is_empty()
@@ -108,8 +108,8 @@ pub fn Layout.new(tool: Tool, job: Job) -> Layout fails Refusal {
 
   tool.check()
   job_settings = settings.spell_all(tool, job.settings, none)
-  leading = FixedOperands.new(tool, job.leading)
-  trailing = operands.spell_fixed(tool, job.trailing)
+  leading = FixedOperands.new(tool, job.leading, :leading)
+  trailing = FixedOperands.new(tool, job.trailing, :trailing)
   var entries = List<Entry>(), last_marked: Size? = none
   for index, operand in job.operands {
     invariant entries.size == index and is_last_marked(entries, index, last_marked)
@@ -125,15 +125,21 @@ pub fn Layout.new(tool: Tool, job: Job) -> Layout fails Refusal {
       fail Refusal.bad_fixed_setting(last.word.contents(), tool.options[option].name, :stays_on)
     }
 
-    proof left_on_is_found(tool, job, index, entry, job_settings)
-    if not trailing.is_empty() and entry.find_left_on(tool, job_settings) is some(option) {
-      fail Refusal.stays_on(index, tool.options[option].name)
+    if job.trailing.first() is some(first)
+        and entry.find_left_on(tool, job_settings, trailing) is some(option) {
+      name = tool.options[option].name
+      if entry.operand is :after_marker(_) and not trailing.wanted(0, option).is_empty() {
+        fail Refusal.bad_fixed_setting(first.word.contents(), name, :follows_marker)
+      }
+
+      fail Refusal.stays_on(index, name)
     }
 
     if entry.operand is :after_marker(_) { last_marked = index }
     entries.push(entry)
   }
 
+  if last_marked is not none { trailing.check_after_marker(tool, job.trailing) }
   Layout { tool, job_settings, leading, entries, trailing, job: proof_only(job) }
 }
 
@@ -156,14 +162,24 @@ fn Entry.find_inherited(
   none
 }
 
-// The first option that the operand needs, and that no reset could follow.
-fn Entry.find_left_on(self, tool: Tool, job_settings: [SpelledSetting]) -> Size? {
+// The first option that can't go from this operand's setting to the first trailing operand's.
+fn Entry.find_left_on(
+  self,
+  tool: Tool,
+  job_settings: [SpelledSetting],
+  trailing: FixedOperands,
+) -> Size? {
   claim if result is some(index) { index < tool.options.size }
 
+  is_marked = @operand is :after_marker(_)
   for index, option in tool.options {
-    stays_on =
-      option.scope is :one_way or (option.scope is :sticky(_) and @operand is :after_marker(_))
-    if stays_on and not @wanted(job_settings, index).is_empty() { return index }
+    if option.scope is :one_way or (option.scope is :sticky(_) and is_marked) {
+      current = @wanted(job_settings, index)
+      next = trailing.wanted(0, index)
+      if current != next and (is_marked or changes.between(option, current, next) is none) {
+        return index
+      }
+    }
   }
 
   none
@@ -286,41 +302,63 @@ pub fn Layout.lead_in(self, from: Size, at: Size) -> List<Text> fails Obstacle {
   arguments
 }
 
-// The resets that have to follow operand `last`, if it's the last in its invocation. A sticky
-// option only needs one if there are trailing operands for it to apply to.
-pub fn Layout.closing(self, last: Size) -> List<Text> {
+// What depends on an invocation's last operand. The `:after_operands` options go between the two
+// parts, so that the first trailing operand's sticky switches are just before it.
+pub data Closing { resets: List<Text> = [], switches: List<Text> = [] }
+
+// What has to follow operand `last`, if it's the last in its invocation. A sticky option only needs
+// a reset if there are trailing operands for it to apply to.
+pub fn Layout.closing(self, last: Size) -> Closing {
   require last < @operand_count()
-  claim result == arguments_of(@tool, @closing_pieces(last))
 
-  var arguments = List<Text>()
+  var closing = Closing {}
   for index, option in @tool.options {
-    invariant arguments
-      == arguments_of(@tool, transitions.changes(@tool, @asked_closed(last), @defaults(), index))
+    match option.scope {
+      :invocation | :after_operands | :next_operand => continue
+      :sticky(_) | :one_way => if @trailing.is_empty() { continue }
+      :bracketed(_) => {}
+    }
 
-    if option.scope is :sticky(_) and @trailing.is_empty() { continue }
-    if option.reset() is some(reset) and not @wanted(last, index).is_empty() {
-      arguments.extend(reset)
+    var current = @wanted(last, index)
+    next = @trailing.wanted(0, index)
+
+    // A bracketed option would apply to what the last options add, as it would to ld's libraries.
+    if option.reset() is some(reset)
+        and not current.is_empty()
+        and (next.is_empty() or (option.scope is :bracketed(_) and @has_last_options(last))) {
+      closing.resets.extend(reset)
+      current = []
+    }
+
+    if not next.is_empty() {
+      change = changes.between(option, current, next)
+        else panic("a job is refused if a setting can't be changed for its trailing operands")
+      change.write(option, edit closing.switches)
     }
   }
 
-  arguments
+  closing
 }
 
-// What follows the closing in an invocation that starts at operand `from`.
-pub fn Layout.ending(self, from: Size) -> List<Text> {
+// The `:after_operands` options of an invocation that starts at operand `from`.
+pub fn Layout.last_options(self, from: Size) -> List<Text> {
   require from < @operand_count()
-  claim result == arguments_of(@tool, @ending_pieces(from))
 
-  @settings_in(:after_operands, from) + @arguments_for(@trailing)
+  @settings_in(:after_operands, from)
 }
 
-fn Layout.arguments_for(self, fixed: [Spelled]) -> List<Text> {
-  claim if (every one in fixed { one.arguments() == one.piece(@tool).arguments(@tool) }) {
-    result == arguments_of(@tool, fixed.map(one => one.piece(@tool)))
+fn Layout.has_last_options(self, at: Size) -> Bool {
+  require at < @operand_count()
+
+  for index, option in @tool.options {
+    if option.scope is :after_operands and not @wanted(at, index).is_empty() { return true }
   }
 
-  fixed.flat_map(one => one.arguments())
+  false
 }
+
+// What follows the closing in every invocation.
+pub fn Layout.ending(self) -> [Text] { @trailing.arguments }
 
 fn Layout.settings_in(self, scope: Scope, at: Size) -> List<Text> {
   require at < @operand_count()

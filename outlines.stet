@@ -107,7 +107,7 @@ pub spec fn Layout.closing_pieces(self, last: Int) -> [Piece] {
 }
 
 pub spec fn Layout.ending_pieces(self, from: Int) -> [Piece] {
-  @settings_pieces(:after_operands, from) + @trailing.map(one => one.piece(@tool))
+  @settings_pieces(:after_operands, from) + @trailing.spelled.map(one => one.piece(@tool))
 }
 
 // Whether one invocation can have the operands in `from..to`, however long that gets.

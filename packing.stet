@@ -3,7 +3,7 @@
 part proofs/listing, proofs/packing
 
 import ./invocations { ArgumentFile, Invocation, Span }
-import ./layouts { Layout }
+import ./layouts { Closing, Layout }
 import ./limits { Limit }
 import ./lists { ListSupport }
 import ./pieces { OperandList, Piece, are_in_file, arguments_of }
@@ -116,14 +116,19 @@ fn fill_command_line(layout: Layout, limit: Limit, from: Size) -> Filled? {
 
   proof layouts.fits_by_parts(layout, limit, from, from)
   var arguments = layout.tool.command + layout.opening(from)
-  ending = layout.ending(from)
-  var room = try limit.room_after(try limit.room_after(limit.max_length, arguments), ending)
-  var to = from, closing = List<Text>(), obstacle: Obstacle? = none
+  last_options = layout.last_options(from)
+  var room = try room_for_operands(layout, limit, arguments, last_options)
+  var to = from, closing = Closing {}, obstacle: Obstacle? = none
   while to < layout.operand_count() {
-    invariant limit.total(arguments) + limit.total(ending) + room == limit.max_length
-    invariant limit.total(closing) <= room
+    invariant limit.total(arguments)
+        + limit.total(last_options)
+        + limit.total(layout.ending())
+        + room
+      == limit.max_length
+    invariant limit.total(closing.resets) + limit.total(closing.switches) <= room
       and limit.allows_each(arguments)
-      and limit.allows_each(closing)
+      and limit.allows_each(closing.resets)
+      and limit.allows_each(closing.switches)
     invariant from <= to <= layout.operand_count() and layout.can_share(from, to)
     invariant arguments
       == layout.tool.command + arguments_of(
@@ -131,7 +136,7 @@ fn fill_command_line(layout: Layout, limit: Limit, from: Size) -> Filled? {
         layout.opening_pieces(from) + layout.steps_pieces(from, from, to),
       )
     invariant if to > from {
-      closing == arguments_of(layout.tool, layout.closing_pieces(to - 1))
+      closing.resets == arguments_of(layout.tool, layout.closing_pieces(to - 1))
     }
 
     proof layouts.fits_by_parts(layout, limit, from, to)
@@ -141,8 +146,7 @@ fn fill_command_line(layout: Layout, limit: Limit, from: Size) -> Filled? {
     }
 
     next_closing = layout.closing(to)
-    if limit.room_after(room, step) is some(left)
-        and limit.room_after(left, next_closing) is not none {
+    if limit.room_after(room, step) is some(left) and can_close(limit, left, next_closing) {
       room = left
     } else {
       prove not layout.fits(limit, from, to + 1)
@@ -158,12 +162,36 @@ fn fill_command_line(layout: Layout, limit: Limit, from: Size) -> Filled? {
   prove not layout.fits(limit, from, to + 1)
   proof if to < layout.operand_count() { layouts.no_more_fit(layout, limit, from, to + 1) }
   if to == from { return none }
-  arguments.append(closing + ending)
+  finish(layout, edit arguments, closing, last_options)
   Filled { invocation: Invocation { arguments, operands: Span { from, to } }, obstacle }
 }
 
+// What the limit leaves for the steps and the closing, after `head` and the rest of an invocation.
+fn room_for_operands(layout: Layout, limit: Limit, head: [Text], last_options: [Text]) -> Int? {
+  room = try limit.room_after(limit.max_length, head)
+  limit.room_after(try limit.room_after(room, last_options), layout.ending())
+}
+
+fn can_close(limit: Limit, room: Int, closing: Closing) -> Bool {
+  limit.room_after(room, closing.resets) is some(left)
+    and limit.room_after(left, closing.switches) is not none
+}
+
+// Adds all that follows the last operand.
+fn finish(
+  layout: Layout,
+  edit arguments: List<Text>,
+  take closing: Closing,
+  take last_options: List<Text>,
+) {
+  arguments.append(closing.resets)
+  arguments.append(last_options)
+  arguments.append(closing.switches)
+  arguments.extend(layout.ending())
+}
+
 // Leaves just the command and the files' names on the command line. A file ends between two
-// operands, and keeps room for the closing and the ending in case it's the last.
+// operands, and keeps room for all that follows the last operand in case it's the last.
 fn fill_files(layout: Layout, limit: Limit, from: Size, stem: Str, file_count: Int) -> Filled? {
   require from < layout.operand_count()
   claim if result is some(filled) { filled.is_sound(layout, limit, from) }
@@ -172,10 +200,11 @@ fn fill_files(layout: Layout, limit: Limit, from: Size, stem: Str, file_count: I
 
   support = try layout.tool.argument_files
   opening = try quoting.file_text(support.syntax, layout.opening(from))
-  ending = try quoting.file_text(support.syntax, layout.ending(from))
+  last_options = try quoting.file_text(support.syntax, layout.last_options(from))
+  ending = try quoting.file_text(support.syntax, layout.ending())
   var arguments = copy layout.tool.command, files = List<ArgumentFile>()
   var room = try limit.room_after(limit.max_length, arguments)
-  var to = from, closing = "", obstacle: Obstacle? = none
+  var to = from, closing = ClosingText {}, obstacle: Obstacle? = none
   while to < layout.operand_count() {
     invariant room >= 0
       and limit.total(arguments) + room == limit.max_length
@@ -183,14 +212,14 @@ fn fill_files(layout: Layout, limit: Limit, from: Size, stem: Str, file_count: I
     invariant invocations.cover(files.map(file => file.operands), from, to)
     invariant every file in files { support.allows(file.contents.size) }
     invariant if files.last() is some(last) {
-      support.allows(last.contents.size + closing.size + ending.size)
+      support.allows(last.contents.size + closing.size() + last_options.size + ending.size)
     }
 
     invariant from <= to <= layout.operand_count() and layout.can_share(from, to)
     invariant arguments == layout.tool.command + files.map(file => support.prefix + file.path)
     invariant every file in files { has_outline(layout, support.syntax, from, file, false) }
     invariant if to > from {
-      are_in_file(layout.tool, support.syntax, layout.closing_pieces(to - 1), closing)
+      are_in_file(layout.tool, support.syntax, layout.closing_pieces(to - 1), closing.resets)
     }
 
     (step, next_closing) = step_as_text(layout, support.syntax, from, to) catch blocked {
@@ -198,7 +227,7 @@ fn fill_files(layout: Layout, limit: Limit, from: Size, stem: Str, file_count: I
       break
     }
 
-    needed = step.size + next_closing.size + ending.size
+    needed = step.size + next_closing.size() + last_options.size + ending.size
     if edit files.last() is some(file) and support.allows(file.contents.size + needed) {
       proof file_grows(layout, support.syntax, from, file, step)
       file.contents.add(step)
@@ -228,24 +257,31 @@ fn fill_files(layout: Layout, limit: Limit, from: Size, stem: Str, file_count: I
   }
 
   edit last = files.last() else return none
-  proof file_ends(layout, support.syntax, from, last, closing, ending)
-  last.contents.add(closing + ending)
+  proof file_ends(layout, support.syntax, from, last, closing.resets, ending)
+  last.contents.add(closing.resets + last_options + closing.switches + ending)
   Filled { invocation: Invocation { arguments, operands: Span { from, to }, files }, obstacle }
 }
 
+// A Closing as it's written in an argument file.
+data ClosingText { resets: Text = "", switches: Text = "" }
+
+fn ClosingText.size(self) -> Int { @resets.size + @switches.size }
+
 // The step for operand `at`, and the closing that would follow it.
-fn step_as_text(layout: Layout, syntax: FileSyntax, from: Size, at: Size) -> (Text, Text)
+fn step_as_text(layout: Layout, syntax: FileSyntax, from: Size, at: Size) -> (Text, ClosingText)
     fails Obstacle {
   require from <= at < layout.operand_count()
   claim if succeeds {
     layout.can_join(from, at)
       and are_in_file(layout.tool, syntax, layout.step_pieces(from, at), result.0)
-      and are_in_file(layout.tool, syntax, layout.closing_pieces(at), result.1)
+      and are_in_file(layout.tool, syntax, layout.closing_pieces(at), result.1.resets)
   }
 
   step = quoting.file_text(syntax, layout.step(from, at)) else fail Obstacle.file_syntax
-  closing = quoting.file_text(syntax, layout.closing(at)) else fail Obstacle.file_syntax
-  (step, closing)
+  closing = layout.closing(at)
+  resets = quoting.file_text(syntax, closing.resets) else fail Obstacle.file_syntax
+  switches = quoting.file_text(syntax, closing.switches) else fail Obstacle.file_syntax
+  (step, ClosingText { resets, switches })
 }
 
 // Leaves the options on the command line, and puts each operand that it can in a list. Returns none
@@ -265,21 +301,26 @@ fn fill_lists(layout: Layout, limit: Limit, from: Size, stem: Str, file_count: I
   support = try layout.tool.operand_lists
   if support.kind is :sole and layout.has_fixed_operands() { return none }
   var arguments = layout.tool.command + layout.unmarked_opening(from), files = List<ArgumentFile>()
-  ending = layout.ending(from)
-  var room = try limit.room_after(try limit.room_after(limit.max_length, arguments), ending)
-  var to = from, closing = List<Text>(), obstacle: Obstacle? = none
+  last_options = layout.last_options(from)
+  var room = try room_for_operands(layout, limit, arguments, last_options)
+  var to = from, closing = Closing {}, obstacle: Obstacle? = none
   spec var written = layout.unmarked_opening_pieces(from)
   proof listing_starts(layout, support, from)
   while to < layout.operand_count() {
-    invariant limit.total(arguments) + limit.total(ending) + room == limit.max_length
-    invariant limit.total(closing) <= room
+    invariant limit.total(arguments)
+        + limit.total(last_options)
+        + limit.total(layout.ending())
+        + room
+      == limit.max_length
+    invariant limit.total(closing.resets) + limit.total(closing.switches) <= room
       and limit.allows_each(arguments)
-      and limit.allows_each(closing)
+      and limit.allows_each(closing.resets)
+      and limit.allows_each(closing.switches)
     invariant from <= to <= layout.operand_count() and layout.can_share(from, to)
     invariant arguments == layout.tool.command + arguments_of(layout.tool, written)
     invariant is_listed(layout, support, written, files, from, to)
     invariant if to > from {
-      closing == arguments_of(layout.tool, layout.closing_pieces(to - 1))
+      closing.resets == arguments_of(layout.tool, layout.closing_pieces(to - 1))
     }
 
     var step = layout.lead_in(from, to) catch blocked {
@@ -305,8 +346,7 @@ fn fill_lists(layout: Layout, limit: Limit, from: Size, stem: Str, file_count: I
     }
 
     next_closing = layout.closing(to)
-    if limit.room_after(room, step) is some(left)
-        and limit.room_after(left, next_closing) is not none {
+    if limit.room_after(room, step) is some(left) and can_close(limit, left, next_closing) {
       room = left
     } else {
       obstacle = :length
@@ -341,7 +381,7 @@ fn fill_lists(layout: Layout, limit: Limit, from: Size, stem: Str, file_count: I
   }
 
   if files.is_empty() { return none }
-  arguments.append(closing + ending)
+  finish(layout, edit arguments, closing, last_options)
   invocation = Invocation { arguments, operands: Span { from, to }, files }
   proof listing_does_as_asked(layout, support, written, invocation)
   Filled { invocation, obstacle }
@@ -362,7 +402,7 @@ pub fn sole_list_refusal(layout: Layout, limit: Limit, stem: Str) -> Refusal? fa
     + layout.unmarked_opening(0)
     + support.companions
     + layout.tool.spell_list(support, stem, 1)
-    + layout.ending(0)
+    + layout.last_options(0)
   if limit.room_after(limit.max_length, arguments) is none { return none }
 
   var unlisted: Size? = none

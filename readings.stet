@@ -116,7 +116,7 @@ pub spec fn Reading.is_as_asked(self, tool: Tool, job: Job, span: Span) -> Bool 
     and @operands.size == end + job.trailing.size
     and @in_force.size == tool.options.size
     and are_fixed(tool, @operands[..first], job.leading.map(one => one.word))
-    and are_fixed(tool, @operands[end..], job.trailing)
+    and are_fixed(tool, @operands[end..], job.trailing.map(one => one.word))
     and (every at in span.from..span.to {
       @operands[first + at - span.from].is_operand(tool, job, at)
     })

@@ -41,6 +41,7 @@ pub table SettingProblem | explanation: Str {
   // Only a fixed operand's settings have these.
   whole_invocation       | "the option applies to a whole invocation"
   stays_on               | "it can't be undone for a later operand"
+  follows_marker         | "its switch would follow the marker that an earlier operand needs"
 }
 
 // What keeps an operand out of an invocation.

@@ -243,27 +243,6 @@ proof fn read_steps(layout: Layout, reading: Reading, from: Int, to: Int) {
   }
 }
 
-// The code looks at an entry's arguments, which it has just where the job asks for a setting.
-proof fn left_on_is_found(
-  tool: Tool,
-  job: Job,
-  at: Int,
-  entry: Entry,
-  job_settings: [SpelledSetting],
-) {
-  require tool.is_coherent(), 0 <= at < job.operands.size
-  require settings.are_spelled(tool, job.settings, job_settings)
-  require settings.are_spelled(tool, job.operands[at].settings, entry.settings)
-  claim match entry.find_left_on(tool, job_settings) {
-    some(index) => tool.options.get(index) is some(option) and entry.leaves_on(job, at, option)
-    none => entry.can_be_undone(tool, job, at)
-  }
-
-  prove every index, option in tool.options {
-    entry.wanted(job_settings, index).is_empty() == asked(job, at, option).is_empty()
-  }
-}
-
 // Once the marker has been written, nothing is on that trailing operands would need reset.
 proof fn nothing_is_on_after_marker(layout: Layout, from: Int, to: Int) {
   require 0 <= from < to <= layout.operand_count(), layout.can_share(from, to)
@@ -299,8 +278,13 @@ pub proof fn read_ending(layout: Layout, reading: Reading, span: Span, is_marked
 
   read_changes(tool, reading, layout.asked_closed(span.to - 1), layout.defaults(), count)
   read_changes(tool, closed, layout.defaults(), layout.asked_in(:after_operands, span.from), count)
-  read_fixed(tool, closed.after_all(tool, switches), layout.trailing, layout.job.trailing)
-  read_join(tool, closed, switches, layout.trailing.map(one => one.piece(tool)))
+  read_fixed(
+    tool,
+    closed.after_all(tool, switches),
+    layout.trailing.spelled,
+    layout.job.trailing.map(one => one.word),
+  )
+  read_join(tool, closed, switches, layout.trailing.spelled.map(one => one.piece(tool)))
   whole_settings_agree(layout, span.from, span.to)
 }
 

@@ -3,6 +3,16 @@
 import arglist { FileSupport, Job, Limit, ListSupport, Operand, Option, Setting, Span, Tool }
 import ./helpers { lines, paths }
 
+const ffmpeg = Tool {
+  command: ["ffmpeg"],
+  options: [
+    Option { name: "-y" },
+    Option { name: "-f", takes: :text, scope: :next_operand },
+    Option { name: "-ar", takes: :integer(8000, 192_000), scope: :next_operand },
+  ],
+  operands: :introduced_by("-i", :separate),
+}
+
 const gcc = Tool {
   command: ["gcc"],
   options: [
@@ -114,4 +124,139 @@ test "a fixed operand's settings are checked like any operand's, even if there's
     "-x",
     :would_be_misread,
   )
+}
+
+const raw = Setting.text("-f", "s16le")
+const wav = Setting.text("-f", "wav")
+const low_rate = Setting.integer("-ar", 8000)
+
+fn conversion(take of_out: List<Setting>) -> Job {
+  Job {
+    settings: [Setting.on("-y")],
+    operands: [Operand.path("a.raw", [low_rate, raw])],
+    trailing: [Operand.path("out", of_out)],
+  }
+}
+
+// The operand a and the trailing operand z, with these settings.
+fn trailed(take of_a: List<Setting>, take of_z: List<Setting>) -> Job {
+  Job { operands: [Operand.path("a", of_a)], trailing: [Operand.path("z", of_z)] }
+}
+
+test "a trailing operand's switch is just before it, and counts toward the limit" {
+  expect lines(ffmpeg, conversion([wav]), Limit.bytes(48))
+    == ["ffmpeg -y -f s16le -ar 8000 -i a.raw -f wav out"]
+  expect lines(ffmpeg, conversion([wav]), Limit.bytes(47)) fails :too_long(0)
+
+  job = Job { operands: paths(["a.o"]), trailing: [Operand.path("end.inc", [as_c])] }
+  expect lines(gcc, job, Limit.bytes(each(100, 21))) == ["gcc a.o -x c end.inc"]
+  expect lines(gcc, job, Limit.bytes(20)) fails :too_long(0)
+}
+
+test "each trailing operand has its own settings, and none of the job's" {
+  job = Job {
+    settings: [raw],
+    operands: paths(["a.raw", "b.raw"]),
+    trailing: [Operand.path("one", [low_rate]), Operand.path("two")],
+  }
+
+  expect lines(ffmpeg, job, Limit.bytes(100))
+    == ["ffmpeg -f s16le -i a.raw -f s16le -i b.raw -ar 8000 one two"]
+
+  trailing = [Operand.path("y", [n, as_c]), Operand.path("z", [w])]
+  expect lines(cc, Job { operands: paths(["a"]), trailing }) == ["cc a -x c -n y -x none -w z -W"]
+}
+
+test "a trailing operand's bad setting is refused with its text and the option" {
+  expect lines(ffmpeg, conversion([Setting.integer("-ar", 5)])) fails :bad_fixed_setting(
+    "out",
+    "-ar",
+    :not_allowed,
+  )
+  expect lines(ffmpeg, conversion([Setting.on("-y")])) fails :bad_fixed_setting(
+    "out",
+    "-y",
+    :whole_invocation,
+  )
+  expect lines(ffmpeg, conversion([Setting.on("-q")])) fails :bad_fixed_setting(
+    "out",
+    "-q",
+    :unknown_option,
+  )
+  expect lines(ffmpeg, conversion([wav, raw])) fails :bad_fixed_setting("out", "-f", :given_twice)
+}
+
+test "a trailing operand only gets the switches that the last operand leaves it needing" {
+  job = Job { ..trailed([], [as_c]), operands: [Operand.path("a", [as_c]), Operand.path("b", [w])] }
+  expect lines(cc, job, Limit.bytes(20)) == ["cc -x c a z", "cc -w b -W -x c z"]
+  expect lines(cc, trailed([Setting.text("-x", "ada")], [as_c])) == ["cc -x ada a -x c z"]
+  expect lines(cc, trailed([w], [w])) == ["cc -w a z -W"]
+}
+
+test "a trailing operand's switches follow the last options, which no bracketed one is on for" {
+  job = Job { ..trailed([w], [n, w, as_c]), settings: [Setting.list("-l", ["m"])] }
+  expect lines(cc, job) == ["cc -w a -W -lm -x c -w -n z -W"]
+}
+
+test "a setting with no reset can come before a trailing operand that replaces it or adds to it" {
+  expect lines(cc, trailed([in_p], [in_q])) == ["cc -C /p a -C /q z"]
+
+  one = Setting.list("-k", ["1"])
+  two = Setting.list("-k", ["1", "2"])
+  expect lines(cc, trailed([one], [two])) == ["cc -k1 a -k2 z"]
+  expect lines(cc, trailed([two], [one])) fails :stays_on(0, "-k")
+
+  job = Job { ..trailed([], []), trailing: [Operand.path("y", [in_p]), Operand.path("z")] }
+  expect lines(cc, job) fails :bad_fixed_setting("y", "-C", :stays_on)
+}
+
+test "no trailing operand's switch or reset follows the marker" {
+  options = cc.options.filter(option => option.name is not "-w" | "-l")
+  tool = Tool { ..cc, options, operands: :after_marker("--") }
+  job = Job { ..trailed([], [as_c]), operands: [Operand.literal("-a", [as_c])] }
+  expect lines(tool, job) == ["cc -x c -- -a z"]
+  expect lines(tool, Job { ..job, operands: [Operand.path("-a")] }) == ["cc ./-a -x c z"]
+  expect lines(tool, Job { ..job, operands: [Operand.literal("-a")] }) fails :bad_fixed_setting(
+    "z",
+    "-x",
+    :follows_marker,
+  )
+  expect lines(tool, Job {
+    ..job,
+    trailing: job.trailing + paths(["last"]),
+  }) fails :bad_fixed_setting("z", "-x", :stays_on)
+
+  trailing = job.trailing + [Operand.path("last", [as_c, n])]
+  expect lines(tool, Job { ..job, trailing }) fails :bad_fixed_setting(
+    "last",
+    "-n",
+    :follows_marker,
+  )
+}
+
+test "a trailing operand's switches go in its argument file, which keeps room for them" {
+  tool = Tool { ..cc, argument_files: FileSupport { syntax: :gnu, max_bytes: 54 } }
+  job = Job { operands: paths([a, b]), trailing: [Operand.path("z", [as_c, w])], file_stem: "s" }
+  [invocation] = arglist.plan(tool, job, Limit.bytes(30)) else panic("it was split")
+  expect invocation.files.map(file => file.contents) == ["{a}\n", "{b}\n-x\nc\n-w\nz\n-W\n"]
+}
+
+test "fixed operands and their switches stay out of lists" {
+  tool = Tool {
+    command: ["t"],
+    options: [Option { name: "-n", scope: :next_operand }],
+    operand_lists: ListSupport { name: "-L", ending: :nul, kind: :positional },
+  }
+
+  job = Job {
+    leading: [Operand.path("h", [n])],
+    operands: paths([a, b]),
+    trailing: [Operand.path("out", [n])],
+    file_stem: "s",
+  }
+
+  [invocation] = arglist.plan(tool, job, Limit.bytes(30)) else panic("it was split")
+  expect invocation.arguments.join(" ") == "t -n h -L s.1.list -n out"
+  expect invocation.files.map(file => (file.contents, file.operands))
+    == [("{a}\0{b}\0", Span { from: 0, to: 2 })]
 }

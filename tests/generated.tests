@@ -2,7 +2,7 @@
 
 import arglist {
   ArgumentFile, EntryEnding, FileSupport, FileSyntax, Invocation, Job, Limit, ListSupport, Measure,
-  Span,
+  Operand, Span,
 }
 import ./helpers { roomy }
 import ./model { Case, Draw, Lists }
@@ -95,7 +95,7 @@ test "the tool sees each operand with its settings, in as few invocations as can
 
 test "trailing operands are refused just when a setting can't be undone before them" (draw: Draw) {
   case = model.case_for(Draw { ..draw, trailing: none }, none)
-  job = Job { ..case.job, trailing: [:path("z")] }
+  job = Job { ..case.job, trailing: [Operand.path("z")] }
   if case.expected.seen.find_where(seen => model.leaves_setting_on(case.dialect, seen))
       is some(first) {
     expect arglist.plan(case.tool, job, roomy) fails :stays_on(at, option)

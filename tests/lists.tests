@@ -177,7 +177,7 @@ test "so do fixed operands, and those with a next-operand setting" {
   }
 
   operands = paths([a, "-f"]) + [Operand.path("x", [Setting.on("-n")]), Operand.path(b)]
-  job = Job { settings: [Setting.on("-w")], operands, trailing: [:path("out")] }
+  job = Job { settings: [Setting.on("-w")], operands, trailing: [Operand.path("out")] }
   expect outline(tool, job, 45) == [
     "0..4 t -w -L s.1.list -n x -L s.2.list -W out",
     "0..2 s.1.list: {a}\0./-f\0",
@@ -281,7 +281,7 @@ test "a job with fixed operands never uses a sole list" {
   job = Job { operands: paths([a, b]) }
   expect outline(sort, Job { ..job, leading: [Operand.path("h")] }, 40)
     == ["0..1 sort -- h {a}", "1..2 sort -- h {b}"]
-  expect outline(sort, Job { ..job, trailing: [:path("h")] }, 40)
+  expect outline(sort, Job { ..job, trailing: [Operand.path("h")] }, 40)
     == ["0..1 sort -- {a} h", "1..2 sort -- {b} h"]
 }
 

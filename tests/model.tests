@@ -234,7 +234,7 @@ pub fn case_for(draw: Draw, argument_files: FileSupport?) -> Case {
     settings: job_settings,
     leading: leading.map(pair => Operand { word: pair.0 }),
     operands,
-    trailing: trailing.map(pair => pair.0),
+    trailing: trailing.map(pair => Operand { word: pair.0 }),
   }
 
   expected = Parsed {

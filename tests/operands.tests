@@ -74,7 +74,7 @@ test "fixed operands are in every invocation, and count against the limit" {
   job = Job {
     leading: [Operand.literal("-w")],
     operands: paths(["a", "b"]),
-    trailing: [:path("-d")],
+    trailing: [Operand.path("-d")],
   }
 
   expect lines(rm, job, Limit.bytes(16)) == ["rm -- -w a b -d"]
@@ -82,7 +82,7 @@ test "fixed operands are in every invocation, and count against the limit" {
 }
 
 test "fixed operands are protected too" {
-  job = Job { operands: paths(["a"]), trailing: [:path("-d")] }
+  job = Job { operands: paths(["a"]), trailing: [Operand.path("-d")] }
   expect lines(plain, job) == ["cc a ./-d"]
   expect lines(tar, job) == ["tar a --add-file=-d"]
   expect lines(plain, Job { ..job, leading: [Operand.literal("-w")] }) fails :unsafe_fixed_operand(
@@ -99,7 +99,7 @@ test "a trailing operand follows the last options, and isn't introduced" {
   job = Job {
     settings: [Setting.text("-c", "copy")],
     operands: paths(["a"]),
-    trailing: [:path("-out")],
+    trailing: [Operand.path("-out")],
   }
 
   expect lines(tool, job) == ["ffmpeg -i a -c copy ./-out"]

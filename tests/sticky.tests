@@ -231,13 +231,13 @@ test "an item of a list can't be a value in the list's reset, however that's wri
 }
 
 test "a trailing operand doesn't get the last operand's setting, wherever the work is split" {
-  job = Job { ..job_of([[c], []]), trailing: [:path("lib.a")] }
+  job = Job { ..job_of([[c], []]), trailing: [Operand.path("lib.a")] }
   expect lines(cc, job) == ["cc -x c a -x none b lib.a"]
   expect lines(cc, job, Limit.bytes(24)) == ["cc -x c a -x none lib.a", "cc b lib.a"]
 }
 
 test "a setting that can't be reset before the trailing operands is refused" {
-  job = Job { ..job_of([[], [Setting.text("-C", "/p")]]), trailing: [:path("z")] }
+  job = Job { ..job_of([[], [Setting.text("-C", "/p")]]), trailing: [Operand.path("z")] }
   expect lines(cc, job) fails :stays_on(1, "-C")
   expect lines(cc, Job { ..job, settings: [Setting.list("-k", ["1"])] }) fails :stays_on(0, "-k")
 
