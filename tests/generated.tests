@@ -106,7 +106,24 @@ test "trailing operands are refused just when a setting can't be undone before t
 
   parsed = arglist.plan(case.tool, job, roomy).map(one => Case { ..case, job }.parse(one.arguments))
   expect parsed.flat_map(one => one.seen) == case.expected.seen
-  expect parsed.all(one => one.trailing == ["z"])
+  expect parsed.all(one => one.trailing == [model.Seen { operand: "z", in_force: Map() }])
+}
+
+test "fixed operands get their settings, and are refused just when no invocation could give them" (
+  draw: Draw,
+) {
+  // Nearly every long job has some operand that clashes.
+  case = model.any_case_for(Draw { ..draw, samples: draw.samples.first_items(each(1, 3)) }, none)
+  if not case.is_possible() {
+    expect arglist.plan(case.tool, case.job, roomy) fails :stays_on(_, _)
+      | :bad_fixed_setting(_, _, :stays_on | :follows_marker)
+    return
+  }
+
+  for invocation in arglist.plan(case.tool, case.job, roomy) {
+    span = invocation.operands
+    expect case.parse(invocation.arguments) == case.expected_in(span.from, span.to)
+  }
 }
 
 // The smaller files don't have room for every operand's switches.

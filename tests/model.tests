@@ -42,8 +42,9 @@ pub type InForce = Map<Text, List<Text>>
 
 pub data Seen { operand: Text, in_force: InForce }
 
-// What the tool makes of an invocation. The job's own operands are between the fixed ones.
-pub data Parsed { leading: List<Text>, seen: List<Seen>, trailing: List<Text> }
+// What the tool makes of an invocation. The job's own operands are between the fixed ones,
+// which are given without the options of the whole invocation.
+pub data Parsed { leading: List<Seen>, seen: List<Seen>, trailing: List<Seen> }
 
 // The entries of each list, by its path. The tool reads one at "-Tpath", once it has seen "-0".
 pub type Lists = Map<Text, List<Text>>
@@ -52,7 +53,7 @@ pub type Lists = Map<Text, List<Text>>
 data Found { seen: Seen, end: Size, is_introduced: Bool, follows_library: Bool }
 
 // Returns the operands that the tool would see, once its argument files have been read. It panics
-// at an argument that the tool would reject, and at a switch that changes nothing.
+// at an argument that the tool would reject, and at a switch that's needless or out of place.
 pub fn Case.parse(self, arguments: [Text], lists: Lists = Lists()) -> Parsed {
   if arguments[0] != "tool" { panic("{arguments[0]} is run") }
   if @tool.argument_files is not none and arguments.any(argument => argument.starts_with("@")) {
@@ -68,18 +69,20 @@ pub fn Case.parse(self, arguments: [Text], lists: Lists = Lists()) -> Parsed {
       panic("{one.seen.operand} has the wrong role")
     }
 
-    if is_fixed and one.seen.in_force.any((option, _) => option is not "-O" | "-I" | "-l") {
-      panic("{one.seen.operand} has another operand's setting")
-    }
-
     if one.follows_library and at < to { panic("{one.seen.operand} follows a library") }
   }
 
   Parsed {
-    leading: found[..from].map(one => one.seen.operand),
+    leading: found[..from].map(one => one.seen.without_whole_settings()),
     seen: found[from..to].map(one => one.seen),
-    trailing: found[to..].map(one => one.seen.operand),
+    trailing: found[to..].map(one => one.seen.without_whole_settings()),
   }
+}
+
+fn Seen.without_whole_settings(self) -> Seen {
+  var seen = copy self
+  seen.in_force.retain((option, _) => option is not "-O" | "-I" | "-l")
+  seen
 }
 
 // For each of the job's own operands, the index of the argument after it.
@@ -90,7 +93,7 @@ pub fn Case.operand_ends(self, arguments: [Text]) -> List<Size> {
 
 fn find_operands(dialect: Dialect, arguments: [Text], lists: Lists) -> List<Found> {
   var found = List<Found>(), state = InForce(), whole = InForce(), options_ended = false, at = 1
-  var reads_lists = false
+  var reads_lists = false, switches_from = 1
   while at < arguments.size {
     argument = arguments[at]
     at += 1
@@ -145,6 +148,11 @@ fn find_operands(dialect: Dialect, arguments: [Text], lists: Lists) -> List<Foun
       }
     }
 
+    if operand is not none or argument.starts_with("-T") {
+      check_switches(arguments[switches_from..at - 1])
+      switches_from = at
+    }
+
     if operand is some(text) {
       seen = Seen { operand: text, in_force: state }
       found.push(Found { seen, end: at, is_introduced, follows_library: whole.has("-l") })
@@ -159,6 +167,20 @@ fn find_operands(dialect: Dialect, arguments: [Text], lists: Lists) -> List<Foun
   }
 
   found
+}
+
+// Checks the switches between two operands. No value in the model is spelled like one of these.
+fn check_switches(switches: [Text]) {
+  library = switches.find_where(switch => switch.starts_with("-l"))
+  if switches.count(switch => switch == "-x") > 1
+      or (switches.has("-W") and switches.has("-w") and library is none) {
+    panic("{switches} has a needless reset")
+  }
+
+  if library is some(first)
+      and not switches[..first].all(switch => switch is "-x" | "none" | "--skip-nothing" | "-W") {
+    panic("a library comes between an operand and its switches, in {switches}")
+  }
 }
 
 fn set(edit state: InForce, option: Str, value: Str) {
@@ -186,25 +208,44 @@ pub data Name { index: NameIndex, is_path: Bool }
 // With `keeps_wishes`, the operand has the last one's wishes, apart from its own first.
 pub data Sample { name: Name, wishes: List<Wish>, keeps_wishes: Bool }
 
+pub data FixedSample { name: Name, wishes: List<Wish> }
+
 // What a job is generated from.
 pub data Draw {
   dialect: Dialect,
   wishes: List<Wish>,
   samples: List<Sample>,
-  leading: List<Name>?,
-  trailing: List<Name>?,
+  leading: List<FixedSample>?,
+  trailing: List<FixedSample>?,
 }
 
 // A job, and what the tool should see if it had all of it in one invocation.
 pub data Case { dialect: Dialect, tool: Tool, job: Job, expected: Parsed }
 
+// A job that's never refused for its settings. Those that are have tests of their own.
 pub fn case_for(draw: Draw, argument_files: FileSupport?) -> Case {
+  case = any_case_for(draw, argument_files)
+  if case.is_possible() { case } else { any_case_for(draw, argument_files, is_careful: true) }
+}
+
+// With `is_careful`, the job leaves out whatever could clash with its fixed operands.
+pub fn any_case_for(draw: Draw, argument_files: FileSupport?, is_careful: Bool = false) -> Case {
   dialect = draw.dialect
   tool = tool_for(dialect, argument_files)
-
-  // A job with trailing operands is refused if it leaves a setting on, which has its own test.
-  must_reset = draw.trailing is some([_, ..])
+  must_reset = is_careful and draw.trailing is some([_, ..])
   options = tool.options.filter(option => not must_reset or option.scope is not :one_way)
+
+  // A fixed operand is never introduced, and can't use a marker that comes late.
+  for_fixed = if dialect is :introduced | :late_marker { Dialect.plain } else { dialect }
+  fixed_options = tool.options.filter(option => {
+    option.name is not "-O" | "-I" | "-l" and not (is_careful and option.scope is :one_way)
+  })
+
+  leading =
+    fixed_operands(draw.leading else [], for_fixed, argument_files is not none, fixed_options)
+  trailing =
+    fixed_operands(draw.trailing else [], for_fixed, argument_files is not none, fixed_options)
+  ends_with_switches = trailing.any(pair => not pair.1.in_force.is_empty())
 
   var job_state = InForce()
   job_settings = grant(options, draw.wishes.first_items(2), edit job_state)
@@ -219,22 +260,19 @@ pub fn case_for(draw: Draw, argument_files: FileSupport?) -> Case {
 
     var in_force = copy job_state
     settings = grant(options, wishes, edit in_force)
-    avoids_marker = must_reset and dialect is :late_marker and has_sticky(in_force)
+    avoids_marker =
+      must_reset and dialect is :late_marker and (has_sticky(in_force) or ends_with_switches)
     name = Name { ..sample.name, is_path: sample.name.is_path or avoids_marker }
     (word, operand) = word_for(name, dialect, argument_files is not none)
     operands.push(Operand { word, settings })
     seen.push(Seen { operand, in_force })
   }
 
-  // A fixed operand is never introduced, and can't use a marker that comes late.
-  for_fixed = if dialect is :introduced | :late_marker { Dialect.plain } else { dialect }
-  leading = fixed_words(draw.leading else [], for_fixed, argument_files is not none)
-  trailing = fixed_words(draw.trailing else [], for_fixed, argument_files is not none)
   job = Job {
     settings: job_settings,
-    leading: leading.map(pair => Operand { word: pair.0 }),
+    leading: leading.map(pair => pair.0),
     operands,
-    trailing: trailing.map(pair => Operand { word: pair.0 }),
+    trailing: trailing.map(pair => pair.0),
   }
 
   expected = Parsed {
@@ -246,8 +284,25 @@ pub fn case_for(draw: Draw, argument_files: FileSupport?) -> Case {
   Case { dialect, tool, job, expected }
 }
 
-fn fixed_words(drawn: [Name], dialect: Dialect, reads_files: Bool) -> List<(Word, Text)> {
-  drawn.first_items(2).map(name => word_for(name, dialect, reads_files))
+fn fixed_operands(
+  drawn: [FixedSample],
+  dialect: Dialect,
+  reads_files: Bool,
+  options: [Option],
+) -> List<(Operand, Seen)> {
+  drawn.first_items(2).map(sample => {
+    var in_force = InForce()
+    settings = grant(options, sample.wishes.first_items(min(options.size, 3)), edit in_force)
+    (word, operand) = word_for(sample.name, dialect, reads_files)
+    (Operand { word, settings }, Seen { operand, in_force })
+  })
+}
+
+// Whether the tool can be given the fixed operands with any one of the others.
+pub fn Case.is_possible(self) -> Bool {
+  Parsed { leading, seen, trailing } = @expected
+  runs = [leading, trailing] + seen.map(one => leading + [one.without_whole_settings()] + trailing)
+  not runs.any(run => needs_two_invocations(@dialect, run))
 }
 
 // Returns an operand's word, and what the tool should see of it.
