@@ -7,7 +7,7 @@ import ./options { Option }
 // What to write: the option's reset, or not, and then these arguments.
 pub data Change { resets: Bool, arguments: [Text] }
 
-pub fn Change.write(self, option: Option, edit arguments: List<Text>) {
+pub inline fn Change.write(self, option: Option, edit arguments: List<Text>) {
   if @resets and option.reset() is some(reset) { arguments.extend(reset) }
   arguments.extend(@arguments)
 }

@@ -54,6 +54,8 @@ fn spell_settings(tool: Tool, operand: Operand) -> List<SpelledSetting> fails Re
 
 pub fn FixedOperands.is_empty(self) -> Bool { @spelled.is_empty() }
 
+pub fn FixedOperands.has_settings_at(self, at: Int) -> Bool { @settings.get(at) is some([_, ..]) }
+
 // The setting of an option that operand `at` needs. It's the default if there's no such operand.
 pub fn FixedOperands.wanted(self, at: Int, option: Size) -> [Text] {
   own = @settings.get(at) else return []

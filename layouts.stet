@@ -250,36 +250,7 @@ pub fn Layout.lead_in(self, from: Size, at: Size) -> List<Text> fails Obstacle {
 
   spec before = @sticky_before(from, at)
   spec after = @asked_sticky(at)
-  var arguments = List<Text>()
-  for index, option in @tool.options {
-    invariant arguments == arguments_of(@tool, transitions.changes(@tool, before, after, index))
-    invariant every done in 0..index {
-      one = @tool.options[done]
-      can_change(one, before[done], after[done])
-        and if at > from and one.scope is :invocation | :after_operands {
-          asked(@job, at - 1, one) == asked(@job, at, one)
-        }
-    }
-
-    proof if at > from {
-      transitions.compare_by_arguments(option, asked(@job, at - 1, option), asked(@job, at, option))
-    }
-
-    match option.scope {
-      :invocation | :after_operands => {
-        if at > from and @differ(at - 1, at, index) { fail Obstacle.setting(option.name) }
-      }
-      :sticky(_) | :bracketed(_) | :one_way => {
-        if at == from or @differ(at - 1, at, index) {
-          current = if at == from { @leading.last_wanted(index) } else { @wanted(at - 1, index) }
-          change = changes.between(option, current, @wanted(at, index))
-            else fail Obstacle.setting(option.name)
-          change.write(option, edit arguments)
-        }
-      }
-      :next_operand => {}
-    }
-  }
+  var arguments = if at == from { @first_switches(at) } else { @later_switches(at) }
 
   // These come last, so that nothing is between them and their operand.
   arguments.append(@settings_in(:next_operand, at))
@@ -302,42 +273,120 @@ pub fn Layout.lead_in(self, from: Size, at: Size) -> List<Text> fails Obstacle {
   arguments
 }
 
+// What gives operand `at` its sticky settings, if it's the first in its invocation.
+fn Layout.first_switches(self, at: Size) -> List<Text> {
+  require at < @operand_count()
+
+  var arguments = List<Text>()
+  for index, option in @tool.options {
+    if option.scope is not :sticky(_) | :bracketed(_) | :one_way { continue }
+    current = @leading.last_wanted(index)
+    if current.is_empty() {
+      arguments.extend(@wanted(at, index))
+    } else {
+      change = changes.between(option, current, @wanted(at, index))
+        else panic("a job is refused if a leading operand's setting can't be undone")
+      change.write(option, edit arguments)
+    }
+  }
+
+  arguments
+}
+
+// The same for an operand that follows another of the job's.
+fn Layout.later_switches(self, at: Size) -> List<Text> fails Obstacle {
+  require 0 < at < @operand_count()
+
+  spec before = @asked_sticky(at - 1)
+  spec after = @asked_sticky(at)
+  var arguments = List<Text>()
+  if @entries[at - 1].settings.is_empty() and @entries[at].settings.is_empty() { return arguments }
+  for index, option in @tool.options {
+    invariant arguments == arguments_of(@tool, transitions.changes(@tool, before, after, index))
+    invariant every done in 0..index {
+      one = @tool.options[done]
+      can_change(one, before[done], after[done])
+        and if one.scope is :invocation | :after_operands {
+          asked(@job, at - 1, one) == asked(@job, at, one)
+        }
+    }
+
+    proof transitions.compare_by_arguments(
+      option,
+      asked(@job, at - 1, option),
+      asked(@job, at, option),
+    )
+
+    match option.scope {
+      :invocation | :after_operands => {
+        if @differ(at - 1, at, index) { fail Obstacle.setting(option.name) }
+      }
+      :sticky(_) | :bracketed(_) | :one_way => {
+        if @differ(at - 1, at, index) {
+          change = changes.between(option, @wanted(at - 1, index), @wanted(at, index))
+            else fail Obstacle.setting(option.name)
+          change.write(option, edit arguments)
+        }
+      }
+      :next_operand => {}
+    }
+  }
+
+  arguments
+}
+
 // What depends on an invocation's last operand. The `:after_operands` options go between the two
 // parts, so that the first trailing operand's sticky switches are just before it.
 pub data Closing { resets: List<Text> = [], switches: List<Text> = [] }
 
-// What has to follow operand `last`, if it's the last in its invocation. A sticky option only needs
-// a reset if there are trailing operands for it to apply to.
+// What has to follow operand `last`, if it's the last in its invocation.
 pub fn Layout.closing(self, last: Size) -> Closing {
   require last < @operand_count()
 
-  var closing = Closing {}
+  switches = if @trailing.has_settings_at(0) { @closing_switches(last) } else { [] }
+  Closing { resets: @closing_resets(last), switches }
+}
+
+// A sticky option only needs a reset if there are trailing operands for it to apply to.
+fn Layout.closing_resets(self, last: Size) -> List<Text> {
+  require last < @operand_count()
+
+  var arguments = List<Text>()
   for index, option in @tool.options {
-    match option.scope {
-      :invocation | :after_operands | :next_operand => continue
-      :sticky(_) | :one_way => if @trailing.is_empty() { continue }
-      :bracketed(_) => {}
-    }
-
-    var current = @wanted(last, index)
-    next = @trailing.wanted(0, index)
-
-    // A bracketed option would apply to what the last options add, as it would to ld's libraries.
+    if option.scope is :sticky(_) and @trailing.is_empty() { continue }
     if option.reset() is some(reset)
-        and not current.is_empty()
-        and (next.is_empty() or (option.scope is :bracketed(_) and @has_last_options(last))) {
-      closing.resets.extend(reset)
-      current = []
-    }
-
-    if not next.is_empty() {
-      change = changes.between(option, current, next)
-        else panic("a job is refused if a setting can't be changed for its trailing operands")
-      change.write(option, edit closing.switches)
+        and not @wanted(last, index).is_empty()
+        and not @carries_over(last, index) {
+      arguments.extend(reset)
     }
   }
 
-  closing
+  arguments
+}
+
+fn Layout.closing_switches(self, last: Size) -> List<Text> {
+  require last < @operand_count()
+
+  var arguments = List<Text>()
+  for index, option in @tool.options {
+    next = @trailing.wanted(0, index)
+    if next.is_empty() or option.scope is :next_operand { continue }
+    current = if @carries_over(last, index) { @wanted(last, index) } else { [] }
+    change = changes.between(option, current, next)
+      else panic("a job is refused if a setting can't be changed for its trailing operands")
+    change.write(option, edit arguments)
+  }
+
+  arguments
+}
+
+// Whether an option is left as operand `last` has it, because the first trailing operand sets it
+// too. A bracketed one would apply to what the last options add, as it would to ld's libraries.
+fn Layout.carries_over(self, last: Size, option: Size) -> Bool {
+  require last < @operand_count() and option < @tool.options.size
+
+  not @trailing.wanted(0, option).is_empty()
+    and not (@tool.options[option].scope is :bracketed(_) and @has_last_options(last))
 }
 
 // The `:after_operands` options of an invocation that starts at operand `from`.

@@ -174,7 +174,7 @@ fn room_for_operands(layout: Layout, limit: Limit, head: [Text], last_options: [
 
 fn can_close(limit: Limit, room: Int, closing: Closing) -> Bool {
   limit.room_after(room, closing.resets) is some(left)
-    and limit.room_after(left, closing.switches) is not none
+    and (closing.switches.is_empty() or limit.room_after(left, closing.switches) is not none)
 }
 
 // Adds all that follows the last operand.
