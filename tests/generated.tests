@@ -112,8 +112,10 @@ test "trailing operands are refused just when a setting can't be undone before t
 test "fixed operands get their settings, and are refused just when no invocation could give them" (
   draw: Draw,
 ) {
-  // Nearly every long job has some operand that clashes.
-  case = model.any_case_for(Draw { ..draw, samples: draw.samples.first_items(each(1, 3)) }, none)
+  // Nearly every long job has some operand that clashes, and few of any length agree on one option.
+  short = Draw { ..draw, samples: draw.samples.first_items(each(1, 3)) }
+  only: Str? = if draw.dialect is :posix { none } else { each(none, "-x", "--skip", "-C", "-k") }
+  case = model.any_case_for(short, none, only: only)
   if not case.is_possible() {
     expect arglist.plan(case.tool, case.job, roomy) fails :stays_on(_, _)
       | :bad_fixed_setting(_, _, :stays_on | :follows_marker)

@@ -228,16 +228,23 @@ pub fn case_for(draw: Draw, argument_files: FileSupport?) -> Case {
   if case.is_possible() { case } else { any_case_for(draw, argument_files, is_careful: true) }
 }
 
-// With `is_careful`, the job leaves out whatever could clash with its fixed operands.
-pub fn any_case_for(draw: Draw, argument_files: FileSupport?, is_careful: Bool = false) -> Case {
+// With `is_careful`, the job leaves out whatever could clash with its fixed operands. With `only`,
+// every wish is for that option, which the tool has to have.
+pub fn any_case_for(
+  draw: Draw,
+  argument_files: FileSupport?,
+  is_careful: Bool = false,
+  only: Str? = none,
+) -> Case {
   dialect = draw.dialect
   tool = tool_for(dialect, argument_files)
   must_reset = is_careful and draw.trailing is some([_, ..])
-  options = tool.options.filter(option => not must_reset or option.scope is not :one_way)
+  wished = tool.options.filter(option => only is none or option.name == only)
+  options = wished.filter(option => not must_reset or option.scope is not :one_way)
 
   // A fixed operand is never introduced, and can't use a marker that comes late.
   for_fixed = if dialect is :introduced | :late_marker { Dialect.plain } else { dialect }
-  fixed_options = tool.options.filter(option => {
+  fixed_options = wished.filter(option => {
     option.name is not "-O" | "-I" | "-l" and not (is_careful and option.scope is :one_way)
   })
 
