@@ -4,9 +4,9 @@
 part outlines, proofs/fitting, proofs/lists, proofs/outlines
 
 import ./changes
-import ./fixed_operands { FixedOperands }
+import ./fixed_operands { FixedOperands, Side }
 import ./invocations { Span }
-import ./jobs { Job, Operand, Word }
+import ./jobs { Job, Operand }
 import ./limits { Limit }
 import ./lists { ListSupport }
 import ./operands { Spelled }
@@ -15,7 +15,7 @@ import ./pieces { OperandList, Piece, arguments_of }
 import ./readings { Reading, Seen, SeenList }
 import ./refusals { Obstacle, Refusal }
 import ./settings { SpelledSetting, lookup }
-import ./spellings { Values, asked }
+import ./spellings { Values, asked, asked_of_fixed }
 import ./tools { Tool }
 import ./transitions { all_changes, can_change }
 
@@ -31,12 +31,18 @@ pub type Layout {
 }
   claim @tool.is_coherent() and @tool.suits_its_lists()
   claim settings.are_spelled(@tool, @job.settings, @job_settings)
-  claim operands.pass_fixed(@tool, @leading.spelled, @job.leading.map(one => one.word))
-  claim operands.pass_fixed(@tool, @trailing.spelled, @job.trailing.map(one => one.word))
+  claim @leading.stand_for(@tool, @job.leading)
+    and @leading.are_written(@tool, @job.leading, :leading)
+  claim @trailing.stand_for(@tool, @job.trailing)
+    and @trailing.are_written(@tool, @job.trailing, :trailing)
   claim @entries.size == @job.operands.size
     and every at, entry in @entries { entry.stands_for(@tool, @job.operands[at]) }
   claim every at, entry in @entries { is_last_marked(@entries, at, entry.last_marked) }
+  claim every at in 0..@entries.size { can_come_first(@tool, @job, at) }
   claim @trailing.is_empty() or every at, entry in @entries { entry.can_be_undone(@tool, @job, at) }
+  claim if (any entry in @entries { entry.operand is :after_marker(_) }) {
+    fixed_operands.need_no_switches(@tool, @job.trailing)
+  }
 
 type Entry {
   operand: Spelled,
@@ -51,10 +57,31 @@ spec fn Entry.stands_for(self, tool: Tool, operand: Operand) -> Bool {
     and settings.are_spelled(tool, operand.settings, @settings)
 }
 
-// The entry is for operand `at`, which needs the option, and no reset can follow it.
+// The last leading operand needs the option, and it can't be changed for operand `at`.
+spec fn inherits(job: Job, at: Int, option: Option) -> Bool {
+  option.scope is :one_way
+    and not can_change(
+      option,
+      asked_of_fixed(job.leading, job.leading.size - 1, option),
+      asked(job, at, option),
+    )
+}
+
+spec fn can_come_first(tool: Tool, job: Job, at: Int) -> Bool {
+  opaque
+
+  every option in tool.options { not inherits(job, at, option) }
+}
+
+// The entry is for operand `at`, whose setting can't be changed to the first trailing operand's.
 spec fn Entry.leaves_on(self, job: Job, at: Int, option: Option) -> Bool {
-  not asked(job, at, option).is_empty()
-    and (option.scope is :one_way or (option.scope is :sticky(_) and @operand is :after_marker(_)))
+  current = asked(job, at, option)
+  next = asked_of_fixed(job.trailing, 0, option)
+  if @operand is :after_marker(_) {
+    option.scope is :sticky(_) | :one_way and current != next
+  } else {
+    option.scope is :one_way and not can_change(option, current, next)
+  }
 }
 
 spec fn Entry.can_be_undone(self, tool: Tool, job: Job, at: Int) -> Bool {
@@ -84,13 +111,12 @@ pub fn Layout.new(tool: Tool, job: Job) -> Layout fails Refusal {
       :bad_setting(none, name, _) => any setting in job.settings { setting.option == name }
       :bad_setting(some(at), name, _) => job.operands.get(at) is some(operand)
         and any setting in operand.settings { setting.option == name }
-      :bad_fixed_setting(_, name, _) => any operand in job.leading + job.trailing {
-        any setting in operand.settings { setting.option == name }
-      }
+      :bad_fixed_setting(_, _, _) => fixed_operands.blames_setting(refusal, job.leading)
+        or fixed_operands.blames_setting(refusal, job.trailing)
       :unsafe_operand(at) =>
         job.operands.get(at) is some(operand) and not spellings.is_ordinary(tool, operand.word)
-      :unsafe_fixed_operand(_) => any word in (job.leading + job.trailing).map(one => one.word) {
-        not spellings.is_ordinary(tool, word)
+      :unsafe_fixed_operand(_) => any operand in job.leading + job.trailing {
+        not spellings.is_ordinary(tool, operand.word)
       }
       :stays_on(at, name) => not job.trailing.is_empty()
         and job.operands.get(at) is some(operand)
@@ -120,11 +146,13 @@ pub fn Layout.new(tool: Tool, job: Job) -> Layout fails Refusal {
       last_marked,
     }
 
+    proof inherited_is_found(tool, job, index, entry, job_settings, leading)
     if job.leading.last() is some(last)
         and entry.find_inherited(tool, job_settings, leading) is some(option) {
       fail Refusal.bad_fixed_setting(last.word.contents(), tool.options[option].name, :stays_on)
     }
 
+    proof left_on_is_found(tool, job, index, entry, job_settings, trailing)
     if job.trailing.first() is some(first)
         and entry.find_left_on(tool, job_settings, trailing) is some(option) {
       name = tool.options[option].name
@@ -154,7 +182,8 @@ fn Entry.find_inherited(
     index = setting.option
     option = tool.options[index]
     if option.scope is :one_way
-        and changes.between(option, setting.arguments, @wanted(job_settings, index)) is none {
+        and changes.between(option, leading.last_wanted(index), @wanted(job_settings, index))
+          is none {
       return index
     }
   }
@@ -277,9 +306,27 @@ pub fn Layout.lead_in(self, from: Size, at: Size) -> List<Text> fails Obstacle {
 fn Layout.first_switches(self, at: Size) -> List<Text> {
   require at < @operand_count()
 
+  spec before = @sticky_before(at, at)
+  spec after = @asked_sticky(at)
+
+  claim never panics
+  claim result == arguments_of(@tool, all_changes(@tool, before, after))
+
   var arguments = List<Text>()
   for index, option in @tool.options {
+    invariant arguments == arguments_of(@tool, transitions.changes(@tool, before, after, index))
+
     if option.scope is not :sticky(_) | :bracketed(_) | :one_way { continue }
+    proof {
+      fixed_operands.wanted_is_asked(@leading, @tool, @job.leading, @job.leading.size - 1, index)
+      prove spellings.suit(option, after[index])
+        and @wanted(at, index) == spellings.switches(option, after[index])
+      prove can_come_first(@tool, @job, at)
+      prove not inherits(@job, at, option)
+      prove can_change(option, before[index], after[index])
+      transitions.compare_by_arguments(option, before[index], after[index])
+    }
+
     current = @leading.last_wanted(index)
     if current.is_empty() {
       arguments.extend(@wanted(at, index))
@@ -299,7 +346,22 @@ fn Layout.later_switches(self, at: Size) -> List<Text> fails Obstacle {
 
   spec before = @asked_sticky(at - 1)
   spec after = @asked_sticky(at)
+
+  claim succeeds == every option in @tool.options {
+    match option.scope {
+      :invocation | :after_operands => asked(@job, at - 1, option) == asked(@job, at, option)
+      :sticky(_) | :bracketed(_) | :one_way =>
+        can_change(option, asked(@job, at - 1, option), asked(@job, at, option))
+      :next_operand => true
+    }
+  }
+
+  claim if succeeds {
+    result == arguments_of(@tool, all_changes(@tool, before, after))
+  }
+
   var arguments = List<Text>()
+  proof if before == after { no_changes(@tool, before, after, @tool.options.size) }
   if @entries[at - 1].settings.is_empty() and @entries[at].settings.is_empty() { return arguments }
   for index, option in @tool.options {
     invariant arguments == arguments_of(@tool, transitions.changes(@tool, before, after, index))
@@ -342,6 +404,12 @@ pub data Closing { resets: List<Text> = [], switches: List<Text> = [] }
 // What has to follow operand `last`, if it's the last in its invocation.
 pub fn Layout.closing(self, last: Size) -> Closing {
   require last < @operand_count()
+  claim result.resets == arguments_of(@tool, @reset_pieces(last))
+  claim result.switches == arguments_of(@tool, @closing_switch_pieces(last))
+
+  proof if not @trailing.has_settings_at(0) {
+    no_changes(@tool, @asked_left(last), @first_trailing(), @tool.options.size)
+  }
 
   switches = if @trailing.has_settings_at(0) { @closing_switches(last) } else { [] }
   Closing { resets: @closing_resets(last), switches }
@@ -350,9 +418,13 @@ pub fn Layout.closing(self, last: Size) -> Closing {
 // A sticky option only needs a reset if there are trailing operands for it to apply to.
 fn Layout.closing_resets(self, last: Size) -> List<Text> {
   require last < @operand_count()
+  claim result == arguments_of(@tool, @reset_pieces(last))
 
   var arguments = List<Text>()
   for index, option in @tool.options {
+    invariant arguments
+      == arguments_of(@tool, transitions.changes(@tool, @asked_closed(last), @defaults(), index))
+
     if option.scope is :sticky(_) and @trailing.is_empty() { continue }
     if option.reset() is some(reset)
         and not @wanted(last, index).is_empty()
@@ -366,11 +438,27 @@ fn Layout.closing_resets(self, last: Size) -> List<Text> {
 
 fn Layout.closing_switches(self, last: Size) -> List<Text> {
   require last < @operand_count()
+  claim never panics
+  claim result == arguments_of(@tool, @closing_switch_pieces(last))
 
+  spec before = @asked_left(last)
+  spec after = @first_trailing()
   var arguments = List<Text>()
   for index, option in @tool.options {
+    invariant arguments == arguments_of(@tool, transitions.changes(@tool, before, after, index))
+
+    proof fixed_operands.wanted_is_asked(@trailing, @tool, @job.trailing, 0, index)
     next = @trailing.wanted(0, index)
     if next.is_empty() or option.scope is :next_operand { continue }
+    proof {
+      prove spellings.suit(option, asked(@job, last, option))
+        and @wanted(last, index) == spellings.switches(option, asked(@job, last, option))
+      prove @entries[last].can_be_undone(@tool, @job, last)
+      prove not @entries[last].leaves_on(@job, last, option)
+      prove can_change(option, before[index], after[index])
+      transitions.compare_by_arguments(option, before[index], after[index])
+    }
+
     current = if @carries_over(last, index) { @wanted(last, index) } else { [] }
     change = changes.between(option, current, next)
       else panic("a job is refused if a setting can't be changed for its trailing operands")
@@ -384,7 +472,9 @@ fn Layout.closing_switches(self, last: Size) -> List<Text> {
 // too. A bracketed one would apply to what the last options add, as it would to ld's libraries.
 fn Layout.carries_over(self, last: Size, option: Size) -> Bool {
   require last < @operand_count() and option < @tool.options.size
+  claim result == @is_carried_over(last, @tool.options[option])
 
+  proof fixed_operands.wanted_is_asked(@trailing, @tool, @job.trailing, 0, option)
   not @trailing.wanted(0, option).is_empty()
     and not (@tool.options[option].scope is :bracketed(_) and @has_last_options(last))
 }
@@ -392,12 +482,14 @@ fn Layout.carries_over(self, last: Size, option: Size) -> Bool {
 // The `:after_operands` options of an invocation that starts at operand `from`.
 pub fn Layout.last_options(self, from: Size) -> List<Text> {
   require from < @operand_count()
+  claim result == arguments_of(@tool, @settings_pieces(:after_operands, from))
 
   @settings_in(:after_operands, from)
 }
 
 fn Layout.has_last_options(self, at: Size) -> Bool {
   require at < @operand_count()
+  claim result == @asks_for_last_options(at)
 
   for index, option in @tool.options {
     if option.scope is :after_operands and not @wanted(at, index).is_empty() { return true }
@@ -407,7 +499,11 @@ fn Layout.has_last_options(self, at: Size) -> Bool {
 }
 
 // What follows the closing in every invocation.
-pub fn Layout.ending(self) -> [Text] { @trailing.arguments }
+pub fn Layout.ending(self) -> [Text] {
+  claim result == arguments_of(@tool, @ending_pieces())
+
+  @trailing.arguments
+}
 
 fn Layout.settings_in(self, scope: Scope, at: Size) -> List<Text> {
   require at < @operand_count()

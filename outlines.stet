@@ -18,15 +18,42 @@ spec fn Layout.asked_closed(self, at: Int) -> [Values] {
   @tool.options.map(option => {
     is_reset =
       option.scope is :bracketed(_) or (option.scope is :sticky(_) and not @job.trailing.is_empty())
-    if is_reset { asked(@job, at, option) } else { [] }
+    if is_reset and not @is_carried_over(at, option) { asked(@job, at, option) } else { [] }
   })
 }
 
-spec fn Layout.defaults(self) -> [Values] { @tool.options.map(_ => []) }
+// Those that are left for the first trailing operand's switches to change.
+spec fn Layout.asked_left(self, at: Int) -> [Values] {
+  @tool.options.map(option => {
+    is_sticky = option.scope is :sticky(_) | :bracketed(_) | :one_way
+    if is_sticky and @is_carried_over(at, option) { asked(@job, at, option) } else { [] }
+  })
+}
+
+spec fn Layout.is_carried_over(self, at: Int, option: Option) -> Bool {
+  not asked_of_fixed(@job.trailing, 0, option).is_empty()
+    and not (option.scope is :bracketed(_) and @asks_for_last_options(at))
+}
+
+spec fn Layout.asks_for_last_options(self, at: Int) -> Bool {
+  any option in @tool.options {
+    option.scope is :after_operands and not asked(@job, at, option).is_empty()
+  }
+}
+
+spec fn Layout.first_trailing(self) -> [Values] {
+  fixed_operands.sticky_at(@tool, @job.trailing, 0)
+}
+
+spec fn Layout.defaults(self) -> [Values] { transitions.defaults(@tool) }
 
 // The sticky settings that are in force before the step for operand `at`.
 spec fn Layout.sticky_before(self, from: Int, at: Int) -> [Values] {
-  if at == from { @defaults() } else { @asked_sticky(at - 1) }
+  if at == from {
+    fixed_operands.sticky_at(@tool, @job.leading, @job.leading.size - 1)
+  } else {
+    @asked_sticky(at - 1)
+  }
 }
 
 // Whether the marker has been written before the step for operand `at`.
@@ -57,17 +84,17 @@ pub spec fn Layout.can_join(self, from: Int, at: Int) -> Bool {
   }
 }
 
-spec fn Layout.settings_pieces(self, scope: Scope, at: Int) -> [Piece] {
+pub spec fn Layout.settings_pieces(self, scope: Scope, at: Int) -> [Piece] {
   all_changes(@tool, @defaults(), @asked_in(scope, at))
 }
 
 pub spec fn Layout.opening_pieces(self, from: Int) -> [Piece] {
   marker: [Piece] = if @tool.has_early_marker() { [:marker] } else { [] }
-  @settings_pieces(:invocation, from) + marker + @leading.spelled.map(one => one.piece(@tool))
+  @settings_pieces(:invocation, from) + marker + @leading.pieces(@tool, @job.leading, :leading)
 }
 
 pub spec fn Layout.unmarked_opening_pieces(self, from: Int) -> [Piece] {
-  @settings_pieces(:invocation, from) + @leading.spelled.map(one => one.piece(@tool))
+  @settings_pieces(:invocation, from) + @leading.pieces(@tool, @job.leading, :leading)
 }
 
 // What the tool gets for operand `at`, from a command line or from a list.
@@ -102,12 +129,24 @@ pub spec fn Layout.step_pieces(self, from: Int, at: Int) -> [Piece] {
   @lead_in_pieces(from, at) + [@entries[at].operand.piece(@tool)]
 }
 
-pub spec fn Layout.closing_pieces(self, last: Int) -> [Piece] {
+pub spec fn Layout.reset_pieces(self, last: Int) -> [Piece] {
   all_changes(@tool, @asked_closed(last), @defaults())
 }
 
-pub spec fn Layout.ending_pieces(self, from: Int) -> [Piece] {
-  @settings_pieces(:after_operands, from) + @trailing.spelled.map(one => one.piece(@tool))
+pub spec fn Layout.closing_switch_pieces(self, last: Int) -> [Piece] {
+  all_changes(@tool, @asked_left(last), @first_trailing())
+}
+
+pub spec fn Layout.ending_pieces(self) -> [Piece] {
+  @trailing.pieces(@tool, @job.trailing, :trailing)
+}
+
+// All that follows the last operand of an invocation for those in `from..to`.
+pub spec fn Layout.tail_pieces(self, from: Int, to: Int) -> [Piece] {
+  @reset_pieces(to - 1)
+    + @settings_pieces(:after_operands, from)
+    + @closing_switch_pieces(to - 1)
+    + @ending_pieces()
 }
 
 // Whether one invocation can have the operands in `from..to`, however long that gets.
@@ -133,10 +172,7 @@ pub spec fn Layout.steps_pieces(self, from: Int, start: Int, end: Int) -> [Piece
 pub spec fn Layout.outline(self, from: Int, to: Int) -> [Piece] {
   require 0 <= from and to <= @operand_count()
 
-  @opening_pieces(from)
-    + @steps_pieces(from, from, to)
-    + @closing_pieces(to - 1)
-    + @ending_pieces(from)
+  @opening_pieces(from) + @steps_pieces(from, from, to) + @tail_pieces(from, to)
 }
 
 pub spec fn Layout.command_line(self, from: Int, to: Int) -> [[u8]] {
@@ -160,6 +196,6 @@ pub spec fn Layout.file_outline(self, from: Int, span: Span, is_last: Bool) -> [
   require 0 <= from <= span.from and span.to <= @operand_count()
 
   head = if span.from == from { @opening_pieces(from) } else { [] }
-  tail = if is_last { @closing_pieces(span.to - 1) + @ending_pieces(from) } else { [] }
+  tail = if is_last { @tail_pieces(from, span.to) } else { [] }
   head + @steps_pieces(from, span.from, span.to) + tail
 }

@@ -136,7 +136,8 @@ fn fill_command_line(layout: Layout, limit: Limit, from: Size) -> Filled? {
         layout.opening_pieces(from) + layout.steps_pieces(from, from, to),
       )
     invariant if to > from {
-      closing.resets == arguments_of(layout.tool, layout.closing_pieces(to - 1))
+      closing.resets == arguments_of(layout.tool, layout.reset_pieces(to - 1))
+        and closing.switches == arguments_of(layout.tool, layout.closing_switch_pieces(to - 1))
     }
 
     proof layouts.fits_by_parts(layout, limit, from, to)
@@ -218,9 +219,7 @@ fn fill_files(layout: Layout, limit: Limit, from: Size, stem: Str, file_count: I
     invariant from <= to <= layout.operand_count() and layout.can_share(from, to)
     invariant arguments == layout.tool.command + files.map(file => support.prefix + file.path)
     invariant every file in files { has_outline(layout, support.syntax, from, file, false) }
-    invariant if to > from {
-      are_in_file(layout.tool, support.syntax, layout.closing_pieces(to - 1), closing.resets)
-    }
+    invariant if to > from { closing.follows(layout, support.syntax, to - 1) }
 
     (step, next_closing) = step_as_text(layout, support.syntax, from, to) catch blocked {
       obstacle = blocked
@@ -257,7 +256,7 @@ fn fill_files(layout: Layout, limit: Limit, from: Size, stem: Str, file_count: I
   }
 
   edit last = files.last() else return none
-  proof file_ends(layout, support.syntax, from, last, closing.resets, ending)
+  proof file_ends(layout, support.syntax, from, last, closing, last_options, ending)
   last.contents.add(closing.resets + last_options + closing.switches + ending)
   Filled { invocation: Invocation { arguments, operands: Span { from, to }, files }, obstacle }
 }
@@ -267,6 +266,11 @@ data ClosingText { resets: Text = "", switches: Text = "" }
 
 fn ClosingText.size(self) -> Int { @resets.size + @switches.size }
 
+spec fn ClosingText.follows(self, layout: Layout, syntax: FileSyntax, last: Int) -> Bool {
+  are_in_file(layout.tool, syntax, layout.reset_pieces(last), @resets)
+    and are_in_file(layout.tool, syntax, layout.closing_switch_pieces(last), @switches)
+}
+
 // The step for operand `at`, and the closing that would follow it.
 fn step_as_text(layout: Layout, syntax: FileSyntax, from: Size, at: Size) -> (Text, ClosingText)
     fails Obstacle {
@@ -274,7 +278,7 @@ fn step_as_text(layout: Layout, syntax: FileSyntax, from: Size, at: Size) -> (Te
   claim if succeeds {
     layout.can_join(from, at)
       and are_in_file(layout.tool, syntax, layout.step_pieces(from, at), result.0)
-      and are_in_file(layout.tool, syntax, layout.closing_pieces(at), result.1.resets)
+      and result.1.follows(layout, syntax, at)
   }
 
   step = quoting.file_text(syntax, layout.step(from, at)) else fail Obstacle.file_syntax
@@ -320,7 +324,8 @@ fn fill_lists(layout: Layout, limit: Limit, from: Size, stem: Str, file_count: I
     invariant arguments == layout.tool.command + arguments_of(layout.tool, written)
     invariant is_listed(layout, support, written, files, from, to)
     invariant if to > from {
-      closing.resets == arguments_of(layout.tool, layout.closing_pieces(to - 1))
+      closing.resets == arguments_of(layout.tool, layout.reset_pieces(to - 1))
+        and closing.switches == arguments_of(layout.tool, layout.closing_switch_pieces(to - 1))
     }
 
     var step = layout.lead_in(from, to) catch blocked {

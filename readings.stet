@@ -2,7 +2,7 @@
 // claims use this, and it shares no code with what they judge.
 
 import ./invocations { ArgumentFile, Invocation, Span }
-import ./jobs { Job, Word }
+import ./jobs { Job, Operand }
 import ./lists { ListSupport }
 import ./pieces { OperandList, Piece }
 import ./spellings { Values }
@@ -115,8 +115,8 @@ pub spec fn Reading.is_as_asked(self, tool: Tool, job: Job, span: Span) -> Bool 
     and span.from <= span.to <= job.operands.size
     and @operands.size == end + job.trailing.size
     and @in_force.size == tool.options.size
-    and are_fixed(tool, @operands[..first], job.leading.map(one => one.word))
-    and are_fixed(tool, @operands[end..], job.trailing.map(one => one.word))
+    and are_fixed(tool, @operands[..first], job.leading)
+    and are_fixed(tool, @operands[end..], job.trailing)
     and (every at in span.from..span.to {
       @operands[first + at - span.from].is_operand(tool, job, at)
     })
@@ -141,19 +141,22 @@ pub spec fn Seen.is_operand(self, tool: Tool, job: Job, at: Int) -> Bool {
     })
 }
 
-// They're the fixed operands, with no setting but those of the whole invocation.
-pub spec fn are_fixed(tool: Tool, seen: [Seen], words: [Word]) -> Bool {
-  seen.size == words.size and every at, one in seen {
-    spellings.names(tool, one.text, words[at])
-      and (if tool.operands is :introduced_by(_, _) { not one.is_value })
-      and only_whole_settings(tool, one.in_force)
-  }
+// They're the fixed operands. Of the options that go between operands, each had just its own
+// settings, and it asked for no others.
+pub spec fn are_fixed(tool: Tool, seen: [Seen], fixed: [Operand]) -> Bool {
+  seen.size == fixed.size and every at, one in seen { one.is_fixed(tool, fixed, at) }
 }
 
-pub spec fn only_whole_settings(tool: Tool, in_force: [Values]) -> Bool {
-  in_force.size == tool.options.size and every index, option in tool.options {
-    option.scope is :invocation | :after_operands or in_force[index].is_empty()
-  }
+pub spec fn Seen.is_fixed(self, tool: Tool, fixed: [Operand], at: Int) -> Bool {
+  operand = fixed.get(at) else return false
+  spellings.names(tool, @text, operand.word)
+    and (if tool.operands is :introduced_by(_, _) { not @is_value })
+    and spellings.sets_no_whole_option(tool, operand)
+    and @in_force.size == tool.options.size
+    and every index, option in tool.options {
+      option.scope is :invocation | :after_operands
+        or @in_force[index] == spellings.asked_of_fixed(fixed, at, option)
+    }
 }
 
 // An invocation's pieces, in a part for each of its argument files.

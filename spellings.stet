@@ -1,7 +1,7 @@
 // What a job asks for, and what it means for arguments to spell that. Only claims use this, and it
 // shares no code with what they judge.
 
-import ./jobs { Job, Word }
+import ./jobs { Job, Operand, Word }
 import ./lists { ListSupport }
 import ./options { Option, Spelling }
 import ./settings { Setting, Value }
@@ -25,6 +25,18 @@ pub spec fn values_of(value: Value) -> Values {
 pub spec fn asked(job: Job, at: Int, option: Option) -> Values {
   operand = job.operands.get(at) else return []
   given(operand.settings, option) else given(job.settings, option) else []
+}
+
+// The same for operand `at` of the leading or the trailing ones, which only has its own.
+pub spec fn asked_of_fixed(fixed: [Operand], at: Int, option: Option) -> Values {
+  operand = fixed.get(at) else return []
+  given(operand.settings, option) else []
+}
+
+pub spec fn sets_no_whole_option(tool: Tool, operand: Operand) -> Bool {
+  every option in tool.options {
+    if option.scope is :invocation | :after_operands { given(operand.settings, option) is none }
+  }
 }
 
 pub spec fn given(settings: [Setting], option: Option) -> Values? {

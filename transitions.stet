@@ -5,6 +5,8 @@ import ./pieces { Piece, arguments_of }
 import ./spellings { Values, suit, switches }
 import ./tools { Tool }
 
+pub spec fn defaults(tool: Tool) -> [Values] { tool.options.map(_ => []) }
+
 // Whether writing more values is enough to get from `before` to `after`.
 pub spec fn needs_no_reset(option: Option, before: Values, after: Values) -> Bool {
   if option.takes is :list { before.is_prefix_of(after) } else { not after.is_empty() }

@@ -169,7 +169,7 @@ proof fn listing_does_as_asked(
   require is_listed(layout, support, written, invocation.files, span.from, span.to)
 
   spec tool = layout.tool
-  spec all = written + layout.closing_pieces(span.to - 1) + layout.ending_pieces(span.from)
+  spec all = written + layout.tail_pieces(span.from, span.to)
 
   require if span.from < span.to {
     invocation.arguments == tool.command + arguments_of(tool, all)
@@ -180,12 +180,7 @@ proof fn listing_does_as_asked(
 
   start = readings.start(tool)
   layouts.read_ending(layout, start.after_all(tool, written), span, false)
-  layouts.read_join(
-    tool,
-    start,
-    written + layout.closing_pieces(span.to - 1),
-    layout.ending_pieces(span.from),
-  )
+  layouts.read_join(tool, start, written, layout.tail_pieces(span.from, span.to))
   division = Division { parts: [all] }
 
   // This is the division that the claim says exists.

@@ -25,13 +25,8 @@ pub proof fn read_unmarked_opening(layout: Layout, support: ListSupport, from: I
     layout.asked_in(:invocation, from),
     tool.options.size,
   )
-  read_fixed(
-    tool,
-    start.after_all(tool, switches),
-    layout.leading.spelled,
-    layout.job.leading.map(one => one.word),
-  )
-  read_join(tool, start, switches, layout.leading.spelled.map(one => one.piece(tool)))
+  read_leading(layout, start.after_all(tool, switches), from)
+  read_join(tool, start, switches, layout.leading.pieces(tool, layout.job.leading, :leading))
 }
 
 // No marker comes between the operands of a tool that reads lists.

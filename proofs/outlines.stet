@@ -70,22 +70,116 @@ proof fn read_changes(tool: Tool, reading: Reading, before: [Values], after: [Va
   }
 }
 
-proof fn read_fixed(tool: Tool, reading: Reading, fixed: [Spelled], words: [Word]) {
-  require operands.pass_fixed(tool, fixed, words), reading.in_force.size == tool.options.size
-  require fixed.is_empty() or if tool.has_early_marker() { reading.options_ended }
-  require fixed.is_empty() or readings.only_whole_settings(tool, reading.in_force)
+// What's in force between operands is what fixed operand `at` leaves.
+spec fn is_left_by(tool: Tool, in_force: [Values], given: [Operand], at: Int) -> Bool {
+  in_force.size == tool.options.size and every index, option in tool.options {
+    option.scope is :invocation | :after_operands
+      or in_force[index] == fixed_operands.sticky_at(tool, given, at)[index]
+  }
+}
 
-  spec next = reading.after_all(tool, fixed.map(one => one.piece(tool)))
+spec fn has_same_whole_settings(tool: Tool, one: [Values], other: [Values]) -> Bool {
+  one.size == other.size == tool.options.size and every index, option in tool.options {
+    if option.scope is :invocation | :after_operands { one[index] == other[index] }
+  }
+}
 
-  claim next == Reading { ..reading, operands: next.operands }
-  claim reading.operands.is_prefix_of(next.operands)
-    and readings.are_fixed(tool, next.operands[reading.operands.size..], words)
+// The fixed operand whose sticky settings are in force once `count` have been read.
+spec fn latest(side: Side, count: Int) -> Int {
+  if count == 0 and side is :trailing { 0 } else { count - 1 }
+}
 
-  decreases fixed.size
+proof fn read_fixed_switches(tool: Tool, reading: Reading, given: [Operand], side: Side, at: Int) {
+  require 0 <= at < given.size, is_left_by(tool, reading.in_force, given, latest(side, at))
+  require at == 0 or fixed_operands.can_follow(tool, given, at)
+  require if reading.options_ended {
+    tool.has_early_marker() or (side is :trailing and fixed_operands.need_no_switches(tool, given))
+  }
 
-  if not fixed.is_empty() {
-    last = fixed.size - 1
-    read_fixed(tool, reading, fixed[..last], words[..last])
+  spec next = reading.after_all(tool, fixed_operands.switch_pieces(tool, given, side, at))
+
+  claim next == Reading { ..reading, in_force: next.in_force }
+  claim has_same_whole_settings(tool, reading.in_force, next.in_force)
+  claim every index, option in tool.options {
+    option.scope is :invocation | :after_operands
+      or next.in_force[index] == asked_of_fixed(given, at, option)
+  }
+
+  count = tool.options.size
+  before = fixed_operands.sticky_at(tool, given, at - 1)
+  after = fixed_operands.sticky_at(tool, given, at)
+  own = fixed_operands.next_operand_at(tool, given, at)
+  if at > 0 or side is :leading {
+    read_changes(tool, reading, before, after, count)
+    read_changes(
+      tool,
+      reading.after_all(tool, all_changes(tool, before, after)),
+      transitions.defaults(tool),
+      own,
+      count,
+    )
+    read_join(
+      tool,
+      reading,
+      all_changes(tool, before, after),
+      all_changes(tool, transitions.defaults(tool), own),
+    )
+  } else {
+    read_changes(tool, reading, transitions.defaults(tool), own, count)
+  }
+}
+
+proof fn read_fixed(
+  tool: Tool,
+  reading: Reading,
+  fixed: FixedOperands,
+  given: [Operand],
+  side: Side,
+  count: Int,
+) {
+  require fixed.stand_for(tool, given),
+    fixed.are_written(tool, given, side),
+    0 <= count <= given.size
+  require is_left_by(tool, reading.in_force, given, latest(side, 0))
+  require given.is_empty() or if tool.has_early_marker() { reading.options_ended }
+  require if reading.options_ended {
+    tool.has_early_marker() or (side is :trailing and fixed_operands.need_no_switches(tool, given))
+  }
+
+  spec next =
+    reading.after_all(tool, fixed_operands.pieces_of(tool, fixed.spelled, given, side, count))
+  spec first = reading.operands.size
+
+  claim next == Reading { ..reading, in_force: next.in_force, operands: next.operands }
+  claim has_same_whole_settings(tool, reading.in_force, next.in_force)
+  claim is_left_by(tool, next.in_force, given, latest(side, count))
+  claim reading.operands.is_prefix_of(next.operands) and next.operands.size == first + count
+  claim every at in 0..count { next.operands[first + at].is_fixed(tool, given, at) }
+
+  decreases count
+
+  if count > 0 {
+    last = count - 1
+    earlier = fixed_operands.pieces_of(tool, fixed.spelled, given, side, last)
+    switches = fixed_operands.switch_pieces(tool, given, side, last)
+    operand = fixed.spelled[last]
+    read_fixed(tool, reading, fixed, given, side, last)
+    read_fixed_switches(tool, reading.after_all(tool, earlier), given, side, last)
+    read_join(tool, reading, earlier, switches)
+    switched = reading.after_all(tool, earlier + switches)
+    read_join(tool, reading, earlier + switches, [operand.piece(tool)])
+    read_one(tool, switched, operand.piece(tool))
+    seen = Seen {
+      text: operand.text(tool),
+      is_value: operand is :as_value(_),
+      in_force: switched.in_force,
+    }
+
+    prove operand.passes(tool, given[last].word)
+    prove not switched.misreads(tool, operand.piece(tool))
+    prove next
+      == Reading { ..switched, in_force: next.in_force, operands: switched.operands + [seen] }
+    prove seen.is_fixed(tool, given, last)
   }
 }
 
@@ -93,7 +187,11 @@ proof fn read_fixed(tool: Tool, reading: Reading, fixed: [Spelled], words: [Word
 spec fn Layout.in_force_after(self, from: Int, to: Int) -> [Values] {
   @tool.options.map(option => match option.scope {
     :invocation => asked(@job, from, option)
-    :sticky(_) | :bracketed(_) | :one_way if to > from => asked(@job, to - 1, option)
+    :sticky(_) | :bracketed(_) | :one_way => if to > from {
+      asked(@job, to - 1, option)
+    } else {
+      asked_of_fixed(@job.leading, @job.leading.size - 1, option)
+    }
     else => []
   })
 }
@@ -107,10 +205,28 @@ pub spec fn Layout.has_read(self, reading: Reading, from: Int, to: Int, is_marke
     and reading.options_ended == (is_marked and @is_after_marker(from, to))
     and reading.in_force == @in_force_after(from, to)
     and reading.operands.size == first + to - from
-    and readings.are_fixed(@tool, reading.operands[..first], @job.leading.map(one => one.word))
+    and readings.are_fixed(@tool, reading.operands[..first], @job.leading)
     and every at in from..to {
       reading.operands[first + at - from].is_operand(@tool, @job, at)
     }
+}
+
+proof fn read_leading(layout: Layout, reading: Reading, from: Int) {
+  require 0 <= from < layout.operand_count(), reading.operands.is_empty()
+  require reading.in_force == layout.asked_in(:invocation, from)
+  require if reading.options_ended { layout.tool.has_early_marker() }
+  require layout.job.leading.is_empty()
+    or if layout.tool.has_early_marker() { reading.options_ended }
+
+  spec tool = layout.tool
+  spec next = reading.after_all(tool, layout.leading.pieces(tool, layout.job.leading, :leading))
+
+  claim next
+    == Reading { ..reading, in_force: layout.in_force_after(from, from), operands: next.operands }
+  claim readings.are_fixed(tool, next.operands, layout.job.leading)
+
+  read_fixed(tool, reading, layout.leading, layout.job.leading, :leading, layout.job.leading.size)
+  prove next.in_force == layout.in_force_after(from, from)
 }
 
 proof fn read_opening(layout: Layout, from: Int) {
@@ -132,14 +248,15 @@ proof fn read_opening(layout: Layout, from: Int) {
     layout.asked_in(:invocation, from),
     tool.options.size,
   )
-  prove start.after_all(tool, switches).in_force == layout.in_force_after(from, from)
+  prove start.after_all(tool, switches).in_force == layout.asked_in(:invocation, from)
   read_one(tool, start.after_all(tool, switches), :marker)
   read_join(tool, start, switches, marker)
-  read_fixed(
+  read_leading(layout, start.after_all(tool, switches + marker), from)
+  read_join(
     tool,
-    start.after_all(tool, switches + marker),
-    layout.leading.spelled,
-    layout.job.leading.map(one => one.word),
+    start,
+    switches + marker,
+    layout.leading.pieces(tool, layout.job.leading, :leading),
   )
 }
 
@@ -243,19 +360,213 @@ proof fn read_steps(layout: Layout, reading: Reading, from: Int, to: Int) {
   }
 }
 
-// Once the marker has been written, nothing is on that trailing operands would need reset.
-proof fn nothing_is_on_after_marker(layout: Layout, from: Int, to: Int) {
+// The code compares an entry's arguments, which is the same as comparing the job's settings.
+proof fn clash_shows(
+  tool: Tool,
+  job: Job,
+  at: Int,
+  entry: Entry,
+  job_settings: [SpelledSetting],
+  fixed: FixedOperands,
+  given: [Operand],
+  place: Int,
+  index: Size,
+) {
+  require tool.is_coherent(), 0 <= at < job.operands.size, index < tool.options.size
+  require settings.are_spelled(tool, job.settings, job_settings)
+  require settings.are_spelled(tool, job.operands[at].settings, entry.settings)
+  require fixed.stand_for(tool, given), tool.options[index].scope is :sticky(_) | :one_way
+
+  spec option = tool.options[index]
+  spec own = asked(job, at, option)
+  spec other = asked_of_fixed(given, place, option)
+  spec own_arguments = entry.wanted(job_settings, index)
+  spec other_arguments = fixed.wanted(place, index)
+
+  claim (own_arguments == other_arguments) == (own == other)
+    and other_arguments.is_empty() == other.is_empty()
+  claim (changes.between(option, own_arguments, other_arguments) is not none)
+    == can_change(option, own, other)
+  claim (changes.between(option, other_arguments, own_arguments) is not none)
+    == can_change(option, other, own)
+
+  fixed_operands.wanted_is_asked(fixed, tool, given, place, index)
+  prove spellings.suit(option, own) and own_arguments == spellings.switches(option, own)
+  transitions.compare_by_arguments(option, own, other)
+  transitions.compare_by_arguments(option, other, own)
+}
+
+proof fn inherited_is_found(
+  tool: Tool,
+  job: Job,
+  at: Int,
+  entry: Entry,
+  job_settings: [SpelledSetting],
+  leading: FixedOperands,
+) {
+  require tool.is_coherent(), 0 <= at < job.operands.size, leading.stand_for(tool, job.leading)
+  require settings.are_spelled(tool, job.settings, job_settings)
+  require settings.are_spelled(tool, job.operands[at].settings, entry.settings)
+  claim match entry.find_inherited(tool, job_settings, leading) {
+    some(index) => tool.options.get(index) is some(option) and inherits(job, at, option)
+    none => can_come_first(tool, job, at)
+  }
+
+  prove every index, option in tool.options {
+    if option.scope is :one_way {
+      (changes.between(option, leading.last_wanted(index), entry.wanted(job_settings, index))
+          is none)
+        == inherits(job, at, option)
+    }
+  } by {
+    if option.scope is :one_way {
+      clash_shows(
+        tool,
+        job,
+        at,
+        entry,
+        job_settings,
+        leading,
+        job.leading,
+        job.leading.size - 1,
+        index,
+      )
+    }
+  }
+}
+
+proof fn left_on_is_found(
+  tool: Tool,
+  job: Job,
+  at: Int,
+  entry: Entry,
+  job_settings: [SpelledSetting],
+  trailing: FixedOperands,
+) {
+  require tool.is_coherent(), 0 <= at < job.operands.size, trailing.stand_for(tool, job.trailing)
+  require settings.are_spelled(tool, job.settings, job_settings)
+  require settings.are_spelled(tool, job.operands[at].settings, entry.settings)
+  claim match entry.find_left_on(tool, job_settings, trailing) {
+    some(index) => tool.options.get(index) is some(option)
+      and entry.leaves_on(job, at, option)
+      and trailing.wanted(0, index).is_empty() == asked_of_fixed(job.trailing, 0, option).is_empty()
+    none => entry.can_be_undone(tool, job, at)
+  }
+
+  prove every index, option in tool.options {
+    if option.scope is :sticky(_) | :one_way {
+      current = entry.wanted(job_settings, index)
+      next = trailing.wanted(0, index)
+      values = asked_of_fixed(job.trailing, 0, option)
+      (current == next) == (asked(job, at, option) == values)
+        and next.is_empty() == values.is_empty()
+        and (changes.between(option, current, next) is not none)
+          == can_change(option, asked(job, at, option), values)
+    }
+  } by {
+    if option.scope is :sticky(_) | :one_way {
+      clash_shows(tool, job, at, entry, job_settings, trailing, job.trailing, 0, index)
+    }
+  }
+}
+
+// Once the marker has been written, the first trailing operand's sticky settings are in force.
+proof fn nothing_changes_after_marker(layout: Layout, from: Int, to: Int) {
   require 0 <= from < to <= layout.operand_count(), layout.can_share(from, to)
   require layout.is_after_marker(from, to), not layout.job.trailing.is_empty()
   claim every option in layout.tool.options {
-    if option.scope is :sticky(_) { asked(layout.job, to - 1, option).is_empty() }
+    if option.scope is :sticky(_) | :one_way {
+      asked(layout.job, to - 1, option) == asked_of_fixed(layout.job.trailing, 0, option)
+    }
   }
 
   decreases to - from
 
   if to > from + 1 and layout.is_after_marker(from, to - 1) {
-    nothing_is_on_after_marker(layout, from, to - 1)
+    nothing_changes_after_marker(layout, from, to - 1)
   }
+}
+
+// The closing and the last options leave the first trailing operand's sticky settings in force.
+proof fn read_closing(layout: Layout, reading: Reading, from: Int, to: Int) {
+  require 0 <= from < to <= layout.operand_count(), layout.can_share(from, to)
+  require reading.in_force == layout.in_force_after(from, to)
+  require if reading.options_ended { layout.is_after_marker(from, to) }
+
+  spec tool = layout.tool
+  spec resets = layout.reset_pieces(to - 1)
+  spec last_options = layout.settings_pieces(:after_operands, from)
+  spec next = reading.after_all(tool, resets + last_options + layout.closing_switch_pieces(to - 1))
+
+  claim next == Reading { ..reading, in_force: next.in_force }
+    and next.in_force.size == tool.options.size
+  claim every index, option in tool.options {
+    match option.scope {
+      :invocation | :after_operands => next.in_force[index] == asked(layout.job, from, option)
+      :sticky(_) | :one_way if layout.job.trailing.is_empty() => true
+      else => next.in_force[index] == layout.first_trailing()[index]
+    }
+  }
+
+  count = tool.options.size
+  prove if reading.options_ended { tool.operands is :after_marker(_) }
+  if reading.options_ended and not layout.job.trailing.is_empty() {
+    nothing_changes_after_marker(layout, from, to)
+  }
+
+  prove layout.job.trailing.is_empty()
+    or layout.entries[to - 1].can_be_undone(tool, layout.job, to - 1)
+  read_changes(tool, reading, layout.asked_closed(to - 1), layout.defaults(), count)
+  read_changes(
+    tool,
+    reading.after_all(tool, resets),
+    layout.defaults(),
+    layout.asked_in(:after_operands, from),
+    count,
+  )
+  read_join(tool, reading, resets, last_options)
+  read_changes(
+    tool,
+    reading.after_all(tool, resets + last_options),
+    layout.asked_left(to - 1),
+    layout.first_trailing(),
+    count,
+  )
+  read_join(tool, reading, resets + last_options, layout.closing_switch_pieces(to - 1))
+}
+
+proof fn read_trailing(layout: Layout, reading: Reading) {
+  spec tool = layout.tool
+  spec given = layout.job.trailing
+
+  require not given.is_empty(), is_left_by(tool, reading.in_force, given, 0)
+  require if tool.has_early_marker() { reading.options_ended }
+  require if reading.options_ended {
+    tool.operands is :after_marker(_)
+      and (tool.has_early_marker() or fixed_operands.need_no_switches(tool, given))
+  }
+
+  spec next = reading.after_all(tool, layout.ending_pieces())
+
+  claim next == Reading { ..reading, in_force: next.in_force, operands: next.operands }
+  claim has_same_whole_settings(tool, reading.in_force, next.in_force)
+  claim every index, option in tool.options {
+    if option.scope is :bracketed(_) | :next_operand { next.in_force[index].is_empty() }
+  }
+
+  claim reading.operands.is_prefix_of(next.operands)
+    and readings.are_fixed(tool, next.operands[reading.operands.size..], given)
+
+  all = fixed_operands.pieces_of(tool, layout.trailing.spelled, given, :trailing, given.size)
+  read_fixed(tool, reading, layout.trailing, given, :trailing, given.size)
+  read_changes(
+    tool,
+    reading.after_all(tool, all),
+    fixed_operands.bracketed_at(tool, given, given.size - 1),
+    layout.defaults(),
+    tool.options.size,
+  )
+  read_join(tool, reading, all, fixed_operands.final_pieces(tool, given))
 }
 
 pub proof fn read_ending(layout: Layout, reading: Reading, span: Span, is_marked: Bool) {
@@ -264,27 +575,28 @@ pub proof fn read_ending(layout: Layout, reading: Reading, span: Span, is_marked
   require is_marked or layout.job.trailing.is_empty() or not layout.tool.has_early_marker()
 
   spec tool = layout.tool
-  spec closed = reading.after_all(tool, layout.closing_pieces(span.to - 1))
-  spec next = closed.after_all(tool, layout.ending_pieces(span.from))
+  spec next = reading.after_all(tool, layout.tail_pieces(span.from, span.to))
 
   claim next.is_as_asked(tool, layout.job, span) and next.lists == reading.lists
 
-  count = tool.options.size
-  switches = layout.settings_pieces(:after_operands, span.from)
-  prove if reading.options_ended { tool.operands is :after_marker(_) }
-  if reading.options_ended and not layout.job.trailing.is_empty() {
-    nothing_is_on_after_marker(layout, span.from, span.to)
+  closing = layout.reset_pieces(span.to - 1)
+    + layout.settings_pieces(:after_operands, span.from)
+    + layout.closing_switch_pieces(span.to - 1)
+  read_closing(layout, reading, span.from, span.to)
+  read_join(tool, reading, closing, layout.ending_pieces())
+  if layout.job.trailing.is_empty() {
+    no_changes(
+      tool,
+      fixed_operands.bracketed_at(tool, layout.job.trailing, -1),
+      layout.defaults(),
+      tool.options.size,
+    )
+    prove layout.ending_pieces().is_empty()
+  } else {
+    prove if reading.options_ended { tool.operands is :after_marker(_) }
+    read_trailing(layout, reading.after_all(tool, closing))
   }
 
-  read_changes(tool, reading, layout.asked_closed(span.to - 1), layout.defaults(), count)
-  read_changes(tool, closed, layout.defaults(), layout.asked_in(:after_operands, span.from), count)
-  read_fixed(
-    tool,
-    closed.after_all(tool, switches),
-    layout.trailing.spelled,
-    layout.job.trailing.map(one => one.word),
-  )
-  read_join(tool, closed, switches, layout.trailing.spelled.map(one => one.piece(tool)))
   whole_settings_agree(layout, span.from, span.to)
 }
 
@@ -299,7 +611,6 @@ pub proof fn outline_is_read_as_asked(layout: Layout, span: Span) {
   start = readings.start(tool)
   opening = layout.opening_pieces(span.from)
   steps = layout.steps_pieces(span.from, span.from, span.to)
-  closing = layout.closing_pieces(span.to - 1)
 
   // The opening and the steps leave each operand read, with its settings.
   read_opening(layout, span.from)
@@ -307,7 +618,7 @@ pub proof fn outline_is_read_as_asked(layout: Layout, span: Span) {
 
   // The closing and the ending add the last switches and the trailing operands.
   read_ending(layout, start.after_all(tool, opening + steps), span, true)
-  read_join(tool, start, opening + steps + closing, layout.ending_pieces(span.from))
+  read_join(tool, start, opening + steps, layout.tail_pieces(span.from, span.to))
 }
 
 pub proof fn steps_join(layout: Layout, from: Int, middle: Int, to: Int) {
@@ -338,5 +649,5 @@ pub proof fn count_in_file(layout: Layout, from: Int, span: Span, is_last: Bool)
 
   count_in_steps(layout, from, span.from, span.to)
   prove pieces.operand_count(layout.opening_pieces(from)) == layout.job.leading.size
-  prove pieces.operand_count(layout.ending_pieces(from)) == layout.job.trailing.size
+  prove pieces.operand_count(layout.tail_pieces(from, span.to)) == layout.job.trailing.size
 }

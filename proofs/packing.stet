@@ -49,21 +49,34 @@ proof fn file_ends(
   syntax: FileSyntax,
   from: Size,
   file: ArgumentFile,
-  closing: [u8],
+  closing: ClosingText,
+  last_options: [u8],
   ending: [u8],
 ) {
   require has_outline(layout, syntax, from, file, false)
-  require are_in_file(layout.tool, syntax, layout.closing_pieces(file.operands.to - 1), closing)
-  require are_in_file(layout.tool, syntax, layout.ending_pieces(from), ending)
+  require closing.follows(layout, syntax, file.operands.to - 1)
+  require are_in_file(
+    layout.tool,
+    syntax,
+    layout.settings_pieces(:after_operands, from),
+    last_options,
+  )
+  require are_in_file(layout.tool, syntax, layout.ending_pieces(), ending)
 
   spec outline = layout.file_outline(from, file.operands, true)
+  spec tail = closing.resets + last_options + closing.switches + ending
 
-  claim are_in_file(layout.tool, syntax, outline, file.contents + (closing + ending))
+  claim are_in_file(layout.tool, syntax, outline, file.contents + tail)
 
   so_far = layout.file_outline(from, file.operands, false)
-  closing_pieces = layout.closing_pieces(file.operands.to - 1)
-  tail = closing_pieces + layout.ending_pieces(from)
-  pieces.file_join(layout.tool, syntax, so_far, file.contents, tail, closing + ending)
+  pieces.file_join(
+    layout.tool,
+    syntax,
+    so_far,
+    file.contents,
+    layout.tail_pieces(from, file.operands.to),
+    tail,
+  )
 }
 
 spec fn parts_of(layout: Layout, from: Size, files: [ArgumentFile], is_whole: Bool) -> [[Piece]] {
