@@ -176,10 +176,6 @@ pub fn FixedOperands.check_after_marker(self, tool: Tool, given: [Operand]) fail
   claim if fails refusal { blames_setting(refusal, given) }
 
   for at, operand in given {
-    invariant every done in 0..at {
-      every one in tool.options { needs_no_switch(given, done, one) }
-    }
-
     for index, option in tool.options {
       invariant every one in tool.options[..index] { needs_no_switch(given, at, one) }
 

@@ -219,7 +219,6 @@ fn fill_files(layout: Layout, limit: Limit, from: Size, stem: Str, file_count: I
     invariant from <= to <= layout.operand_count() and layout.can_share(from, to)
     invariant arguments == layout.tool.command + files.map(file => support.prefix + file.path)
     invariant every file in files { has_outline(layout, support.syntax, from, file, false) }
-    invariant if to > from { closing.follows(layout, support.syntax, to - 1) }
 
     (step, next_closing) = step_as_text(layout, support.syntax, from, to) catch blocked {
       obstacle = blocked

@@ -10,9 +10,6 @@ spec fn is_no_longer(limit: Limit, short: [[u8]], long: [[u8]]) -> Bool {
 
 proof fn suffix_is_no_longer(limit: Limit, head: [[u8]], suffix: [[u8]]) {
   claim is_no_longer(limit, suffix, head + suffix)
-
-  allows_both(limit, head, suffix)
-  prove limit.total(head) >= 0
 }
 
 // Changing an option by way of another setting writes all that changing it directly would.
@@ -97,9 +94,7 @@ proof fn closing_remains(layout: Layout, limit: Limit, at: Int, count: Int) {
         layout.asked_sticky(at)[last],
       ),
     )
-    prove step == earlier + changed
     allows_both(limit, earlier, changed)
-    allows_both(limit, step, layout.closing_for(at, count))
     allows_both(limit, earlier, layout.closing_for(at, last))
     allows_both(limit, changed, layout.closing_of(at, last))
   }
@@ -240,10 +235,6 @@ proof fn tail_by_parts(layout: Layout, limit: Limit, from: Int, to: Int) {
   resets = arguments_of(tool, layout.reset_pieces(to - 1))
   switches = arguments_of(tool, layout.closing_switch_pieces(to - 1))
   prove tail == resets + last_options + switches + ending
-  allows_both(limit, resets + last_options + switches, ending)
-  allows_both(limit, resets + last_options, switches)
-  allows_both(limit, resets, last_options)
-  allows_both(limit, resets, switches)
 }
 
 pub proof fn no_more_fit(layout: Layout, limit: Limit, from: Int, to: Int) {

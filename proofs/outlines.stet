@@ -226,7 +226,6 @@ proof fn read_leading(layout: Layout, reading: Reading, from: Int) {
   claim readings.are_fixed(tool, next.operands, layout.job.leading)
 
   read_fixed(tool, reading, layout.leading, layout.job.leading, :leading, layout.job.leading.size)
-  prove next.in_force == layout.in_force_after(from, from)
 }
 
 proof fn read_opening(layout: Layout, from: Int) {
@@ -248,16 +247,9 @@ proof fn read_opening(layout: Layout, from: Int) {
     layout.asked_in(:invocation, from),
     tool.options.size,
   )
-  prove start.after_all(tool, switches).in_force == layout.asked_in(:invocation, from)
   read_one(tool, start.after_all(tool, switches), :marker)
   read_join(tool, start, switches, marker)
   read_leading(layout, start.after_all(tool, switches + marker), from)
-  read_join(
-    tool,
-    start,
-    switches + marker,
-    layout.leading.pieces(tool, layout.job.leading, :leading),
-  )
 }
 
 // Operands that share an invocation agree in the options that apply to all of it.
