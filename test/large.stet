@@ -41,6 +41,16 @@ fn main() {
   measure("with settings", job, Limit.linux(2_000_000))
   measure("in a file", Job { ..job, is_indivisible: true, file_stem: "all" }, Limit.windows())
 
+  own = [Setting.text("-x", "ada"), Setting.on("-w"), Setting.integer("--label", 0)]
+  framed = Job {
+    ..job,
+    leading: [Operand.path("head", own)],
+    trailing: [Operand.path("tail", own)],
+  }
+
+  measure("between fixed operands", framed, Limit.linux(2_000_000))
+  measure("in a file between fixed operands", Job { ..framed, file_stem: "all" }, Limit.windows())
+
   support = ListSupport {
     name: "-T",
     ending: :line_feed,

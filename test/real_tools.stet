@@ -90,6 +90,26 @@ fn check_gcc(folder: Path) {
       check(printed.words().list().join(" ") == expected.join(" "), "gcc reads each file as asked")
     }
   }
+
+  // The first file is C and the second assembly. As fixed operands, they're read the other way.
+  framed = Job {
+    leading: [Operand { ..operands[0], settings: [Setting.text("-x", "assembler-with-cpp")] }],
+    operands,
+    trailing: [Operand { ..operands[1], settings: [Setting.text("-x", "c")] }],
+  }
+
+  roomy_gcc = Tool { ..gcc, argument_files: FileSupport { syntax: :gnu } }
+  for job in [framed, Job { ..framed, file_stem: "gcc files" }] {
+    for invocation in arglist.plan(roomy_gcc, job, Limit.bytes(150)) {
+      span = invocation.operands
+      tag = if span.from == 7 { "own" } else { "common" }
+      check(
+        run(folder, invocation).words().list().join(" ")
+          == "0=assembly={tag} {expected[span.from..span.to].join(" ")} 1=c={tag}",
+        "gcc reads each fixed operand as asked",
+      )
+    }
+  }
 }
 
 // `tool` prints each argument on a line. It has room for a file's name, but not for the arguments.
