@@ -44,3 +44,63 @@ Each was seen. They're gaps that README.md or NOTES.md already names or allows. 
 9. **A long sticky list on a trailing operand is slower than the README's 14 seconds in files.** With
    a million operands and a thousand items like `include/dir 7`, it took 13 s on command lines, 86 s
    in a `:gnu` file and 93 s in a `:windows` one. A million operands alone take 0.2 s.
+
+## 2027-01-08, at 487697e
+One bug found. No plan was found to break a rule.
+
+### Bug: a program that imports the package can't be released
+**Input.** In an empty folder, put `stet 55` in package.stet and the README's first example in
+src/main.stet. Run `stet add PATH_TO_THIS_FOLDER tools/arglist`, and then `stet release`.
+
+**Right answer.** It writes out/main. SPEC.md asks for "a package that other programs import", and
+these are the README's own instructions and program, which has no claim or `must` line. The same
+steps pass in about a second with the package at ca86ad9, and fail at the next commit, 73a6118.
+
+**What it did.** After about a minute, it built nothing and printed:
+```text
+release: FAILED: 2 claims aren't proved (deps/tools.arglist/proofs/fixed_operands.stet:121, deps/tools.arglist/proofs/outlines.stet:378).
+```
+For each, it couldn't prove that a call of `fixed.wanted` "fits its new type".
+- It fails the same way with an empty STET_CACHE, with `--no-tests`, and with the README's ffmpeg
+  example in a project from `stet new DIR tool`. The importer's `stet prove --thorough` fails too.
+- The importer's `stet run`, `stet build` and `stet prove deps` pass. So do `stet release` and
+  `stet prove --thorough` in this folder, so the package's own proofs don't show it.
+
+### What was tried
+Everything went through a separate program that added the package with `stet add`.
+- The README's three examples, copied as they are, print what it says.
+- Rules 8 and 10, with 40,000 random jobs each against the commits before lists (3386cff) and before
+  fixed operands' settings (adc30ed). Every plan and refusal was the same. Large jobs take about as
+  long, except that 200,000 trailing operands take 50 ms and took 20.
+- 50,000 random jobs, each planned again with one change: a larger limit, no stem, no lists, the other
+  `is_indivisible`, no first or last operand, or the job's settings moved to each operand. The only
+  surprises needed a small `max_bytes`, as in gap 8 above. There, raising the limit can get an accepted
+  job refused.
+- Hundreds of odd names through wc, du, sort, file, git (both kinds of list), strings (38 argument
+  files), grep, cp, and tar (extracting, and with sticky switches between lists). Each did the same as
+  from one command line. Java read back about 45,000 odd arguments from long files.
+- Times for tens of thousands of files and lists, 300 settings, long lists in each sticky scope, and
+  megabytes of backslashes and quotes. Each grew in step with the job.
+- Not tried: ffmpeg and Windows, which aren't here.
+
+### For the owner to decide
+Each was seen, and the numbers go on from the last review's. Worst first:
+
+10. **A path can name another file, or none, for a tool with a syntax of its own.** With the marker
+    `--`, `Operand.path(":a.txt")` gives `git rm -- :a.txt`, which deleted a.txt and kept :a.txt.
+    Adding `:` to `option_prefixes` gives the same plan. The tests give git `--literal-pathspecs`, but
+    the README suggests git without saying so. Likewise, awk took the path `n=1.txt` for an assignment,
+    skipped the file and succeeded. Should a tool be able to ask for the prefix on every relative path?
+11. **`Limit.linux` overfills a script's command line.** With `room` worked out as the README says,
+    the paths `f0` to `f999999`, and `./go.sh` beginning with `#!/usr/bin/env true`, seven of the eight
+    invocations failed with "Argument list too long". The kernel counts the interpreter too. All eight
+    ran for /bin/true, and for the script with 2,048 bytes less room. Should the README advise a margin?
+12. **A value can mean something else in an argument file.** javac with `-cp lib/*` compiles from a
+    command line, but fails with "cannot find symbol" once the job is long enough for a file, where it
+    doesn't expand the `*`. Only the words of `command` can be kept out of a file.
+13. **A `:joined` value can lose a leading `=`.** `=x` for `-o` gives `-o=x`, which Python's argparse
+    silently reads as `x`.
+14. **An indivisible job can be refused because lists hold every operand that they can,** as NOTES.md
+    has it. Give tar 10,000 photos with one `-C`, then `x` in each of `/u/0` to `/u/999`, with the stem
+    `/var/backups/nightly` and 32,767 bytes. It's refused at operand 10765, since each `x` gets its own
+    list. Planned apart, the photos take 53 bytes with a list, and the rest 11,894 without one.
