@@ -1,8 +1,7 @@
 # Notes
 
 ## Open questions
-- Should a fixed operand's sticky switch be written again if it's already in force? Here it isn't,
-  as for any operand, since that could cost a split. So it's `-x c a.inc end.inc` if both set `-x c`.
+None.
 
 ## Rules that must always hold
 1. Each of my operands is passed once, in my order, and the plan says truly which invocation and which
@@ -18,6 +17,7 @@
 9. Each fixed operand has the settings that I gave it, in every invocation.
 10. A job whose fixed operands have no settings gets the plan that it did before they could, as
     fast, apart from the byte order mark in a list of lines.
+11. A program that imports the package can be released.
 
 ## Other rules
 - A job with no operands makes no invocation, since a tool that's given none often reads its input or
@@ -51,7 +51,9 @@
 - A fixed operand may set any option that goes between operands, and has none of the job's settings
   of those. Setting an `:invocation` or `:after_operands` option is refused, even with `Setting.off`.
   Its settings are otherwise checked like any operand's, and a refusal gives its text and the option.
-- A fixed operand's switches go just before it, in the same file, and count toward the limit.
+- A fixed operand's switches go just before it, in the same file, and count toward the limit. A
+  sticky one isn't written again if it's already in force, so it's `-x c a.inc end.inc` if both set
+  `-x c`.
 - After the last operand come the resets of what the first trailing operand doesn't set, then the
   `:after_operands` options, and then that operand's switches. A `:bracketed` option is never on for
   `:after_operands` ones, and is reset after the last trailing operand if that sets it.

@@ -24,7 +24,10 @@ pub data FixedOperands {
   arguments: List<Text> = [],
 }
 
-pub fn FixedOperands.new(tool: Tool, given: [Operand], side: Side) -> FixedOperands fails Refusal {
+// A function that has a `proved require` isn't `pub`, or every program that imports the package
+// would have to prove it again in order to be released.
+internal fn FixedOperands.new(tool: Tool, given: [Operand], side: Side) -> FixedOperands
+    fails Refusal {
   proved require tool.is_coherent()
   claim if succeeds {
     result.stand_for(tool, given) and result.are_written(tool, given, side)
@@ -170,7 +173,7 @@ fn FixedOperands.final_resets(self, tool: Tool, given: [Operand]) -> List<Text> 
 
 // Refuses trailing operands that need a switch even when the first one's sticky settings are
 // already in force, since none can follow the marker.
-pub fn FixedOperands.check_after_marker(self, tool: Tool, given: [Operand]) fails Refusal {
+internal fn FixedOperands.check_after_marker(self, tool: Tool, given: [Operand]) fails Refusal {
   proved require tool.is_coherent() and @stand_for(tool, given)
   claim if succeeds { need_no_switches(tool, given) }
   claim if fails refusal { blames_setting(refusal, given) }

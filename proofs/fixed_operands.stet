@@ -114,6 +114,7 @@ pub proof fn wanted_is_asked(
   index: Size,
 ) {
   require tool.is_coherent(), fixed.stand_for(tool, given), index < tool.options.size
+  require Int.min_value() <= at <= Int.max_value()
 
   spec option = tool.options[index]
   spec values = asked_of_fixed(given, at, option)

@@ -368,6 +368,7 @@ proof fn clash_shows(
   require settings.are_spelled(tool, job.settings, job_settings)
   require settings.are_spelled(tool, job.operands[at].settings, entry.settings)
   require fixed.stand_for(tool, given), tool.options[index].scope is :sticky(_) | :one_way
+  require Int.min_value() <= place <= Int.max_value()
 
   spec option = tool.options[index]
   spec own = asked(job, at, option)

@@ -68,9 +68,27 @@ proof fn file_ends(
 
   claim are_in_file(layout.tool, syntax, outline, file.contents + tail)
 
+  // Without each of these joins, the search is too long for a program that imports the package.
+  tool = layout.tool
+  resets = layout.reset_pieces(file.operands.to - 1)
+  options = layout.settings_pieces(:after_operands, from)
+  switches = layout.closing_switch_pieces(file.operands.to - 1)
+  pieces.file_join(tool, syntax, resets, closing.resets, options, last_options)
+  to_options = closing.resets + last_options
+  pieces.file_join(tool, syntax, resets + options, to_options, switches, closing.switches)
+  to_switches = to_options + closing.switches
+  pieces.file_join(
+    tool,
+    syntax,
+    resets + options + switches,
+    to_switches,
+    layout.ending_pieces(),
+    ending,
+  )
+
   so_far = layout.file_outline(from, file.operands, false)
   pieces.file_join(
-    layout.tool,
+    tool,
     syntax,
     so_far,
     file.contents,
