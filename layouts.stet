@@ -128,7 +128,7 @@ pub fn Layout.new(tool: Tool, job: Job) -> Layout fails Refusal {
             else => false
           }
         }
-      :bad_file_stem | :too_long(_) | :needs_split(_, _) => false
+      :bad_file_stem | :reserved_name(_) | :too_long(_) | :needs_split(_, _) => false
     }
   }
 

@@ -16,6 +16,9 @@ pub type Refusal =
   | stays_on(Size, Text)
   // The tool wouldn't find an argument file or a list whose path begins with `file_stem`.
   | bad_file_stem
+  // The operand with this text, fixed or not, has a name that `file_stem` could give a file. Saving
+  // that file would overwrite it.
+  | reserved_name(Text)
   // The operand doesn't fit even in an invocation of its own.
   | too_long(Size)
   // The job is indivisible, and this operand can't be in one invocation with the others.
@@ -71,6 +74,8 @@ Refusal is Shown {
       :stays_on(operand, option) =>
         "operand {operand} needs {option}, which can't be reset before the trailing operands"
       :bad_file_stem => "the tool would misread the names of the argument files or lists"
+      :reserved_name(text) =>
+        "the operand '{text}' has a name that file_stem could give an argument file or a list"
       :too_long(operand) => "operand {operand} is over the limit even in an invocation of its own"
       :needs_split(operand, obstacle) =>
         "the job is indivisible, but operand {operand} {obstacle.explanation()}"

@@ -7,6 +7,7 @@ test message {
   :bad_fixed_setting("out", "-y", :whole_invocation) => "the fixed operand 'out' can't set -y: the option applies to a whole invocation"
   :unsafe_operand(3)                                 => "the tool would misread operand 3, however it was written"
   :stays_on(3, "-C")                                 => "operand 3 needs -C, which can't be reset before the trailing operands"
+  :reserved_name("s.1.list")                         => "the operand 's.1.list' has a name that file_stem could give an argument file or a list"
   :too_long(3)                                       => "operand 3 is over the limit even in an invocation of its own"
   :needs_split(3, :length)                           => "the job is indivisible, but operand 3 would pass the limit"
   :needs_split(3, :setting("-C"))                    => "the job is indivisible, but operand 3 needs a setting of -C that takes a new invocation"
