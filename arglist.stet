@@ -68,6 +68,13 @@ pub fn plan(tool: Tool, job: Job, limit: Limit) -> List<Invocation> fails Refusa
     every invocation in result { readings.does_as_asked(tool, job, invocation) }
   }
 
+  // Saving a file never overwrites an operand of the same name.
+  claim if succeeds {
+    every invocation in result {
+      every file in invocation.files { not spellings.has_operand_named(job, file.path) }
+    }
+  }
+
   claim if succeeds and job.is_indivisible { result.size <= 1 }
 
   claim if Layout.new(tool, job) fails refusal { fails reason and reason == refusal }

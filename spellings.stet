@@ -133,3 +133,17 @@ pub spec fn listed(support: ListSupport, entries: [[u8]]) -> [u8] {
 pub spec fn names_list(tool: Tool, support: ListSupport, path: [u8]) -> Bool {
   every argument in with_value(support.name, support.spelling, path) { is_intact(tool, argument) }
 }
+
+// A name without any "./" at its beginning.
+pub spec fn undotted(name: [u8]) -> [u8] {
+  decreases name.size
+
+  if name.starts_with("./") { undotted(name[2..]) } else { name }
+}
+
+// Some operand of the job, fixed or not, has this name, apart from any leading "./".
+pub spec fn has_operand_named(job: Job, name: [u8]) -> Bool {
+  any operand in job.leading + job.operands + job.trailing {
+    operand.word is :path(own) | :literal(own) and undotted(own) == undotted(name)
+  }
+}

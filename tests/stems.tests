@@ -54,3 +54,64 @@ test "a name that no file could have is passed" {
   expect lines(tar, Job { operands: paths(["s.1.list"]) }, limit) == ["tar --no-unquote s.1.list"]
   expect lines(gcc, job_for("s", ["s.1.list", "s..args"]), limit) == ["gcc s.1.list s..args"]
 }
+
+type Role = leading | ordinary | trailing
+
+fn with_operand(job: Job, role: Role, operand: Operand) -> Job {
+  match role {
+    :leading => Job { ..job, leading: job.leading + [operand] }
+    :ordinary => Job { ..job, operands: job.operands + [operand] }
+    :trailing => Job { ..job, trailing: job.trailing + [operand] }
+  }
+}
+
+type Count = Int where 1 <= it <= 12
+
+test "whatever files a plan has, no operand can have one's name" (
+  stem: Text,
+  count: Count,
+  role: Role,
+  is_literal: Bool,
+) {
+  // Each operand that's too long for a command line gets a file of its own.
+  small_files = Tool { ..gcc, argument_files: FileSupport { syntax: :gnu, max_bytes: 2000 } }
+  long = Operand.path("a".repeat(1500))
+  job = Job {
+    operands: List.filled(count, [long, Operand.literal("-")]).flat_map(pair => pair),
+    file_stem: each("", "./", "d/") + stem.first_bytes(20),
+  }
+
+  tool = each(tar, small_files)
+  roomy = Limit.bytes(1000)
+  planned = arglist.plan(tool, job, roomy) catch :bad_file_stem { return }
+  files = planned.flat_map(invocation => invocation.files)
+  expect files.size == count
+  for file in files {
+    name = "./{file.path}"
+    operand = if is_literal { Operand.literal(name) } else { Operand.path(file.path) }
+    expect arglist.plan(tool, with_operand(job, role, operand), roomy) fails :reserved_name(_)
+  }
+}
+
+test "a name is refused just if it's the stem, digits and the extension of a file that the tool reads" {
+  both = Tool { ..tar, argument_files: gcc.argument_files }
+  tool = each(Tool { command: ["cc"] }, gcc, tar, both)
+  stem = each("s", "./s", "././s")
+  for beginning in ["s.", "./s.", "././s.", "s", "ss.", "S.", "../s.", "/s.", ".s.", "s.1."] {
+    for number in ["", "0", "12", "99999999999999999999", "-1", "+1", "1x", "x1", "١"] {
+      for extension in [".args", ".list", ".lists", ".LIST", "list", ""] {
+        name = "{beginning}{number}{extension}"
+        is_read = (extension == ".args" and tool.argument_files is not none)
+          or (extension == ".list" and tool.operand_lists is not none)
+        is_reserved = beginning is "s." | "./s." | "././s."
+          and number is "0" | "12" | "99999999999999999999"
+          and is_read
+        if is_reserved {
+          expect lines(tool, job_for(stem, [name])) fails :reserved_name(text) and text == name
+        } else {
+          expect lines(tool, job_for(stem, [name])) == ["{tool.command.join(" ")} {name}"]
+        }
+      }
+    }
+  }
+}
