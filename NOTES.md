@@ -13,11 +13,13 @@ None.
 6. Work that fits on command lines isn't refused as too long, or split more often than it has to be.
 7. A list never changes what the tool sees: each entry is read as exactly one operand, with the text
    and settings that it would have on a command line. The rules above hold through lists too.
-8. A tool that I describe without lists gets the plans that it did before lists, as fast.
+8. A tool that I describe without lists gets the plans that it did before lists, as fast, apart from
+   the refusal that keeps rule 12.
 9. Each fixed operand has the settings that I gave it, in every invocation.
 10. A job whose fixed operands have no settings gets the plan that it did before they could, as
-    fast, apart from the byte order mark in a list of lines.
+    fast, apart from the byte order mark in a list of lines and the refusal that keeps rule 12.
 11. A program that imports the package can be released.
+12. No file of a plan has the name of one of my operands.
 
 ## Other rules
 - A job with no operands makes no invocation, since a tool that's given none often reads its input or
@@ -72,6 +74,9 @@ None.
   goes in an invocation without argument files.
 - A list's switch and its companions follow the rules for other switches, and its path those for a
   value. A `file_stem` that breaks them in the first list's name is refused even if no list is needed.
+- An operand's name is only compared with the stem once the tool, the settings, the operands and the
+  stem have passed their other checks. The refusal gives the first that clashes, counting leading
+  operands first and trailing ones last, even if the job has only fixed operands.
 - A tool can't have a sole list and options between operands, or positional lists and a marker.
 - An entry is the text that the tool would get from the command line, with any path prefix, and with
   no marker, switch or quoting. An operand that's unsafe on a command line is refused, list or not.

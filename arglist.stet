@@ -17,6 +17,7 @@ import ./readings
 import ./refusals
 import ./settings
 import ./spellings
+import ./stems
 import ./tools
 
 pub type Measure = limits.Measure
@@ -68,7 +69,14 @@ pub fn plan(tool: Tool, job: Job, limit: Limit) -> List<Invocation> fails Refusa
     every invocation in result { readings.does_as_asked(tool, job, invocation) }
   }
 
-  // Saving a file never overwrites an operand of the same name.
+  // No operand has a name that the stem could give a file, whether or not any is needed.
+  claim if succeeds and job.file_stem is some(stem) {
+    every operand in job.leading + job.operands + job.trailing {
+      not spellings.is_reserved(tool, stem, operand.word.contents())
+    }
+  }
+
+  // So saving a file never overwrites an operand of the same name.
   claim if succeeds {
     every invocation in result {
       every file in invocation.files { not spellings.has_operand_named(job, file.path) }
@@ -91,6 +99,11 @@ pub fn plan(tool: Tool, job: Job, limit: Limit) -> List<Invocation> fails Refusa
       :needs_split(_, _) => job.is_indivisible and not layout.fits(limit, 0, job.operands.size)
       :bad_file_stem => job.file_stem is some(stem)
         and (not spellings.is_intact(tool, stem) or tool.misreads_a_list(stem))
+      :reserved_name(text) => job.file_stem is some(stem)
+        and spellings.is_reserved(tool, stem, text)
+        and any operand in job.leading + job.operands + job.trailing {
+          operand.word.contents() == text
+        }
       else => false
     }
   }
@@ -107,8 +120,15 @@ pub fn plan(tool: Tool, job: Job, limit: Limit) -> List<Invocation> fails Refusa
     _ = tool.spell_list(support, stem, 1)
   }
 
+  // So is an operand that one of the files could overwrite.
+  if job.file_stem is some(stem) { stems.check_operands(tool, job, stem) }
+
   var planned = List<Invocation>(), from = 0, file_count = 0
   while from < job.operands.size {
+    invariant every invocation in planned {
+      every file in invocation.files { not spellings.has_operand_named(job, file.path) }
+    }
+
     decreases job.operands.size - from
 
     longest = packing.fill(layout, limit, from, job.file_stem, file_count)
@@ -123,6 +143,12 @@ pub fn plan(tool: Tool, job: Job, limit: Limit) -> List<Invocation> fails Refusa
     from = filled.invocation.operands.to
     if job.is_indivisible and filled.obstacle is some(obstacle) {
       fail Refusal.needs_split(from, obstacle)
+    }
+
+    prove every file in filled.invocation.files {
+      not spellings.has_operand_named(job, file.path)
+    } by {
+      if job.file_stem is some(stem) { stems.file_name_is_reserved(tool, stem, file.path) }
     }
 
     file_count += filled.invocation.files.size

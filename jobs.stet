@@ -14,7 +14,8 @@ pub data Job {
   // The job is refused unless one invocation can do all of it.
   is_indivisible: Bool = false,
   // Lets what's too long for a command line go in argument files or lists, if the tool reads them.
-  // With "build/link", they're named "build/link.1.args", "build/link.2.list" and so on.
+  // With "build/link", they're named "build/link.1.args", "build/link.2.list" and so on. The job is
+  // refused if an operand has such a name.
   file_stem: Text? = none,
 }
 

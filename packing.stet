@@ -11,6 +11,7 @@ import ./quoting { FileSyntax }
 import ./readings { Division }
 import ./refusals { Obstacle, Refusal }
 import ./spellings
+import ./stems
 
 // The obstacle is what kept the next operand out. It's none if there are no more.
 pub data Filled { invocation: Invocation, obstacle: Obstacle? }
@@ -54,6 +55,10 @@ spec fn has_outline(
     )
 }
 
+spec fn are_named(layout: Layout, stem: [u8], files: [ArgumentFile]) -> Bool {
+  every file in files { spellings.is_file_name(layout.tool, stem, file.path) }
+}
+
 // No command line that starts where the invocation does could have more operands. If it has files,
 // none could have as many.
 pub spec fn is_full(layout: Layout, limit: Limit, invocation: Invocation) -> Bool {
@@ -65,7 +70,7 @@ pub spec fn is_full(layout: Layout, limit: Limit, invocation: Invocation) -> Boo
 // Returns the longest invocation that starts at operand `from`, or none if that one doesn't fit.
 // It only uses argument files or lists if they let it cover more operands, and prefers argument
 // files on a tie. Earlier invocations have `file_count` of them.
-pub fn fill(layout: Layout, limit: Limit, from: Size, file_stem: Str?, file_count: Int) -> Filled?
+pub fn fill(layout: Layout, limit: Limit, from: Size, file_stem: Str?, file_count: Size) -> Filled?
     fails Refusal {
   require from < layout.operand_count()
   claim if succeeds and result is some(filled) { filled.is_sound(layout, limit, from) }
@@ -74,6 +79,12 @@ pub fn fill(layout: Layout, limit: Limit, from: Size, file_stem: Str?, file_coun
   }
 
   claim if succeeds and result is some(filled) { is_full(layout, limit, filled.invocation) }
+  claim if succeeds and result is some(filled) {
+    every file in filled.invocation.files {
+      file_stem is some(stem) and spellings.is_file_name(layout.tool, stem, file.path)
+    }
+  }
+
   claim if succeeds and result is none {
     every end in from + 1..=layout.operand_count() { not layout.fits(limit, from, end) }
   }
@@ -193,11 +204,12 @@ fn finish(
 
 // Leaves just the command and the files' names on the command line. A file ends between two
 // operands, and keeps room for all that follows the last operand in case it's the last.
-fn fill_files(layout: Layout, limit: Limit, from: Size, stem: Str, file_count: Int) -> Filled? {
+fn fill_files(layout: Layout, limit: Limit, from: Size, stem: Str, file_count: Size) -> Filled? {
   require from < layout.operand_count()
   claim if result is some(filled) { filled.is_sound(layout, limit, from) }
   claim if result is some(filled) { follows(layout, filled.invocation) }
   claim if result is some(filled) { filled.invocation.has_sound_files(layout.tool) }
+  claim if result is some(filled) { are_named(layout, stem, filled.invocation.files) }
 
   support = try layout.tool.argument_files
   opening = try quoting.file_text(support.syntax, layout.opening(from))
@@ -219,6 +231,7 @@ fn fill_files(layout: Layout, limit: Limit, from: Size, stem: Str, file_count: I
     invariant from <= to <= layout.operand_count() and layout.can_share(from, to)
     invariant arguments == layout.tool.command + files.map(file => support.prefix + file.path)
     invariant every file in files { has_outline(layout, support.syntax, from, file, false) }
+    invariant are_named(layout, stem, files)
 
     (step, next_closing) = step_as_text(layout, support.syntax, from, to) catch blocked {
       obstacle = blocked
@@ -241,6 +254,7 @@ fn fill_files(layout: Layout, limit: Limit, from: Size, stem: Str, file_count: I
         break
       }
 
+      proof stems.numbered_is_file_name(layout.tool, stem, file_count + files.size + 1)
       proof file_starts(layout, support.syntax, from, to, head, step)
       arguments.extend(reference)
       files.push(ArgumentFile {
@@ -289,7 +303,7 @@ fn step_as_text(layout: Layout, syntax: FileSyntax, from: Size, at: Size) -> (Te
 
 // Leaves the options on the command line, and puts each operand that it can in a list. Returns none
 // if that takes no list.
-fn fill_lists(layout: Layout, limit: Limit, from: Size, stem: Str, file_count: Int) -> Filled?
+fn fill_lists(layout: Layout, limit: Limit, from: Size, stem: Str, file_count: Size) -> Filled?
     fails Refusal {
   require from < layout.operand_count()
   claim if succeeds and result is some(filled) { filled.is_sound(layout, limit, from) }
@@ -297,6 +311,7 @@ fn fill_lists(layout: Layout, limit: Limit, from: Size, stem: Str, file_count: I
     readings.does_as_asked(layout.tool, layout.job, filled.invocation)
   }
 
+  claim if succeeds and result is some(filled) { are_named(layout, stem, filled.invocation.files) }
   claim if fails refusal {
     refusal is :bad_file_stem and layout.tool.misreads_a_list(stem)
   }
@@ -322,6 +337,7 @@ fn fill_lists(layout: Layout, limit: Limit, from: Size, stem: Str, file_count: I
     invariant from <= to <= layout.operand_count() and layout.can_share(from, to)
     invariant arguments == layout.tool.command + arguments_of(layout.tool, written)
     invariant is_listed(layout, support, written, files, from, to)
+    invariant are_named(layout, stem, files)
     invariant if to > from {
       closing.resets == arguments_of(layout.tool, layout.reset_pieces(to - 1))
         and closing.switches == arguments_of(layout.tool, layout.closing_switch_pieces(to - 1))
@@ -347,6 +363,7 @@ fn fill_lists(layout: Layout, limit: Limit, from: Size, stem: Str, file_count: I
       if files.is_empty() { step.extend(support.companions) }
       step.append(layout.tool.spell_list(support, stem, number))
       new_path = lists.path_for(stem, number)
+      proof stems.numbered_is_file_name(layout.tool, stem, number)
     }
 
     next_closing = layout.closing(to)

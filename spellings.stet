@@ -73,6 +73,12 @@ pub spec fn switches(option: Option, values: Values) -> [[u8]] {
   })
 }
 
+pub spec fn own_text(word: Word) -> [u8] {
+  match word {
+    :path(own) | :literal(own) => own
+  }
+}
+
 // Whether `text` names the operand. That's the caller's own text, or a relative path with the
 // tool's prefix. A file is never named as standard input is.
 pub spec fn names(tool: Tool, text: [u8], word: Word) -> Bool {
@@ -99,10 +105,7 @@ pub spec fn is_intact(tool: Tool, argument: [u8]) -> Bool {
 
 // The operand can't be taken for anything else, and the tool takes operands as they are.
 pub spec fn is_ordinary(tool: Tool, word: Word) -> Bool {
-  text = match word {
-    :path(own) | :literal(own) => own
-  }
-
+  text = own_text(word)
   not (tool.dash_is_stream and word is :path(_) and text == "-")
     and is_intact(tool, text)
     and not looks_like_option(tool, text)
@@ -141,9 +144,25 @@ pub spec fn undotted(name: [u8]) -> [u8] {
   if name.starts_with("./") { undotted(name[2..]) } else { name }
 }
 
+// `name` is the stem, a dot, digits, and the extension of a kind of file that the tool reads.
+pub spec fn is_file_name(tool: Tool, stem: [u8], name: [u8]) -> Bool {
+  end = name.size - 5
+  stem.size + 1 < end
+    and name.starts_with(stem)
+    and name[stem.size] == '.'
+    and (every at in stem.size + 1..end { name[at] is '0'..='9' })
+    and ((tool.argument_files is not none and name[end..] == ".args")
+      or (tool.operand_lists is not none and name[end..] == ".list"))
+}
+
+// The same, apart from any leading "./".
+pub spec fn is_reserved(tool: Tool, stem: [u8], name: [u8]) -> Bool {
+  is_file_name(tool, undotted(stem), undotted(name))
+}
+
 // Some operand of the job, fixed or not, has this name, apart from any leading "./".
 pub spec fn has_operand_named(job: Job, name: [u8]) -> Bool {
   any operand in job.leading + job.operands + job.trailing {
-    operand.word is :path(own) | :literal(own) and undotted(own) == undotted(name)
+    undotted(own_text(operand.word)) == undotted(name)
   }
 }

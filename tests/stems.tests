@@ -99,7 +99,7 @@ test "a name is refused just if it's the stem, digits and the extension of a fil
   stem = each("s", "./s", "././s")
   for beginning in ["s.", "./s.", "././s.", "s", "ss.", "S.", "../s.", "/s.", ".s.", "s.1."] {
     for number in ["", "0", "12", "99999999999999999999", "-1", "+1", "1x", "x1", "١"] {
-      for extension in [".args", ".list", ".lists", ".LIST", "list", ""] {
+      for extension in [".args", ".list", ".lists", ".LIST", "_list", ""] {
         name = "{beginning}{number}{extension}"
         is_read = (extension == ".args" and tool.argument_files is not none)
           or (extension == ".list" and tool.operand_lists is not none)
