@@ -27,6 +27,7 @@ pub type Refusal =
 pub table ToolProblem | explanation: Str {
   no_program          | "the command has to begin with a program"
   no_option_prefix    | "a switch has to begin with one of option_prefixes"
+  no_path_prefix      | "always_prefixes_paths needs a path_prefix"
   used_twice          | "a switch can only mean one thing"
   empty_reset         | "a sticky option needs a reset, and one that has none is one_way"
   follows_marker      | "nothing after the marker is an option, so none can follow the operands"

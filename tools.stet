@@ -17,6 +17,9 @@ pub data Tool {
   // What may go before a relative path to keep it from looking like an option. With none, a path
   // is never changed.
   path_prefix: Text? = "./",
+  // Every relative path gets the prefix, unless it already has it. That's for a tool that gives
+  // other names a meaning too, as git does ":a" and awk "n=1".
+  always_prefixes_paths: Bool = false,
   // A lone "-" is an operand that means standard input or output, and never a file.
   dash_is_stream: Bool = true,
   // Describe these even if no job uses them, so that no operand or value is taken for one.

@@ -304,6 +304,40 @@ fn check_git(folder: Path) {
   check(added == names.sorted().join("\0") + "\0", "git adds just the files in its list")
 }
 
+// git takes a leading ":" for the start of a pathspec's magic.
+fn check_git_rm(folder: Path) {
+  git = Tool {
+    command: ["git", "rm", "-f"],
+    operands: :after_marker("--"),
+    always_prefixes_paths: true,
+  }
+
+  io.make_folders(folder)
+  for name in ["a.txt", ":a.txt"] { io.save("{folder}/{name}", "text\n", durable: false) }
+  _ = exec.output("git init --quiet", start_in(folder))
+  _ = exec.output("git add .", start_in(folder))
+
+  _ = run_all(
+    folder,
+    arglist.plan(git, Job { operands: [Operand.path(":a.txt")] }, Limit.bytes(100)),
+  )
+  check(
+    exec.output("git ls-files", start_in(folder)) == "a.txt\n",
+    "git removes the file that's named",
+  )
+}
+
+// awk takes "n=1.txt" for an assignment.
+fn check_awk(folder: Path) {
+  awk = Tool { command: ["awk", "\{print}"], always_prefixes_paths: true }
+  names = ["first", "n=1.txt"]
+  for name in names { io.save("{folder}/{name}", "{name}\n", durable: false) }
+
+  job = Job { operands: names.map(name => Operand.path(name)) }
+  printed = run_all(folder, arglist.plan(awk, job, Limit.bytes(100)))
+  check(printed == "first\nn=1.txt\n", "awk reads each file")
+}
+
 // Fills command lines to the kernel's limit, with the longest argument that it allows among them.
 fn check_linux(folder: Path) {
   if exec.output("uname") != "Linux\n" { return }
@@ -340,7 +374,12 @@ fn main() {
     if is_installed("python3") { check_python(folder) }
     if is_installed("tar") { check_tar(folder) }
     if is_installed("sort") { check_sort("{folder}/sort") }
-    if is_installed("git") { check_git("{folder}/git") }
+    if is_installed("git") {
+      check_git("{folder}/git")
+      check_git_rm("{folder}/git-rm")
+    }
+
+    if is_installed("awk") { check_awk(folder) }
     check_linux(folder)
   })
 }
