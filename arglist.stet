@@ -69,6 +69,10 @@ pub fn plan(tool: Tool, job: Job, limit: Limit) -> List<Invocation> fails Refusa
     every invocation in result { readings.does_as_asked(tool, job, invocation) }
   }
 
+  claim if succeeds and tool.always_prefixes_paths {
+    tool.path_prefix is some(prefix) and not prefix.is_empty()
+  }
+
   // No operand has a name that the stem could give a file, whether or not any is needed.
   claim if succeeds and job.file_stem is some(stem) {
     every operand in job.leading + job.operands + job.trailing {

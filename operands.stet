@@ -107,8 +107,11 @@ pub fn spell(tool: Tool, word: Word) -> Spelled? {
   claim if result is some(spelled) { spelled.passes(tool, word) }
   claim if tool.operands is :introduced_by(_, _) { result is none | some(:as_value(_)) }
 
-  // An operand that needs no protection is passed as it is.
-  claim if spellings.is_ordinary(tool, word) { result == :bare(word.contents()) }
+  // An operand that needs no protection is passed as it is, with only a prefix that the tool asks
+  // for.
+  claim if spellings.is_ordinary(tool, word) {
+    result is some(:bare(text)) and text == spellings.usual_text(tool, word)
+  }
 
   match word {
     :literal(text) => spell_text(tool, text)

@@ -80,15 +80,30 @@ pub spec fn own_text(word: Word) -> [u8] {
 }
 
 // Whether `text` names the operand. That's the caller's own text, or a relative path with the
-// tool's prefix. A file is never named as standard input is.
+// tool's prefix, which it has to have if the tool asks. A file is never named as standard input is.
 pub spec fn names(tool: Tool, text: [u8], word: Word) -> Bool {
   match word {
     :literal(own) => text == own
     :path(_) if tool.dash_is_stream and text == "-" => false
-    :path(own) => {
-      is_relative = not own.is_empty() and own[0] is not '/' | '\\'
-      text == own or (is_relative and tool.path_prefix is some(prefix) and text == prefix + own)
-    }
+    :path(_) if tool.always_prefixes_paths => text == usual_text(tool, word)
+    :path(own) => text == own
+      or (is_relative(own) and tool.path_prefix is some(prefix) and text == prefix + own)
+  }
+}
+
+spec fn is_relative(path: [u8]) -> Bool { not path.is_empty() and path[0] is not '/' | '\\' }
+
+// The operand's text before anything is done to protect it. That's its own, unless the tool asks
+// for the prefix on every relative path that lacks it.
+pub spec fn usual_text(tool: Tool, word: Word) -> [u8] {
+  if tool.always_prefixes_paths
+      and word is :path(own)
+      and is_relative(own)
+      and tool.path_prefix is some(prefix)
+      and not own.starts_with(prefix) {
+    prefix + own
+  } else {
+    own_text(word)
   }
 }
 
@@ -105,7 +120,7 @@ pub spec fn is_intact(tool: Tool, argument: [u8]) -> Bool {
 
 // The operand can't be taken for anything else, and the tool takes operands as they are.
 pub spec fn is_ordinary(tool: Tool, word: Word) -> Bool {
-  text = own_text(word)
+  text = usual_text(tool, word)
   not (tool.dash_is_stream and word is :path(_) and text == "-")
     and is_intact(tool, text)
     and not looks_like_option(tool, text)

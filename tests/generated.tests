@@ -106,7 +106,8 @@ test "trailing operands are refused just when a setting can't be undone before t
 
   parsed = arglist.plan(case.tool, job, roomy).map(one => Case { ..case, job }.parse(one.arguments))
   expect parsed.flat_map(one => one.seen) == case.expected.seen
-  expect parsed.all(one => one.trailing == [model.Seen { operand: "z", in_force: Map() }])
+  operand = if draw.always_prefixes_paths { "./z" } else { "z" }
+  expect parsed.all(one => one.trailing == [model.Seen { operand, in_force: Map() }])
 }
 
 test "fixed operands get their settings, and are refused just when no invocation could give them" (

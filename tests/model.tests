@@ -193,10 +193,13 @@ fn reset(edit state: InForce, option: Str) {
 }
 
 // Generated jobs draw from few values, so that neighbors often agree.
-const names: List<Text> = ["a", "bb", "-x", "--", "-", "", "-W", "two words", "é\"\\'#", "@a"]
+const names: List<Text> = [
+  "a", "bb", "-x", "--", "-", "", "-W", "two words", "é\"\\'#", "@a", "./a", "/a",
+]
+
 const values: List<Text> = ["p", "-q", "--"]
 
-pub type NameIndex = Int where 0 <= it < 10
+pub type NameIndex = Int where 0 <= it < 12
 pub type OptionIndex = Int where 0 <= it < 9
 pub type ValueIndex = Int where 0 <= it < 3
 
@@ -213,6 +216,7 @@ pub data FixedSample { name: Name, wishes: List<Wish> }
 // What a job is generated from.
 pub data Draw {
   dialect: Dialect,
+  always_prefixes_paths: Bool,
   wishes: List<Wish>,
   samples: List<Sample>,
   leading: List<FixedSample>?,
@@ -237,7 +241,11 @@ pub fn any_case_for(
   only: Str? = none,
 ) -> Case {
   dialect = draw.dialect
-  tool = tool_for(dialect, argument_files)
+  tool = Tool {
+    ..tool_for(dialect, argument_files),
+    always_prefixes_paths: draw.always_prefixes_paths,
+  }
+
   must_reset = is_careful and draw.trailing is some([_, ..])
   wished = tool.options.filter(option => only is none or option.name == only)
   options = wished.filter(option => not must_reset or option.scope is not :one_way)
@@ -248,10 +256,8 @@ pub fn any_case_for(
     option.name is not "-O" | "-I" | "-l" and not (is_careful and option.scope is :one_way)
   })
 
-  leading =
-    fixed_operands(draw.leading else [], for_fixed, argument_files is not none, fixed_options)
-  trailing =
-    fixed_operands(draw.trailing else [], for_fixed, argument_files is not none, fixed_options)
+  leading = fixed_operands(draw.leading else [], for_fixed, tool, fixed_options)
+  trailing = fixed_operands(draw.trailing else [], for_fixed, tool, fixed_options)
   ends_with_switches = trailing.any(pair => not pair.1.in_force.is_empty())
 
   var job_state = InForce()
@@ -270,7 +276,7 @@ pub fn any_case_for(
     avoids_marker =
       must_reset and dialect is :late_marker and (has_sticky(in_force) or ends_with_switches)
     name = Name { ..sample.name, is_path: sample.name.is_path or avoids_marker }
-    (word, operand) = word_for(name, dialect, argument_files is not none)
+    (word, operand) = word_for(name, dialect, tool)
     operands.push(Operand { word, settings })
     seen.push(Seen { operand, in_force })
   }
@@ -294,13 +300,13 @@ pub fn any_case_for(
 fn fixed_operands(
   drawn: [FixedSample],
   dialect: Dialect,
-  reads_files: Bool,
+  tool: Tool,
   options: [Option],
 ) -> List<(Operand, Seen)> {
   drawn.first_items(2).map(sample => {
     var in_force = InForce()
     settings = grant(options, sample.wishes.first_items(min(options.size, 3)), edit in_force)
-    (word, operand) = word_for(sample.name, dialect, reads_files)
+    (word, operand) = word_for(sample.name, dialect, tool)
     (Operand { word, settings }, Seen { operand, in_force })
   })
 }
@@ -313,19 +319,21 @@ pub fn Case.is_possible(self) -> Bool {
 }
 
 // Returns an operand's word, and what the tool should see of it.
-fn word_for(name: Name, dialect: Dialect, reads_files: Bool) -> (Word, Text) {
+fn word_for(name: Name, dialect: Dialect, tool: Tool) -> (Word, Text) {
   text = names[name.index]
   looks_like_option = text.starts_with("-") and text != "-"
 
   // Only a value that's attached to its switch is never read as an argument file.
-  names_file = reads_files and text.starts_with("@") and dialect is not :escaped
+  names_file = tool.argument_files is not none and text.starts_with("@") and dialect is not :escaped
 
   // There's no way to pass these as literals.
   is_path = name.is_path or names_file or (dialect is :plain and looks_like_option)
   if not is_path { return (:literal(text), text) }
 
-  gets_prefix =
-    text == "-" or names_file or (looks_like_option and dialect is :plain | :late_marker)
+  gets_prefix = text == "-"
+    or names_file
+    or (looks_like_option and dialect is :plain | :late_marker)
+    or (tool.always_prefixes_paths and text is not "" | "./a" | "/a")
   (:path(text), if gets_prefix { "./{text}" } else { text })
 }
 
