@@ -20,6 +20,8 @@ None.
     fast, apart from the byte order mark in a list of lines and the refusal that keeps rule 12.
 11. A program that imports the package can be released.
 12. No file of a plan has the name of one of my operands.
+13. A tool that doesn't ask for the prefix always gets the plans
+    that it did before it could, as fast, apart from the refusal that keeps rule 12.
 
 ## Other rules
 - A job with no operands makes no invocation, since a tool that's given none often reads its input or
@@ -28,6 +30,8 @@ None.
 - A job only fits if this package's layout does. It's refused if its opening options are larger than
   one argument file, or if it only fits without a needless early marker.
 - A path may be passed with the prefix, as `./-f`. A literal is never changed.
+- With `always_prefixes_paths`, an empty `path_prefix` counts as none, so the description is refused.
+  A path that would be misread with the prefix is refused, and never passed without it.
 - Operands are never reordered to save a switch or a split, and earlier invocations are filled first.
 - Between operands, sticky switches come first, then those for the next operand, then the marker.
 - If a tool has no options between its operands, its marker comes before all of them in every

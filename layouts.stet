@@ -104,6 +104,10 @@ pub fn Layout.new(tool: Tool, job: Job) -> Layout fails Refusal {
     result.operand_count() == job.operands.size and result.tool == tool and result.job == job
   }
 
+  claim if succeeds and tool.always_prefixes_paths {
+    tool.path_prefix is some(prefix) and not prefix.is_empty()
+  }
+
   // A refusal names something that the job has, and that could be at fault.
   claim if fails refusal {
     match refusal {

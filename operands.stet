@@ -79,7 +79,8 @@ pub spec fn Spelled.passes(self, tool: Tool, word: Word) -> Bool {
   }
 }
 
-// Returns none if there's no safe way to write `word`. It's left unchanged where it can be.
+// Returns none if there's no safe way to write `word`. It's left unchanged where it can be, unless
+// the tool always prefixes paths.
 pub fn spell(tool: Tool, word: Word) -> Spelled? {
   // What's passed alone is the caller's own text, or the same path with the tool's prefix.
   claim if result is some(:bare(text) | :after_marker(text)) {
@@ -115,6 +116,14 @@ pub fn spell(tool: Tool, word: Word) -> Spelled? {
 
   match word {
     :literal(text) => spell_text(tool, text)
+    :path(path) if tool.always_prefixes_paths => {
+      has_prefix = tool.path_prefix is some(prefix) and path.starts_with(prefix)
+      if not has_prefix and with_path_prefix(tool, path) is some(prefixed) {
+        spell_path(tool, prefixed)
+      } else {
+        spell_path(tool, path)
+      }
+    }
     :path(path) => {
       unchanged = spell_path(tool, path)
 

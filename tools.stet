@@ -150,11 +150,19 @@ internal spec fn Tool.suits_its_lists(self) -> Bool {
 // Refuses a description under which the rules couldn't be kept.
 internal fn Tool.check(self) fails Refusal {
   claim if succeeds { @is_coherent() and @suits_its_lists() }
+  claim if succeeds and @always_prefixes_paths {
+    @path_prefix is some(prefix) and not prefix.is_empty()
+  }
+
   claim if fails refusal { refusal is :bad_tool(_, _) }
 
   if @command.is_empty() or @command[0].is_empty() { fail Refusal.bad_tool("", :no_program) }
   for word in @command {
     if word.has(0) { fail Refusal.bad_tool(word, :would_be_misread) }
+  }
+
+  if @always_prefixes_paths and @path_prefix is none | some("") {
+    fail Refusal.bad_tool("", :no_path_prefix)
   }
 
   if @argument_files is some(files) and (files.prefix.is_empty() or files.prefix.has(0)) {
