@@ -29,7 +29,14 @@ pub data Tool {
 
 // The tool replaces an argument of the form `{prefix}{path}` with those in that file, before it
 // parses any of them.
-pub data FileSupport { syntax: FileSyntax, prefix: Text = "@", max_bytes: Int? = none }
+pub data FileSupport {
+  syntax: FileSyntax,
+  prefix: Text = "@",
+  max_bytes: Int? = none,
+  // It may do the same with the last part of an operand, as gcc does with "sub/@a.c". Nothing makes
+  // such an operand safe, so it's refused.
+  expands_base_names: Bool = false,
+}
 
 internal fn FileSupport.allows(self, bytes: Int) -> Bool {
   most = @max_bytes else return true

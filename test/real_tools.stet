@@ -112,6 +112,30 @@ fn check_gcc(folder: Path) {
   }
 }
 
+// gcc passes a file's base name to its compiler, which reads options from "at.c" for "@at.c".
+fn check_gcc_base_names(folder: Path) {
+  gcc = Tool {
+    command: ["gcc", "-E", "-P"],
+    argument_files: FileSupport { syntax: :gnu, expands_base_names: true },
+  }
+
+  for inner in ["sub", "@d"] { io.make_folders("{folder}/{inner}") }
+  for name in ["at.c", `a\b.c`, "b.c", "ok.c"] {
+    io.save("{folder}/{name}", "x -DVAR=1\n", durable: false)
+  }
+
+  safe = ["@d/ok.c", "a@b.c"]
+  for name in safe[..] + ["@at.c", "sub/@at.c", `@a\b.c`] {
+    io.save(folder.inside(name) else panic("{name} is no path"), "VAR\n", durable: false)
+    planned = arglist.plan(gcc, Job { operands: [Operand.path(name)] }, Limit.bytes(100)) catch _ {
+      check(not safe.has(name), "{name} is accepted")
+      continue
+    }
+
+    check(run_all(folder, planned) == "VAR\n", "gcc takes no option from a file for {name}")
+  }
+}
+
 // `tool` prints each argument on a line. It has room for a file's name, but not for the arguments.
 fn check_file_syntax(folder: Path, tool: Tool, texts: [Text]) {
   job = Job { operands: literals(texts), is_indivisible: true, file_stem: "echo" }
@@ -367,7 +391,11 @@ fn is_installed(program: Str) -> Bool {
 
 fn main() {
   io.with_temp_folder(folder => {
-    if is_installed("gcc") { check_gcc(folder) }
+    if is_installed("gcc") {
+      check_gcc(folder)
+      check_gcc_base_names("{folder}/gcc")
+    }
+
     if is_installed("c++filt") { check_binutils(folder) }
     if is_installed("llvm-undname") { check_llvm(folder) }
     if is_installed("java") { check_java(folder) }
