@@ -69,6 +69,13 @@ pub fn plan(tool: Tool, job: Job, limit: Limit) -> List<Invocation> fails Refusa
     every invocation in result { readings.does_as_asked(tool, job, invocation) }
   }
 
+  // It takes no part of one for a file of more arguments.
+  claim if succeeds {
+    every operand in job.leading + job.operands + job.trailing {
+      not spellings.has_unsafe_base_name(tool, operand.word)
+    }
+  }
+
   claim if succeeds and tool.always_prefixes_paths {
     tool.path_prefix is some(prefix) and not prefix.is_empty()
   }

@@ -69,6 +69,7 @@ spec fn Spelled.is_value_of(self, tool: Tool) -> Bool {
 
 // The arguments are a safe way to write `word`, in the place that their case allows.
 pub spec fn Spelled.passes(self, tool: Tool, word: Word) -> Bool {
+  if spellings.has_unsafe_base_name(tool, word) { return false }
   spellings.names(tool, @text(tool), word) and match self {
     :bare(text) => spellings.is_intact(tool, text) and not spellings.looks_like_option(tool, text)
     :after_marker(text) => spellings.is_intact(tool, text) and tool.operands is :after_marker(_)

@@ -118,12 +118,25 @@ pub spec fn is_intact(tool: Tool, argument: [u8]) -> Bool {
     and if tool.argument_files is some(files) { not argument.starts_with(files.prefix) }
 }
 
+// The tool would take the operand's base name for an argument file, on a system where a backslash
+// ends a folder's name or on one where it doesn't.
+pub spec fn has_unsafe_base_name(tool: Tool, word: Word) -> Bool {
+  files = tool.argument_files else return false
+  text = own_text(word)
+  last_slash = text.find_last_where(byte => byte == '/') else -1
+  last_of_either = text.find_last_where(byte => byte is '/' | '\\') else -1
+  files.expands_base_names
+    and (text[last_slash + 1..].starts_with(files.prefix)
+      or text[last_of_either + 1..].starts_with(files.prefix))
+}
+
 // The operand can't be taken for anything else, and the tool takes operands as they are.
 pub spec fn is_ordinary(tool: Tool, word: Word) -> Bool {
   text = usual_text(tool, word)
   not (tool.dash_is_stream and word is :path(_) and text == "-")
     and is_intact(tool, text)
     and not looks_like_option(tool, text)
+    and not has_unsafe_base_name(tool, word)
     and tool.operands is not :introduced_by(_, _)
 }
 

@@ -1,6 +1,6 @@
 // A tool that takes the last part of an operand for an argument file.
 
-import arglist { FileSupport, Job, Limit, Operand, Tool }
+import arglist { FileSupport, Job, Limit, Operand, OperandStyle, Tool }
 import ./helpers { lines, paths }
 
 const gcc = Tool {
@@ -38,4 +38,49 @@ test "the prefix is harmless elsewhere in a name" {
 test "a tool that doesn't expand base names is still passed them" {
   tool = Tool { ..gcc, argument_files: FileSupport { syntax: :gnu } }
   expect lines(tool, Job { operands: paths(["@at.c"]) }, limit) == ["gcc ./@at.c"]
+}
+
+// Every name of up to four of the characters that matter.
+fn short_names() -> List<Text> {
+  var names: List<Text> = [""]
+  for _ in 0..4 {
+    names = [""] + names.flat_map(name => ["a", "@", "/", `\`].map(last => name + last))
+  }
+
+  names
+}
+
+test "a name is refused just if Linux or Windows would begin its base name with the prefix" {
+  style: OperandStyle =
+    each(:plain, :after_marker("--"), :escaped_by("--add", :equals), :introduced_by("-i", :joined))
+  prefix = each("@", "a@")
+  files = FileSupport { syntax: :gnu, prefix }
+  trusting = Tool {
+    ..gcc,
+    operands: style,
+    always_prefixes_paths: each(false, true),
+    argument_files: files,
+  }
+
+  wary = Tool { ..trusting, argument_files: FileSupport { ..files, expands_base_names: true } }
+  for name in short_names() {
+    is_unsafe = [name, name.replace(`\`, "/")].any(path => {
+      path.split('/').last() is some(base) and base.starts_with(prefix)
+    })
+
+    for operand in [Operand.path(name), Operand.literal(name)] {
+      alone = Job { operands: [operand] }
+      fixed = Job { operands: paths(["b"]), trailing: [operand] }
+      if is_unsafe {
+        expect lines(wary, alone) fails :unsafe_operand(0)
+        expect lines(wary, fixed) fails :unsafe_fixed_operand(text) and text == name
+      } else {
+        for job in [alone, fixed] { expect outcome(wary, job) == outcome(trusting, job) }
+      }
+    }
+  }
+}
+
+fn outcome(tool: Tool, job: Job) -> Text {
+  lines(tool, job).join("\n") catch refusal { "{refusal}" }
 }
