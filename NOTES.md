@@ -1,7 +1,9 @@
 # Notes
 
 ## Open questions
-None.
+- With `expands_base_names`, should `@a\b.c` be refused? Its part after the backslash is harmless, but
+  on Linux it's all one name, and gcc 12 takes options from a file `a\b.c` for it. So here it's refused,
+  to keep rule 3. On Windows, a file in the folder `@a` then has to be given as `@a/b.c` or `.\@a\b.c`.
 
 ## Rules that must always hold
 1. Each of my operands is passed once, in my order, and the plan says truly which invocation and which
@@ -20,8 +22,8 @@ None.
     fast, apart from the byte order mark in a list of lines and the refusal that keeps rule 12.
 11. A program that imports the package can be released.
 12. No file of a plan has the name of one of my operands.
-13. A tool that doesn't ask for the prefix always gets the plans
-    that it did before it could, as fast, apart from the refusal that keeps rule 12.
+13. A tool with neither `always_prefixes_paths` nor `expands_base_names` gets the plans that it did
+    before those, as fast, apart from the refusal that keeps rule 12.
 
 ## Other rules
 - A job with no operands makes no invocation, since a tool that's given none often reads its input or

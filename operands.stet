@@ -115,6 +115,7 @@ pub fn spell(tool: Tool, word: Word) -> Spelled? {
     result is some(:bare(text)) and text == spellings.usual_text(tool, word)
   }
 
+  if tool.expands_base_name(word.contents()) { return none }
   match word {
     :literal(text) => spell_text(tool, text)
     :path(path) if tool.always_prefixes_paths => {

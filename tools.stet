@@ -78,6 +78,16 @@ internal fn Tool.arrives_intact(self, argument: Str) -> Bool {
     and not (@argument_files is some(files) and argument.starts_with(files.prefix))
 }
 
+// Whether the tool would take the last part of `operand` for an argument file. A backslash ends a
+// folder's name on Windows, but on Linux "@a\b.c" is all one name.
+internal fn Tool.expands_base_name(self, operand: [u8]) -> Bool {
+  files = @argument_files else return false
+  if not files.expands_base_names { return false }
+  after_slash = operand[(operand.find_last('/') else -1) + 1..]
+  after_either = after_slash[(after_slash.find_last('\\') else -1) + 1..]
+  after_slash.starts_with(files.prefix) or after_either.starts_with(files.prefix)
+}
+
 // Returns the arguments that give `value` to the option `name`, or none if the tool would misread
 // them.
 internal fn Tool.spell_value(self, name: Str, spelling: Spelling, value: Str) -> List<Text>? {

@@ -12,7 +12,7 @@ const gcc = Tool {
     Option { name: "-Wl,--whole-archive", scope: :bracketed(["-Wl,--no-whole-archive"]) },
     Option { name: "-l", takes: :list, spelling: :joined, scope: :after_operands },
   ],
-  argument_files: FileSupport { syntax: :gnu },
+  argument_files: FileSupport { syntax: :gnu, expands_base_names: true },
 }
 
 fn show(title: Str, job: Job, limit: Limit) {
