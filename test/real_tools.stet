@@ -362,15 +362,22 @@ fn check_awk(folder: Path) {
   check(printed == "first\nn=1.txt\n", "awk reads each file")
 }
 
-// Fills command lines to the kernel's limit, with the longest argument that it allows among them.
-fn check_linux(folder: Path) {
-  if exec.output("uname") != "Linux\n" { return }
+// All that the kernel leaves for the arguments of a program that isn't a script.
+fn exact_room(folder: Path, program: Str) -> Int {
   arg_max = exec.output("getconf ARG_MAX").trim().to_int() else panic("ARG_MAX isn't a number")
   environment = exec.output("env", start_in(folder)).lines().sum(variable => variable.size + 9)
 
   // The kernel stops at 6 MiB, whatever getconf says.
+  min(arg_max, 6 << 20) - environment - (program.size + 1)
+}
+
+// The limit as README.md says to work it out.
+fn advised_limit(folder: Path, program: Str) -> Limit { Limit.linux(exact_room(folder, program)) }
+
+// Fills command lines to the kernel's limit, with the longest argument that it allows among them.
+fn check_linux(folder: Path) {
   program = "/bin/echo"
-  limit = Limit.linux(min(arg_max, 6 << 20) - environment - (program.size + 1))
+  limit = Limit.linux(exact_room(folder, program))
   texts = ["x".repeat(131_071)] + List.filled_by(600_000, number => "{number}")
   planned = arglist.plan(Tool { command: [program] }, Job { operands: literals(texts) }, limit)
   check(planned.size > 1, "the job passes the kernel's limit")
@@ -381,6 +388,22 @@ fn check_linux(folder: Path) {
 
   crowded = Invocation { ..planned[0], arguments: planned[0].arguments + texts[1..11] }
   check((run(folder, crowded) catch _ { "refused" }) == "refused", "the first invocation is full")
+}
+
+// Saves a script that's only a "#!" line, and returns its path.
+fn save_script(folder: Path, name: Str, line: Str) -> Text {
+  io.save("{folder}/{name}", "#!{line}\n", durable: false)
+  _ = exec.output(exec.any_command(["chmod", "+x", name]), start_in(folder))
+  "{folder}/{name}"
+}
+
+// The kernel adds a script's interpreter to its arguments.
+fn check_script(folder: Path) {
+  script = save_script(folder, "go.sh", "/usr/bin/env true")
+  job = Job { operands: List.filled_by(1_000_000, number => Operand.path("f{number}")) }
+  planned = arglist.plan(Tool { command: [script] }, job, advised_limit(folder, script))
+  check(planned.size > 1, "the script's job passes the kernel's limit")
+  _ = run_all(folder, planned)
 }
 
 fn is_installed(program: Str) -> Bool {
@@ -408,6 +431,9 @@ fn main() {
     }
 
     if is_installed("awk") { check_awk(folder) }
-    check_linux(folder)
+    if exec.output("uname") == "Linux\n" {
+      check_linux(folder)
+      check_script(folder)
+    }
   })
 }
