@@ -406,6 +406,23 @@ fn check_script(folder: Path) {
   _ = run_all(folder, planned)
 }
 
+// A script's interpreter may be a script too, and the kernel adds the line of each, up to 255
+// bytes.
+fn check_interpreters(folder: Path) {
+  // Empty operands cost least, so they leave the least room unused.
+  job = Job { operands: List.filled(800_000, Operand.literal("")) }
+  for padding in [0, 253] {
+    var program: Text = "/bin/true"
+    for depth in 1..=4 {
+      line = "{program} ".pad_end(padding, 'x')
+      program = save_script(folder, "script-{padding}-{depth}", line)
+      planned = arglist.plan(Tool { command: [program] }, job, advised_limit(folder, program))
+      check(planned.size > 1, "the script's job passes the kernel's limit")
+      _ = run(folder, planned[0])
+    }
+  }
+}
+
 fn is_installed(program: Str) -> Bool {
   found = exec.run(exec.any_command(["sh", "-c", "command -v {program}"])).code() == 0
   if not found { Log.line("skipping {program}, which isn't installed") }
@@ -433,6 +450,7 @@ fn main() {
     if is_installed("awk") { check_awk(folder) }
     if exec.output("uname") == "Linux\n" {
       check_linux(folder)
+      check_interpreters(folder)
       check_script(folder)
     }
   })
