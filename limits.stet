@@ -24,7 +24,8 @@ const linux_max_argument_bytes = 131_071
 pub fn Limit.bytes(max_length: Int) -> Limit { Limit { max_length } }
 
 // The limit on Linux, where `room` is ARG_MAX less what else counts against it: the environment,
-// which costs the same way, and the program's path.
+// which costs the same way, the program's path, and 2,048 bytes more for a script's interpreter. A
+// wrapper that adds arguments or environment may need more still.
 pub fn Limit.linux(room: Int) -> Limit {
   Limit {
     max_length: room,

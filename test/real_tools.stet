@@ -372,7 +372,9 @@ fn exact_room(folder: Path, program: Str) -> Int {
 }
 
 // The limit as README.md says to work it out.
-fn advised_limit(folder: Path, program: Str) -> Limit { Limit.linux(exact_room(folder, program)) }
+fn advised_limit(folder: Path, program: Str) -> Limit {
+  Limit.linux(exact_room(folder, program) - 2048)
+}
 
 // Fills command lines to the kernel's limit, with the longest argument that it allows among them.
 fn check_linux(folder: Path) {
