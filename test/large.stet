@@ -31,6 +31,21 @@ fn main() {
   measure("plain", Job { operands: plain }, Limit.linux(2_000_000))
   measure("one at a time", Job { operands: plain }, Limit.bytes(16))
 
+  // Each name begins as the stem's files do, so all of it has to be compared.
+  wary = Tool {
+    ..compiler(),
+    always_prefixes_paths: true,
+    argument_files: FileSupport { syntax: :gnu, expands_base_names: true },
+  }
+
+  near_misses = List.filled_by(count, number => Operand.path("all.{number}.src/x.args"))
+  measure(
+    "prefixed and checked",
+    Job { operands: near_misses, file_stem: "all" },
+    Limit.windows(),
+    wary,
+  )
+
   includes = Setting.list("-I", List.filled_by(5_000, number => "include/{number}"))
   varied = List.filled_by(count, number => {
     language = if number % 3 == 0 { Setting.off("-x") } else { Setting.text("-x", "c") }
