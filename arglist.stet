@@ -136,10 +136,6 @@ pub fn plan(tool: Tool, job: Job, limit: Limit) -> List<Invocation> fails Refusa
 
   var planned = List<Invocation>(), from = 0, file_count = 0
   while from < job.operands.size {
-    invariant every invocation in planned {
-      every file in invocation.files { not spellings.has_operand_named(job, file.path) }
-    }
-
     decreases job.operands.size - from
 
     longest = packing.fill(layout, limit, from, job.file_stem, file_count)

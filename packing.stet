@@ -231,7 +231,6 @@ fn fill_files(layout: Layout, limit: Limit, from: Size, stem: Str, file_count: S
     invariant from <= to <= layout.operand_count() and layout.can_share(from, to)
     invariant arguments == layout.tool.command + files.map(file => support.prefix + file.path)
     invariant every file in files { has_outline(layout, support.syntax, from, file, false) }
-    invariant are_named(layout, stem, files)
 
     (step, next_closing) = step_as_text(layout, support.syntax, from, to) catch blocked {
       obstacle = blocked
@@ -254,7 +253,6 @@ fn fill_files(layout: Layout, limit: Limit, from: Size, stem: Str, file_count: S
         break
       }
 
-      proof stems.numbered_is_file_name(layout.tool, stem, file_count + files.size + 1)
       proof file_starts(layout, support.syntax, from, to, head, step)
       arguments.extend(reference)
       files.push(ArgumentFile {

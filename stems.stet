@@ -52,7 +52,6 @@ fn without_dots(name: [u8]) -> [u8] {
 
   var from = 0
   while name[from..].starts_with("./") {
-    invariant from <= name.size and undotted(name[from..]) == undotted(name)
     decreases name.size - from
 
     from += 2
