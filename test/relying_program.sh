@@ -1,7 +1,6 @@
 #!/bin/sh
 # Releases a program whose own claim rests on `plan`. That proves the package's claims again, under
 # the importer's rules and without proofs/found/, so it can fail where `stet prove` here passes.
-# Run it from the project's folder after changing a claim or a proof.
 set -eu
 
 package=$PWD
