@@ -1,6 +1,7 @@
 // Fixed operands that have settings of their own.
 
 import arglist { FileSupport, Job, Limit, ListSupport, Operand, Option, Setting, Span, Tool }
+import ./fixtures { a, b, gcc }
 import ./helpers { lines, paths }
 
 const ffmpeg = Tool {
@@ -11,14 +12,6 @@ const ffmpeg = Tool {
     Option { name: "-ar", takes: :integer(8000, 192_000), scope: :next_operand },
   ],
   operands: :introduced_by("-i", :separate),
-}
-
-const gcc = Tool {
-  command: ["gcc"],
-  options: [
-    Option { name: "-c" },
-    Option { name: "-x", takes: :text, scope: :sticky(["-x", "none"]) },
-  ],
 }
 
 // It has an option of every scope.
@@ -35,9 +28,6 @@ const cc = Tool {
     Option { name: "-l", takes: :list, spelling: :joined, scope: :after_operands },
   ],
 }
-
-const a = "a".repeat(20)
-const b = "b".repeat(20)
 
 const as_c = Setting.text("-x", "c")
 const n = Setting.on("-n")
@@ -63,8 +53,7 @@ test "a leading operand has its setting in every invocation, which counts toward
 }
 
 test "a leading operand's switches go in its argument file" {
-  tool = Tool { ..gcc, argument_files: FileSupport { syntax: :gnu } }
-  [invocation] = arglist.plan(tool, Job { ..with_start, file_stem: "s" }, Limit.bytes(20))
+  [invocation] = arglist.plan(gcc, Job { ..with_start, file_stem: "s" }, Limit.bytes(20))
     else panic("it was split")
   expect invocation.arguments == ["gcc", "@s.1.args"]
   expect invocation.files.map(file => (file.contents, file.operands))

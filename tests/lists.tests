@@ -1,37 +1,6 @@
 import arglist { FileSupport, Job, Limit, ListSupport, Operand, Option, Setting, Tool }
+import ./fixtures { a, b, c, d, files0_from, files_from, sort, tar }
 import ./helpers { lines, paths }
-
-const files0_from = ListSupport {
-  name: "--files0-from",
-  spelling: :equals,
-  ending: :nul,
-  kind: :sole,
-}
-
-const sort = Tool {
-  command: ["sort"],
-  options: [Option { name: "-u" }],
-  operands: :after_marker("--"),
-  operand_lists: files0_from,
-}
-
-const files_from = ListSupport {
-  name: "-T",
-  companions: ["--null"],
-  ending: :nul,
-  kind: :positional,
-}
-
-const tar = Tool {
-  command: ["tar"],
-  options: [
-    Option { name: "-c" },
-    Option { name: "-f", takes: :text },
-    Option { name: "-C", takes: :text, scope: :one_way },
-  ],
-  operands: :escaped_by("--add-file", :equals),
-  operand_lists: files_from,
-}
 
 const short = Job { operands: paths(["x"]) }
 
@@ -97,11 +66,6 @@ test "a joined value can't spell a list's switch or a companion" {
   expect lines(tool, job) fails :bad_setting(0, "-W", :would_be_misread)
   expect lines(tool, Job { ..short, settings: [Setting.text("-W", "00")] }) == ["tar -W00 x"]
 }
-
-const a = "a".repeat(20)
-const b = "b".repeat(20)
-const c = "c".repeat(20)
-const d = "d".repeat(20)
 
 // Each invocation's range and arguments, followed by the range, path and contents of its files.
 fn outline(tool: Tool, job: Job, max_length: Int) -> List<Text> {

@@ -1,6 +1,7 @@
 // A tool that asks for the path prefix always.
 
-import arglist { FileSupport, Job, Limit, ListSupport, Operand, Tool }
+import arglist { FileSupport, Job, Limit, Operand, Tool }
+import ./fixtures { a, b, sort }
 import ./helpers { lines, paths }
 
 const git_rm = Tool {
@@ -47,22 +48,9 @@ test "a path that would be misread with the prefix is refused, and never passed 
 }
 
 test "paths have the prefix in lists and in argument files" {
-  a = "a".repeat(20)
-  b = "b".repeat(20)
   job = Job { operands: paths([a, b]), file_stem: "s" }
-  sort = Tool {
-    command: ["sort"],
-    operands: :after_marker("--"),
-    always_prefixes_paths: true,
-    operand_lists: ListSupport {
-      name: "--files0-from",
-      spelling: :equals,
-      ending: :nul,
-      kind: :sole,
-    },
-  }
-
-  [listed] = arglist.plan(sort, job, Limit.bytes(40)) else panic("it was split")
+  tool = Tool { ..sort, always_prefixes_paths: true }
+  [listed] = arglist.plan(tool, job, Limit.bytes(40)) else panic("it was split")
   expect listed.arguments == ["sort", "--files0-from=s.1.list"]
   expect listed.files.map(file => file.contents) == ["./{a}\0./{b}\0"]
 

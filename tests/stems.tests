@@ -1,20 +1,9 @@
 // An operand can't have a name that the job's stem could give a file.
 
-import arglist { FileSupport, Job, Limit, ListSupport, Operand, Tool }
+import arglist { FileSupport, Job, Limit, Operand, Tool }
+import ./fixtures { gcc, tar }
 import ./helpers { lines, paths }
 
-const tar = Tool {
-  command: ["tar", "--no-unquote"],
-  operands: :escaped_by("--add-file", :equals),
-  operand_lists: ListSupport {
-    name: "-T",
-    companions: ["--null"],
-    ending: :nul,
-    kind: :positional,
-  },
-}
-
-const gcc = Tool { command: ["gcc"], argument_files: FileSupport { syntax: :gnu } }
 const limit = Limit.bytes(100)
 
 fn job_for(stem: Str, names: [Str]) -> Job { Job { operands: paths(names), file_stem: stem } }
@@ -50,8 +39,8 @@ test "literals and fixed operands are refused too" {
 
 test "a name that no file could have is passed" {
   others = job_for("s", ["s.1.args", "s.x.list", "s.1.list.bak", "d/s.1.list"])
-  expect lines(tar, others, limit) == ["tar --no-unquote s.1.args s.x.list s.1.list.bak d/s.1.list"]
-  expect lines(tar, Job { operands: paths(["s.1.list"]) }, limit) == ["tar --no-unquote s.1.list"]
+  expect lines(tar, others, limit) == ["tar s.1.args s.x.list s.1.list.bak d/s.1.list"]
+  expect lines(tar, Job { operands: paths(["s.1.list"]) }, limit) == ["tar s.1.list"]
   expect lines(gcc, job_for("s", ["s.1.list", "s..args"]), limit) == ["gcc s.1.list s..args"]
 }
 

@@ -1,0 +1,51 @@
+// The tools and names that several files of tests use. A test that needs something else of a tool
+// changes a copy, as in `Tool { ..tar, operands: :plain }`.
+
+import arglist { FileSupport, ListSupport, Option, Tool }
+
+pub const gcc = Tool {
+  command: ["gcc"],
+  options: [
+    Option { name: "-c" },
+    Option { name: "-x", takes: :text, scope: :sticky(["-x", "none"]) },
+  ],
+  argument_files: FileSupport { syntax: :gnu },
+}
+
+pub const files0_from = ListSupport {
+  name: "--files0-from",
+  spelling: :equals,
+  ending: :nul,
+  kind: :sole,
+}
+
+pub const sort = Tool {
+  command: ["sort"],
+  options: [Option { name: "-u" }],
+  operands: :after_marker("--"),
+  operand_lists: files0_from,
+}
+
+pub const files_from = ListSupport {
+  name: "-T",
+  companions: ["--null"],
+  ending: :nul,
+  kind: :positional,
+}
+
+pub const tar = Tool {
+  command: ["tar"],
+  options: [
+    Option { name: "-c" },
+    Option { name: "-f", takes: :text },
+    Option { name: "-C", takes: :text, scope: :one_way },
+  ],
+  operands: :escaped_by("--add-file", :equals),
+  operand_lists: files_from,
+}
+
+// These are longer than the name of a list or an argument file, so that using one saves room.
+pub const a = "a".repeat(20)
+pub const b = "b".repeat(20)
+pub const c = "c".repeat(20)
+pub const d = "d".repeat(20)
