@@ -12,6 +12,20 @@ pub const gcc = Tool {
   argument_files: FileSupport { syntax: :gnu },
 }
 
+// It has a late marker, since all of its options go between operands.
+pub const sticky_cc = Tool {
+  command: ["cc"],
+  options: [
+    Option { name: "-n", scope: :next_operand },
+    Option { name: "-x", takes: :text, scope: :sticky(["-x", "none"]) },
+    Option { name: "-s", scope: :sticky(["-S"]) },
+    Option { name: "-e", takes: :list, spelling: :joined, scope: :sticky(["-E"]) },
+    Option { name: "-C", takes: :text, scope: :one_way },
+    Option { name: "-k", takes: :list, spelling: :joined, scope: :one_way },
+  ],
+  operands: :after_marker("--"),
+}
+
 pub const files0_from = ListSupport {
   name: "--files0-from",
   spelling: :equals,

@@ -1,8 +1,15 @@
-import arglist { Job, Limit, Operand, Tool }
+import arglist { Job, Limit, Operand, Setting, Tool }
 
 pub const roomy = Limit.bytes(1_000_000)
 
 pub fn paths(names: [Str]) -> List<Operand> { names.map(name => Operand.path(name)) }
+
+// Operands a, b, c and so on, with these settings.
+pub fn job_of(settings: List<List<Setting>>) -> Job {
+  Job {
+    operands: List.filled_by(settings.size, at => Operand.path("abcdef"[at..at + 1], settings[at])),
+  }
+}
 
 // Plans a job, and joins each invocation's arguments with spaces.
 pub fn lines(tool: Tool, job: Job, limit: Limit = roomy) -> List<Text> {

@@ -1,9 +1,100 @@
-// Tries every reset of up to three words, in a small world whose switches are made to collide. Each
-// has to be refused, or else give a plan that the tool would read as it was meant.
+// Which resets are refused, and which values are refused because they would spell one.
 
 import arglist { Job, Kind, Operand, OperandStyle, Option, Setting, Spelling, Tool }
-import ./helpers { roomy }
+import ./fixtures { sticky_cc }
+import ./helpers { job_of, lines, paths, roomy }
 
+fn with_reset(reset: List<Text>) -> List<Text> {
+  option = Option { name: "-z", scope: :sticky(reset) }
+  lines(Tool { ..sticky_cc, options: sticky_cc.options + [option] }, Job { operands: [] })
+}
+
+test "a reset has to be a switch that only resets its own option" {
+  expect with_reset([]) fails :bad_tool("-z", :empty_reset)
+  expect with_reset(["-z"]) fails :bad_tool("-z", :used_twice)
+  expect with_reset(["-S"]) fails :bad_tool("-S", :used_twice)
+  expect with_reset(["-x", "none"]) fails :bad_tool("-x", :used_twice)
+  expect with_reset(["-z", "off"]) fails :bad_tool("-z", :used_twice)
+  expect with_reset(["+z"]) fails :bad_tool("+z", :no_option_prefix)
+  expect with_reset(["-Z", "\0"]) fails :bad_tool("\0", :would_be_misread)
+}
+
+test "a reset can't be a switch that would swallow the operand after it" {
+  tool = Tool {
+    ..sticky_cc,
+    options: [Option { name: "-x", takes: :text, scope: :sticky(["-x"]) }],
+  }
+
+  expect lines(tool, Job { operands: [] }) fails :bad_tool("-x", :used_twice)
+}
+
+// Plans a, b and c for a tool whose -a has this reset. Only b is without -a.
+fn around_reset(reset: List<Text>, style: OperandStyle = :after_marker("--")) -> List<Text> {
+  options = [
+    Option { name: "-O", takes: :text, spelling: :joined },
+    Option { name: "--std", takes: :text, spelling: :equals },
+    Option { name: "-a", scope: :sticky(reset) },
+    Option { name: "-s", scope: :sticky(["-S", "-T"]) },
+  ]
+  job = job_of([[Setting.on("-a")], [], [Setting.on("-a")]])
+  lines(Tool { command: ["cc"], options, operands: style }, job)
+}
+
+test "no later word of a reset can be another switch" {
+  word = each("--", "-O", "-a", "-s", "-S", "-T")
+  expect around_reset(["-A", word]) fails :bad_tool(named, :used_twice) and named == word
+}
+
+test "no word of a reset can be another switch with a value" {
+  expect around_reset(each(["-Ox"], ["-A", "-Ox"])) fails :bad_tool("-Ox", :used_twice)
+  expect around_reset(["--std=c"]) fails :bad_tool("--std=c", :used_twice)
+  expect around_reset(["-ix"], :introduced_by("-i", :joined)) fails :bad_tool("-ix", :used_twice)
+  expect around_reset(["-i=x"], :escaped_by("-i", :equals)) fails :bad_tool("-i=x", :used_twice)
+}
+
+test "a reset can have switches and values of its own" {
+  reset: List<Text> = each(["-A", "off"], ["-A", "-"], ["-A", "-B", "-A", "-C"], ["--stdc"])
+  expect around_reset(reset) == ["cc -a a {reset.join(" ")} b -a c"]
+}
+
+test "a reset can begin with another switch if its own option does" {
+  options = [
+    Option { name: "-W", takes: :list, spelling: :joined },
+    Option { name: "-Wl,-Bstatic", scope: :sticky(["-Wl,-Bdynamic"]) },
+  ]
+  job = Job {
+    ..job_of([[Setting.on("-Wl,-Bstatic")], []]),
+    settings: [Setting.list("-W", ["all"])],
+  }
+
+  expect lines(Tool { ..sticky_cc, options }, job) == ["cc -Wall -Wl,-Bstatic a -Wl,-Bdynamic b"]
+}
+
+test "a reset can begin with the option for operands if its own option does" {
+  options = [Option { name: "-inline", scope: :sticky(["-inline-off"]) }]
+  tool = Tool { ..sticky_cc, options, operands: :introduced_by("-i", :joined) }
+  expect lines(tool, job_of([[Setting.on("-inline")], []])) == ["cc -inline -ia -inline-off -ib"]
+}
+
+fn with_own_reset(name: Str, spelling: Spelling, reset: List<Text>) -> List<Text> {
+  option = Option { name, takes: :text, spelling, scope: :sticky(reset) }
+  lines(Tool { ..sticky_cc, options: [option] }, job_of([[Setting.text(name, "c")], []]))
+}
+
+test "a reset by the option's own value can't add an operand, or swallow one" {
+  expect with_own_reset("-x", :separate, ["-x", "--"]) == ["cc -x c a -x -- b"]
+  expect with_own_reset("-x", :joined, ["-xnone"]) == ["cc -xc a -xnone b"]
+  expect with_own_reset("-x", :separate, ["-x", "none", "z"]) fails :bad_tool(
+    "z",
+    :no_option_prefix,
+  )
+  expect with_own_reset("-x", :joined, ["-xnone", "z"]) fails :bad_tool("z", :no_option_prefix)
+  expect with_own_reset("-x", :separate, ["-X", "-x"]) fails :bad_tool("-x", :used_twice)
+  expect with_own_reset("-", :joined, ["-", "none"]) fails :bad_tool("-", :used_twice)
+}
+
+// A small world whose switches are made to collide. Every reset of up to three of these words has
+// to be refused, or else give a plan that the tool would read as it was meant.
 const words: List<Text> = ["-A", "-a", "-ax", "x", "--", "-O", "-Ox", "-O=x", "-ix", "-"]
 
 fn all_resets() -> List<List<Text>> {
@@ -105,6 +196,55 @@ test "a reset is refused unless the tool would only take it for that" {
 
     expect (reset, planned.flat_map(one => parse(tool, one.arguments))) == (reset, expected)
   }
+}
+
+test "a value can't spell another option's reset" {
+  tool = Tool {
+    ..sticky_cc,
+    options: sticky_cc.options + [Option { name: "-", takes: :text, spelling: :joined }],
+  }
+
+  job = Job { settings: [Setting.text("-", "S")], operands: paths(["a"]) }
+  expect lines(tool, job) fails :bad_setting(none, "-", :would_be_misread)
+}
+
+test "an item of a list can't spell the list's reset" {
+  tool = Tool {
+    ..sticky_cc,
+    options: [Option { name: "-e", takes: :list, scope: :sticky(["-e", "none"]) }],
+  }
+
+  job = job_of([[Setting.list("-e", ["1", "none"])]])
+  expect lines(tool, job) fails :bad_setting(some(0), "-e", :would_be_misread)
+}
+
+test "a value can't spell a later word of another option's reset" {
+  options = [
+    Option { name: "-", takes: :text, spelling: :joined },
+    Option { name: "-s", scope: :sticky(["-S", "-T"]) },
+  ]
+  job = Job { settings: [Setting.text("-", "T")], operands: paths(["a"]) }
+  expect lines(Tool { ..sticky_cc, options }, job) fails :bad_setting(none, "-", :would_be_misread)
+}
+
+test "an item of a list can't be a value in the list's reset, however that's written" {
+  reset: List<Text> = each(["-e", "none"], ["-enone", "-F"], ["-F", "-e", "none"])
+  option = Option { name: "-e", takes: :list, spelling: :joined, scope: :sticky(reset) }
+  tool = Tool { ..sticky_cc, options: [option] }
+  expect lines(tool, job_of([[Setting.list("-e", ["1", "2"])]])) == ["cc -e1 -e2 a"]
+
+  job = job_of([[Setting.list("-e", ["1", "none"])]])
+  expect lines(tool, job) fails :bad_setting(some(0), "-e", :would_be_misread)
+}
+
+test "an item can't be the value of a reset that's spelled another way than the list is" {
+  option = Option { name: "--skip", takes: :list, scope: :sticky(["--skip=none"]) }
+  job = job_of([[Setting.list("--skip", ["p", "none"])]])
+  expect lines(Tool { ..sticky_cc, options: [option] }, job) fails :bad_setting(
+    some(0),
+    "--skip",
+    :would_be_misread,
+  )
 }
 
 fn spelled(spelling: Spelling, value: Str) -> List<Text> {
