@@ -203,6 +203,12 @@ pub type NameIndex = Int where 0 <= it < 12
 pub type OptionIndex = Int where 0 <= it < 9
 pub type ValueIndex = Int where 0 <= it < 3
 
+// The index by which a wish names this option, for a tool that has them all.
+pub fn option_index(name: Str) -> OptionIndex {
+  tool_for(:plain, none).options.find_where(option => option.name == name)
+    else panic("the model has no option {name}")
+}
+
 // A list takes as many of the values as `count` says. With none of them, any option is off.
 pub data Wish { option: OptionIndex, first: ValueIndex, count: ValueIndex }
 
