@@ -1,8 +1,8 @@
 // A tool that takes the last part of an operand for an argument file.
 
 import arglist { FileSupport, Job, Limit, Operand, OperandStyle, Tool }
-import ./fixtures { gcc }
-import ./helpers { lines, paths }
+import ./fixtures { a, b, gcc }
+import ./helpers { lines, outcome, paths }
 
 const wary_gcc = Tool {
   ..gcc,
@@ -41,6 +41,36 @@ test "the prefix is harmless elsewhere in a name" {
 
 test "a tool that doesn't expand base names is still passed them" {
   expect lines(gcc, Job { operands: paths(["@at.c"]) }, limit) == ["gcc ./@at.c"]
+}
+
+const plus_reader = Tool {
+  command: ["t"],
+  argument_files: FileSupport { syntax: :lines, prefix: "+", expands_base_names: true },
+}
+
+test "only the tool's own prefix makes a base name or a stem unsafe" {
+  small = Limit.bytes(20)
+  job = Job { operands: paths([a, "d/@x", b]), file_stem: "s" }
+  [invocation] = arglist.plan(plus_reader, job, small) else panic("it was split")
+  expect invocation.arguments == ["t", "+s.1.args"]
+  expect invocation.files.map(file => file.contents) == ["{a}\nd/@x\n{b}\n"]
+
+  expect lines(
+    plus_reader,
+    Job { ..job, operands: paths([a, "d/+x", b]) },
+    small,
+  ) fails :unsafe_operand(1)
+  expect outcome(plus_reader, Job { ..job, file_stem: "+s" }, small)
+    == "the tool would misread the names of the argument files or lists"
+}
+
+test "a refusal says which operand the tool would misread, or a file couldn't hold" {
+  expect outcome(plus_reader, Job { operands: paths([a]), trailing: paths(["d/+x"]) }, limit)
+    == "the tool would misread the fixed operand 'd/+x'"
+
+  job = Job { operands: paths([a, "x\ny"]), is_indivisible: true, file_stem: "s" }
+  expect outcome(plus_reader, job, Limit.bytes(20))
+    == "the job is indivisible, but operand 1 can't be written in an argument file"
 }
 
 // Every name of up to four of the characters that matter.
@@ -82,8 +112,4 @@ test "a name is refused just if Linux or Windows would begin its base name with 
       }
     }
   }
-}
-
-fn outcome(tool: Tool, job: Job) -> Text {
-  lines(tool, job).join("\n") catch refusal { "{refusal}" }
 }

@@ -1,4 +1,5 @@
 import arglist { ArgumentFile, FileSupport, Job, Limit, Operand, Option, Setting, Span, Tool }
+import ./fixtures { a, b, c }
 import ./helpers { lines, paths }
 
 const ld = Tool {
@@ -119,4 +120,35 @@ test "a file isn't used if it couldn't hold the reset after the last operand" {
 test "the prefix of argument files can't have a NUL" {
   tool = Tool { ..ld, argument_files: FileSupport { syntax: :lines, prefix: "@\0" } }
   expect lines(tool, link) fails :bad_tool("@\0", :would_be_misread)
+}
+
+test "the quotes around a file's name count against a Windows limit" {
+  tool = Tool { command: ["t"], argument_files: FileSupport { syntax: :windows } }
+  job = Job { operands: paths([a, b]), file_stem: "a b" }
+  limit = Limit { ..Limit.windows(), max_length: 16 }
+  expect arglist.plan(tool, job, limit).map(one => one.windows_command_line())
+    == [`t "@a b.1.args"`]
+  expect lines(tool, job, Limit { ..limit, max_length: 15 }) fails :too_long(0)
+}
+
+test "earlier invocations are filled first, even if that leaves no file with room for an operand" {
+  tool = Tool {
+    command: ["t"],
+    options: [Option { name: "-o", takes: :text }],
+    argument_files: FileSupport { syntax: :gnu, max_bytes: 30 },
+  }
+
+  ten = "x".repeat(10)
+  job = Job {
+    settings: [Setting.text("-o", "o".repeat(12))],
+    operands: paths([ten, ten, c]),
+    file_stem: "s",
+  }
+
+  expect lines(tool, job, Limit.bytes(22)) fails :too_long(2)
+
+  [invocation] = arglist.plan(tool, Job { ..job, operands: paths([ten, c]) }, Limit.bytes(22))
+    else panic("it was split")
+  expect invocation.arguments == ["t", "@s.1.args", "@s.2.args"]
+  expect invocation.files[1].contents == "{c}\n"
 }

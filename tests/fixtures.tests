@@ -58,6 +58,11 @@ pub const tar = Tool {
   operand_lists: files_from,
 }
 
+pub const tar_without_companions = Tool {
+  ..tar,
+  operand_lists: ListSupport { ..files_from, companions: [] },
+}
+
 // These are longer than the name of a list or an argument file, so that using one saves room.
 pub const a = "a".repeat(20)
 pub const b = "b".repeat(20)

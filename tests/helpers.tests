@@ -15,3 +15,8 @@ pub fn job_of(settings: List<List<Setting>>) -> Job {
 pub fn lines(tool: Tool, job: Job, limit: Limit = roomy) -> List<Text> {
   arglist.plan(tool, job, limit).map(invocation => invocation.arguments.join(" "))
 }
+
+// The same as one text, or else the sentence that the job's refusal prints as.
+pub fn outcome(tool: Tool, job: Job, limit: Limit = roomy) -> Text {
+  lines(tool, job, limit).join("\n") catch refusal { "{refusal}" }
+}

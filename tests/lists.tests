@@ -1,5 +1,5 @@
 import arglist { FileSupport, Job, Limit, ListSupport, Operand, Option, Setting, Tool }
-import ./fixtures { a, b, c, d, files0_from, files_from, sort, tar }
+import ./fixtures { a, b, c, d, files0_from, files_from, sort, tar, tar_without_companions }
 import ./helpers { lines, paths }
 
 const short = Job { operands: paths(["x"]) }
@@ -105,6 +105,19 @@ test "lists are only used where they cover more than a command line" {
     2,
     :length,
   )
+}
+
+test "a positional list holds even an operand that's shorter than its name" {
+  tool = tar_without_companions
+  job = Job { operands: under("/p", [a, b]) + under("/q", ["x"]) }
+  expect outline(tool, job, 40) == [
+    "0..3 tar -C /p -T s.1.list -C /q -T s.2.list",
+    "0..2 s.1.list: {a}\0{b}\0",
+    "2..3 s.2.list: x\0",
+  ]
+  expect outline(tool, job, 39)
+    == ["0..2 tar -C /p -T s.1.list", "0..2 s.1.list: {a}\0{b}\0", "2..3 tar -C /q x"]
+  expect outline(tool, Job { ..job, is_indivisible: true }, 39) fails :needs_split(2, :length)
 }
 
 test "lists take the job's leave" {

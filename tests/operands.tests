@@ -23,6 +23,11 @@ test "the marker comes before all of the operands, in every invocation" {
   expect lines(rm, job, Limit.bytes(11)) == ["rm -- a -f", "rm -- -- b"]
 }
 
+test "a marker in the command is passed as it is, and isn't taken for the tool's" {
+  expect lines(Tool { ..rm, command: ["rm", "--"] }, Job { operands: paths(["a"]) })
+    == ["rm -- -- a"]
+}
+
 test "an option can escape the operands that need it, or introduce all of them" {
   expect lines(tar, literals(["a", "-b"])) == ["tar a --add-file=-b"]
   expect lines(ffmpeg, literals(["a", "-b"]), Limit.bytes(17)) == ["ffmpeg -i a", "ffmpeg -i -b"]

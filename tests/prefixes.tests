@@ -1,8 +1,8 @@
 // A tool that asks for the path prefix always.
 
-import arglist { FileSupport, Job, Limit, Operand, Tool }
+import arglist { FileSupport, Job, Limit, Operand, Option, Setting, Tool }
 import ./fixtures { a, b, sort }
-import ./helpers { lines, paths }
+import ./helpers { lines, outcome, paths }
 
 const git_rm = Tool {
   command: ["git", "rm"],
@@ -58,4 +58,17 @@ test "paths have the prefix in lists and in argument files" {
   [filed] = arglist.plan(cc, job, Limit.bytes(40)) else panic("it was split")
   expect filed.arguments == ["cc", "@s.1.args"]
   expect filed.files.map(file => file.contents) == ["./{a}\n./{b}\n"]
+}
+
+test "a path has the prefix in place of a late marker, which a literal still needs" {
+  sticky = Option { name: "-x", takes: :text, scope: :sticky(["-x", "none"]) }
+  tool = Tool { ..git_rm, command: ["t"], options: [sticky] }
+  as_c = Setting.text("-x", "c")
+  job = Job {
+    operands: [Operand.path("-a", [as_c]), Operand.literal("-b", [as_c]), Operand.path("d")],
+  }
+
+  expect lines(tool, job, Limit.bytes(100)) == ["t -x c ./-a -- -b", "t ./d"]
+  expect outcome(tool, Job { ..job, is_indivisible: true }, Limit.bytes(100))
+    == "the job is indivisible, but operand 2 needs a switch after the marker that ends the options"
 }

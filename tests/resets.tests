@@ -93,6 +93,11 @@ test "a reset by the option's own value can't add an operand, or swallow one" {
   expect with_own_reset("-", :joined, ["-", "none"]) fails :bad_tool("-", :used_twice)
 }
 
+test "a bad reset is named before a fault in the option for operands" {
+  expect around_reset(["+A"], :after_marker("end")) fails :bad_tool("+A", :no_option_prefix)
+  expect around_reset(["-a=x"], :escaped_by("-a", :equals)) fails :bad_tool("-a=x", :used_twice)
+}
+
 // A small world whose switches are made to collide. Every reset of up to three of these words has
 // to be refused, or else give a plan that the tool would read as it was meant.
 const words: List<Text> = ["-A", "-a", "-ax", "x", "--", "-O", "-Ox", "-O=x", "-ix", "-"]
@@ -196,6 +201,13 @@ test "a reset is refused unless the tool would only take it for that" {
 
     expect (reset, planned.flat_map(one => parse(tool, one.arguments))) == (reset, expected)
   }
+}
+
+test "a joined value is passed even if it begins with an equals sign, or spells its own reset" {
+  option = Option { name: "-o", takes: :text, spelling: :joined, scope: :sticky(["-off"]) }
+  tool = Tool { command: ["t"], options: [option] }
+  expect lines(tool, job_of([[Setting.text("-o", "=x")]])) == ["t -o=x a"]
+  expect lines(tool, job_of([[Setting.text("-o", "ff")]])) == ["t -off a"]
 }
 
 test "a value can't spell another option's reset" {

@@ -1,7 +1,7 @@
 // An operand can't have a name that the job's stem could give a file.
 
 import arglist { FileSupport, Job, Limit, Operand, Tool }
-import ./fixtures { gcc, tar }
+import ./fixtures { gcc, tar, tar_without_companions }
 import ./helpers { lines, paths }
 
 const limit = Limit.bytes(100)
@@ -35,6 +35,19 @@ test "literals and fixed operands are refused too" {
   fixed = paths(["s.2.list"])
   expect lines(tar, Job { ..job, trailing: fixed }, limit) fails :reserved_name("s.2.list")
   expect lines(tar, Job { ..job, leading: fixed }, limit) fails :reserved_name("s.2.list")
+}
+
+test "the first name that clashes is given, once the operands have passed their other checks" {
+  tool = tar_without_companions
+  job = Job { ..job_for("s", []), trailing: paths(["s.2.list"]) }
+  expect lines(tool, job, limit) fails :reserved_name("s.2.list")
+
+  all_clash = Job { ..job, leading: paths(["s.3.list"]), operands: paths(["s.1.list"]) }
+  expect lines(tool, all_clash, limit) fails :reserved_name("s.3.list")
+  expect lines(tool, job_for("s", ["s.1.list", "a\0"]), limit) fails :unsafe_operand(1)
+
+  harmless = Job { ..job, trailing: paths(["z"]), is_indivisible: each(false, true) }
+  expect lines(tool, harmless, limit).is_empty()
 }
 
 test "a name that no file could have is passed" {

@@ -27,6 +27,15 @@ test "a switch with no reset is undone by a new invocation" {
   expect lines(sticky_cc, Job { ..job, is_indivisible: true }) fails :needs_split(3, :setting("-C"))
 }
 
+test "of two settings that would split a job, the refusal names the one that's declared first" {
+  one_way = Option { name: "-k", scope: :one_way }
+  whole = Option { name: "-g" }
+  options: List<Option> = each([one_way, whole], [whole, one_way])
+  job = Job { ..job_of([[Setting.on("-g"), Setting.on("-k")], []]), is_indivisible: true }
+  expect lines(Tool { command: ["t"], options }, job) fails :needs_split(1, :setting(name))
+    and name == options[0].name
+}
+
 fn lists_of(option: Str) -> Job {
   job_of([
     [Setting.list(option, ["1"])],
