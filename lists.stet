@@ -46,11 +46,3 @@ internal fn ListSupport.holds(self, entry: Str) -> Bool {
 }
 
 internal fn path_for(stem: Str, number: Int) -> Text { "{stem}.{number}.list" }
-
-// Whether the tool could take `argument` for one of these switches, in place of the one named
-// `meant`.
-internal fn ListSupport.captures(self, argument: Str, meant: Str) -> Bool {
-  argument == @name
-    or @companions.any(companion => companion == argument)
-    or (@name.size > meant.size and @spelling.attaches(@name, argument))
-}

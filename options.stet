@@ -62,26 +62,3 @@ internal fn Option.goes_between_operands(self) -> Bool {
 internal fn Option.has_attached_value(self) -> Bool {
   @takes is not :nothing and @spelling is not :separate
 }
-
-// Whether `argument` is this option's switch with a value attached.
-internal fn Option.attaches(self, argument: Str) -> Bool {
-  @takes is not :nothing and @spelling.attaches(@name, argument)
-}
-
-// The same, for a switch `name` that has this spelling.
-internal fn Spelling.attaches(self, name: Str, argument: Str) -> Bool {
-  rest = argument.strip_prefix(name) else return false
-  match self {
-    :separate => false
-    :joined => true
-    :equals => rest.starts_with("=")
-  }
-}
-
-// Whether the tool could take `argument` for this option, in place of the one named `meant`. Where
-// two switches begin an argument, the tool is taken to choose the longer.
-internal fn Option.captures(self, argument: Str, meant: Str) -> Bool {
-  if @name == meant { return false }
-  if @reset() is some(reset) and reset.any(word => word == argument) { return true }
-  argument == @name or (@name.size > meant.size and @attaches(argument))
-}

@@ -5,6 +5,7 @@ import ./options { Option, Spelling }
 import ./quoting { FileSyntax }
 import ./refusals { Refusal }
 import ./spellings
+import ./switches { Switch }
 
 pub data Tool {
   // The program, and any words that begin every invocation, as in `["git", "add"]`.
@@ -136,14 +137,29 @@ internal spec fn Tool.misreads_a_list(self, stem: Str) -> Bool {
 
 // A value that's joined to one switch can spell another, as "l,-x" after "-W" spells "-Wl,".
 fn Tool.spells_another_switch(self, argument: Str, meant: Str) -> Bool {
-  if @options.any(option => option.captures(argument, meant)) { return true }
-  if @operand_lists is some(support) and support.captures(argument, meant) { return true }
+  @any_switch(switch => switch.captures(argument, meant))
+}
+
+// Visits the switches that the description declares, beginning with the options'. It builds no
+// list, since every value that's attached to a switch is compared with all of them.
+fn Tool.each_switch(self, visit: fn(Switch)) {
+  for option in @options { visit(Switch.of(option)) }
+
   match @operands {
-    :plain => false
-    :after_marker(marker) => argument == marker
-    :escaped_by(name, spelling) | :introduced_by(name, spelling) =>
-      argument == name or (name.size > meant.size and spelling.attaches(name, argument))
+    :plain => {}
+    :after_marker(name) => visit(Switch { name })
+    :escaped_by(name, spelling) | :introduced_by(name, spelling) => visit(Switch { name, spelling })
   }
+
+  support = @operand_lists else return
+  visit(Switch { name: support.name, spelling: support.spelling })
+  for name in support.companions { visit(Switch { name }) }
+}
+
+fn Tool.any_switch(self, is_wanted: fn(Switch) -> Bool) -> Bool {
+  var is_found = false
+  @each_switch(switch => if is_wanted(switch) { is_found = true })
+  is_found
 }
 
 // What the proofs need of a description.
@@ -200,7 +216,7 @@ internal fn Tool.check(self) fails Refusal {
     }
   }
 
-  switches = @switches()
+  switches = @switch_names()
   var seen = Set<Text>()
   for at, switch in switches {
     invariant every earlier in 0..at { seen.has(switches[earlier]) }
@@ -247,20 +263,15 @@ fn Tool.check_lists(self, support: ListSupport) fails Refusal {
   }
 }
 
-fn Tool.switches(self) -> List<Text> {
+// The names of the declared switches, with the switches of the resets just after the options'.
+fn Tool.switch_names(self) -> List<Text> {
   claim result.size >= @options.size and every at, option in @options { result[at] == option.name }
 
-  var switches = @options.map(option => option.name)
-  for option in @options { switches.append(@reset_switches(option)) }
-
-  match @operands {
-    :plain => {}
-    :after_marker(name) | :escaped_by(name, _) | :introduced_by(name, _) => switches.push(name)
-  }
-
-  if @operand_lists is some(support) { switches.append([support.name] + support.companions) }
-
-  switches
+  var names = List<Text>()
+  @each_switch(switch => names.push(switch.name))
+  others = names.split_off(@options.size)
+  for option in @options { names.append(@reset_switches(option)) }
+  names + others
 }
 
 // The words of an option's reset that have to be switches of their own. That's all but the values,
@@ -281,7 +292,7 @@ fn Tool.reset_switches(self, option: Option) -> List<Text> {
       // The description doesn't say whether this switch takes values. So a word after it that
       // looks like an option has to be harmless as one.
       switches.push_unique(word)
-      may_be_value = not option.attaches(word)
+      may_be_value = not Switch.of(option).attaches(word)
     }
   }
 
@@ -291,16 +302,9 @@ fn Tool.reset_switches(self, option: Option) -> List<Text> {
 // Whether the tool could take a switch of the option's reset for another switch with a value, as it
 // would "-Ox" for "-O". If the option's own name begins with that switch too, as "-Wl,-Bstatic"
 // does with "-W", the description already says that the tool picks out the longer ones there.
-fn Tool.mistakes_reset(self, option: Option, switch: Str) -> Bool {
-  @options.any(
-    other => other.name != option.name
-      and other.attaches(switch)
-      and not other.attaches(option.name)
-  )
-    or (@operands is :escaped_by(name, spelling) | :introduced_by(name, spelling)
-      and spelling.attaches(name, switch)
-      and not spelling.attaches(name, option.name))
-    or (@operand_lists is some(support)
-      and support.spelling.attaches(support.name, switch)
-      and not support.spelling.attaches(support.name, option.name))
+fn Tool.mistakes_reset(self, option: Option, word: Str) -> Bool {
+  @any_switch(other => {
+    is_own = other.option is not none and other.name == option.name
+    other.attaches(word) and not other.attaches(option.name) and not is_own
+  })
 }
