@@ -109,7 +109,7 @@ pub fn plan(tool: Tool, job: Job, limit: Limit) -> List<Invocation> fails Refusa
       :too_long(at) => at < job.operands.size and not layout.fits(limit, at, at + 1)
       :needs_split(_, _) => job.is_indivisible and not layout.fits(limit, 0, job.operands.size)
       :bad_file_stem => job.file_stem is some(stem)
-        and (not spellings.is_intact(tool, stem) or tool.misreads_a_list(stem))
+        and (not spellings.is_intact(tool, stem) or stems.misreads_a_list(tool, stem))
       :reserved_name(text) => job.file_stem is some(stem)
         and spellings.is_reserved(tool, stem, text)
         and any operand in job.leading + job.operands + job.trailing {
@@ -122,17 +122,7 @@ pub fn plan(tool: Tool, job: Job, limit: Limit) -> List<Invocation> fails Refusa
   claim terminates
 
   layout = Layout.new(tool, job)
-
-  // javac reads "@@name" as the argument "@name".
-  if job.file_stem is some(stem) and not tool.arrives_intact(stem) { fail Refusal.bad_file_stem }
-
-  // A stem that a list's switch can't take is refused before a job grows enough to need it.
-  if job.file_stem is some(stem) and tool.operand_lists is some(support) {
-    _ = tool.spell_list(support, stem, 1)
-  }
-
-  // So is an operand that one of the files could overwrite.
-  if job.file_stem is some(stem) { stems.check_operands(tool, job, stem) }
+  if job.file_stem is some(stem) { stems.check(tool, job, stem) }
 
   var planned = List<Invocation>(), from = 0, file_count = 0
   while from < job.operands.size {

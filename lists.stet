@@ -44,5 +44,3 @@ internal fn ListSupport.holds(self, entry: Str) -> Bool {
     }
   }
 }
-
-internal fn path_for(stem: Str, number: Int) -> Text { "{stem}.{number}.list" }

@@ -90,7 +90,9 @@ pub fn fill(layout: Layout, limit: Limit, from: Size, file_stem: Str?, file_coun
   }
 
   claim if fails refusal {
-    refusal is :bad_file_stem and file_stem is some(stem) and layout.tool.misreads_a_list(stem)
+    refusal is :bad_file_stem
+      and file_stem is some(stem)
+      and stems.misreads_a_list(layout.tool, stem)
   }
 
   proof if not layout.fits(limit, from, from + 1) {
@@ -244,7 +246,7 @@ fn fill_files(layout: Layout, limit: Limit, from: Size, stem: Str, file_count: S
       file.operands.to = to + 1
     } else {
       head = if files.is_empty() { opening[..] } else { "" }
-      path = "{stem}.{file_count + files.size + 1}.args"
+      path = stems.path_for(stem, file_count + files.size + 1, :arguments)
       reference = [support.prefix + path]
       if support.allows(head.size + needed) and limit.room_after(room, reference) is some(left) {
         room = left
@@ -311,7 +313,7 @@ fn fill_lists(layout: Layout, limit: Limit, from: Size, stem: Str, file_count: S
 
   claim if succeeds and result is some(filled) { are_named(layout, stem, filled.invocation.files) }
   claim if fails refusal {
-    refusal is :bad_file_stem and layout.tool.misreads_a_list(stem)
+    refusal is :bad_file_stem and stems.misreads_a_list(layout.tool, stem)
   }
 
   support = try layout.tool.operand_lists
@@ -359,8 +361,9 @@ fn fill_lists(layout: Layout, limit: Limit, from: Size, stem: Str, file_count: S
     } else if not is_list_open {
       number = file_count + files.size + 1
       if files.is_empty() { step.extend(support.companions) }
-      step.append(layout.tool.spell_list(support, stem, number))
-      new_path = lists.path_for(stem, number)
+      path = stems.path_for(stem, number, :list)
+      step.append(stems.spell_list(layout.tool, support, path) else fail Refusal.bad_file_stem)
+      new_path = path
       proof stems.numbered_is_file_name(layout.tool, stem, number)
     }
 
@@ -412,7 +415,7 @@ pub fn sole_list_refusal(layout: Layout, limit: Limit, stem: Str) -> Refusal? fa
   require layout.operand_count() > 0
   claim if succeeds and result is some(refusal) { refusal is :needs_split(_, _) }
   claim if fails refusal {
-    refusal is :bad_file_stem and layout.tool.misreads_a_list(stem)
+    refusal is :bad_file_stem and stems.misreads_a_list(layout.tool, stem)
   }
 
   support = try layout.tool.operand_lists
@@ -420,7 +423,8 @@ pub fn sole_list_refusal(layout: Layout, limit: Limit, stem: Str) -> Refusal? fa
   arguments = layout.tool.command
     + layout.unmarked_opening(0)
     + support.companions
-    + layout.tool.spell_list(support, stem, 1)
+    + (stems.spell_list(layout.tool, support, stems.path_for(stem, 1, :list))
+      else fail Refusal.bad_file_stem)
     + layout.last_options(0)
   if limit.room_after(limit.max_length, arguments) is none { return none }
 

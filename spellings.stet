@@ -174,13 +174,17 @@ pub spec fn undotted(name: [u8]) -> [u8] {
 
 // `name` is the stem, a dot, digits, and the extension of a kind of file that the tool reads.
 pub spec fn is_file_name(tool: Tool, stem: [u8], name: [u8]) -> Bool {
-  end = name.size - 5
+  (tool.argument_files is not none and is_numbered(stem, ".args", name))
+    or (tool.operand_lists is not none and is_numbered(stem, ".list", name))
+}
+
+spec fn is_numbered(stem: [u8], extension: [u8], name: [u8]) -> Bool {
+  end = name.size - extension.size
   stem.size + 1 < end
     and name.starts_with(stem)
     and name[stem.size] == '.'
     and (every at in stem.size + 1..end { name[at] is '0'..='9' })
-    and ((tool.argument_files is not none and name[end..] == ".args")
-      or (tool.operand_lists is not none and name[end..] == ".list"))
+    and name[end..] == extension
 }
 
 // The same, apart from any leading "./".

@@ -1,12 +1,50 @@
-// Keeps a job's operands apart from the names that its stem gives to files.
+// The names that a job's stem gives to its files, and what keeps those apart from its operands.
 
 import ./jobs { Job, Operand }
+import ./lists { ListSupport }
 import ./refusals { Refusal }
 import ./spellings { is_file_name, undotted }
 import ./tools { Tool }
 
-// Refuses the job if the stem could give a file the name of one of its operands.
-pub fn check_operands(tool: Tool, job: Job, stem: Str) fails Refusal {
+pub table FileKind | extension: Str {
+  arguments        | ".args"
+  list             | ".list"
+}
+
+fn FileKind.is_read_by(self, tool: Tool) -> Bool {
+  match self {
+    :arguments => tool.argument_files is not none
+    :list => tool.operand_lists is not none
+  }
+}
+
+// The path of a plan's file. They're numbered from 1, and both kinds share one count.
+pub fn path_for(stem: Str, number: Int, kind: FileKind) -> Text {
+  "{stem}.{number}{kind.extension}"
+}
+
+// The arguments that name the list at `path`, or none if the tool would misread them.
+pub fn spell_list(tool: Tool, support: ListSupport, path: Str) -> List<Text>? {
+  claim if result is some(arguments) {
+    arguments == spellings.with_value(support.name, support.spelling, path)
+      and spellings.names_list(tool, support, path)
+  }
+
+  tool.spell_value(support.name, support.spelling, path)
+}
+
+// The path of some list with this stem breaks the rules for a switch's value.
+pub spec fn misreads_a_list(tool: Tool, stem: Str) -> Bool {
+  support = tool.operand_lists else return false
+  any number: Int {
+    spell_list(tool, support, path_for(stem, number, :list)) is none
+  }
+}
+
+// Refuses a stem whose files the tool would misread, or that could give a file the name of one of
+// the operands. It does so even if no file is needed, so that a job doesn't start to fail as it
+// grows.
+pub fn check(tool: Tool, job: Job, stem: Str) fails Refusal {
   claim if succeeds {
     every operand in job.leading + job.operands + job.trailing {
       not spellings.is_reserved(tool, stem, operand.word.contents())
@@ -14,16 +52,27 @@ pub fn check_operands(tool: Tool, job: Job, stem: Str) fails Refusal {
   }
 
   claim if fails refusal {
-    refusal is :reserved_name(text)
-      and spellings.is_reserved(tool, stem, text)
-      and any operand in job.leading + job.operands + job.trailing {
-        operand.word.contents() == text
-      }
+    match refusal {
+      :bad_file_stem => not spellings.is_intact(tool, stem) or misreads_a_list(tool, stem)
+      :reserved_name(text) => spellings.is_reserved(tool, stem, text)
+        and any operand in job.leading + job.operands + job.trailing {
+          operand.word.contents() == text
+        }
+      else => false
+    }
   }
 
+  if is_misread(tool, stem) { fail Refusal.bad_file_stem }
   check_each(tool, stem, job.leading)
   check_each(tool, stem, job.operands)
   check_each(tool, stem, job.trailing)
+}
+
+fn is_misread(tool: Tool, stem: Str) -> Bool {
+  // javac reads "@@name" as the argument "@name".
+  if not tool.arrives_intact(stem) { return true }
+  support = tool.operand_lists else return false
+  spell_list(tool, support, path_for(stem, 1, :list)) is none
 }
 
 fn check_each(tool: Tool, stem: Str, operands: [Operand]) fails Refusal {
@@ -38,8 +87,7 @@ fn could_name_file(tool: Tool, stem: [u8], name: [u8]) -> Bool {
   claim result == is_file_name(tool, stem, name)
 
   rest = name.strip_prefix(stem)?.strip_prefix(".") else return false
-  (tool.argument_files is not none and is_numbered(rest, ".args"))
-    or (tool.operand_lists is not none and is_numbered(rest, ".list"))
+  FileKind.all.any(kind => kind.is_read_by(tool) and is_numbered(rest, kind.extension))
 }
 
 fn is_numbered(name: [u8], extension: Str) -> Bool {

@@ -112,31 +112,6 @@ internal fn Tool.spell_value(self, name: Str, spelling: Spelling, value: Str) ->
   if words.all(word => @arrives_intact(word)) { words } else { none }
 }
 
-// Returns the arguments that name the list with this stem and number.
-internal fn Tool.spell_list(self, support: ListSupport, stem: Str, number: Int) -> List<Text>
-    fails Refusal {
-  claim if succeeds {
-    path = lists.path_for(stem, number)
-    result == spellings.with_value(support.name, support.spelling, path)
-      and spellings.names_list(self, support, path)
-  }
-
-  claim if fails refusal {
-    refusal is :bad_file_stem and if @operand_lists == support { @misreads_a_list(stem) }
-  }
-
-  @spell_value(support.name, support.spelling, lists.path_for(stem, number))
-    else fail Refusal.bad_file_stem
-}
-
-// The path of some list with this stem breaks the rules for a switch's value.
-internal spec fn Tool.misreads_a_list(self, stem: Str) -> Bool {
-  support = @operand_lists else return false
-  any number: Int {
-    @spell_value(support.name, support.spelling, lists.path_for(stem, number)) is none
-  }
-}
-
 // A value that's joined to one switch can spell another, as "l,-x" after "-W" spells "-Wl,".
 fn Tool.spells_another_switch(self, argument: Str, meant: Str) -> Bool {
   @any_switch(switch => switch.captures(argument, meant))
