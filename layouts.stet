@@ -1,7 +1,7 @@
 // The order of an invocation's arguments, whatever its length. They are the tool's command, an
 // opening, a step for each operand, a closing around the last options, and an ending.
 
-part outlines, proofs/fitting, proofs/lists, proofs/outlines
+part outlines, proofs/fitting, proofs/outlines, proofs/reading_lists
 
 import ./changes
 import ./fixed_operands { FixedOperands, Side }
@@ -365,7 +365,10 @@ fn Layout.later_switches(self, at: Size) -> List<Text> fails Obstacle {
   }
 
   var arguments = List<Text>()
-  proof if before == after { no_changes(@tool, before, after, @tool.options.size) }
+  proof if before == after {
+    transitions.no_changes(@tool, before, after, @tool.options.size)
+  }
+
   if @entries[at - 1].settings.is_empty() and @entries[at].settings.is_empty() { return arguments }
   for index, option in @tool.options {
     invariant arguments == arguments_of(@tool, transitions.changes(@tool, before, after, index))
@@ -412,7 +415,7 @@ pub fn Layout.closing(self, last: Size) -> Closing {
   claim result.switches == arguments_of(@tool, @closing_switch_pieces(last))
 
   proof if not @trailing.has_settings_at(0) {
-    no_changes(@tool, @asked_left(last), @first_trailing(), @tool.options.size)
+    transitions.no_changes(@tool, @asked_left(last), @first_trailing(), @tool.options.size)
   }
 
   switches = if @trailing.has_settings_at(0) { @closing_switches(last) } else { [] }

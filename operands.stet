@@ -83,29 +83,7 @@ pub spec fn Spelled.passes(self, tool: Tool, word: Word) -> Bool {
 // Returns none if there's no safe way to write `word`. It's left unchanged where it can be, unless
 // the tool always prefixes paths.
 pub fn spell(tool: Tool, word: Word) -> Spelled? {
-  // What's passed alone is the caller's own text, or the same path with the tool's prefix.
-  claim if result is some(:bare(text) | :after_marker(text)) {
-    text == word.contents()
-      or (word is :path(path) and tool.path_prefix is some(prefix) and text == prefix + path)
-  }
-
-  // It doesn't look like an option, unless the tool's marker will come first.
-  claim if result is some(:bare(text)) {
-    (text == "-" and tool.dash_is_stream and word is :literal(_))
-      or every prefix in tool.option_prefixes { not text.starts_with(prefix) }
-  }
-
-  claim if result is some(:after_marker(_)) { tool.operands is :after_marker(_) }
-
-  // Nothing that's passed is cut short, or read as the name of an argument file.
-  claim if result is some(spelled) {
-    every argument in spelled.arguments() {
-      not argument.has(0)
-        and if tool.argument_files is some(files) { not argument.starts_with(files.prefix) }
-    }
-  }
-
-  // An option's value is the caller's own text too.
+  // The tool gets the caller's own text, and can't take it for an option or an argument file.
   claim if result is some(spelled) { spelled.passes(tool, word) }
   claim if tool.operands is :introduced_by(_, _) { result is none | some(:as_value(_)) }
 

@@ -1,6 +1,6 @@
 // Fills one invocation with as many operands as it has room for.
 
-part proofs/listing, proofs/packing
+part proofs/filling_lists, proofs/packing
 
 import ./invocations { ArgumentFile, Invocation, Span }
 import ./layouts { Closing, Layout }

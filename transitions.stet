@@ -67,3 +67,12 @@ pub proof fn changes_show(tool: Tool, before: [Values], after: [Values], count: 
 
   if count > 0 { changes_show(tool, before, after, count - 1) }
 }
+
+// Settings that are the same take no pieces.
+pub proof fn no_changes(tool: Tool, before: [Values], after: [Values], count: Int) {
+  require 0 <= count <= tool.options.size, before.size == after.size == tool.options.size
+  require every index in 0..count { before[index] == after[index] }
+  claim changes(tool, before, after, count).is_empty()
+
+  if count > 0 { no_changes(tool, before, after, count - 1) }
+}

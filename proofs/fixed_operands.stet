@@ -114,6 +114,10 @@ pub proof fn wanted_is_asked(
   index: Size,
 ) {
   require tool.is_coherent(), fixed.stand_for(tool, given), index < tool.options.size
+
+  // A proof's numbers have no limit, but `wanted` is code, which takes 64 bits. This package's
+  // proofs pass without this line. Those of a program that imports it don't, as
+  // test/relying_program.sh shows.
   require Int.min_value() <= at <= Int.max_value()
 
   spec option = tool.options[index]

@@ -368,6 +368,9 @@ proof fn clash_shows(
   require settings.are_spelled(tool, job.settings, job_settings)
   require settings.are_spelled(tool, job.operands[at].settings, entry.settings)
   require fixed.stand_for(tool, given), tool.options[index].scope is :sticky(_) | :one_way
+
+  // As in `wanted_is_asked`, a program that imports the package needs this, since `fixed.wanted`
+  // takes 64 bits and a proof's numbers have no limit.
   require Int.min_value() <= place <= Int.max_value()
 
   spec option = tool.options[index]
@@ -578,7 +581,7 @@ pub proof fn read_ending(layout: Layout, reading: Reading, span: Span, is_marked
   read_closing(layout, reading, span.from, span.to)
   read_join(tool, reading, closing, layout.ending_pieces())
   if layout.job.trailing.is_empty() {
-    no_changes(
+    transitions.no_changes(
       tool,
       fixed_operands.bracketed_at(tool, layout.job.trailing, -1),
       layout.defaults(),

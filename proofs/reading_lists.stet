@@ -37,14 +37,6 @@ proof fn lead_in_is_switches(layout: Layout, from: Int, at: Int) {
       + layout.settings_pieces(:next_operand, at)
 }
 
-proof fn no_changes(tool: Tool, before: [Values], after: [Values], count: Int) {
-  require 0 <= count <= tool.options.size, before.size == after.size == tool.options.size
-  require every index in 0..count { before[index] == after[index] }
-  claim transitions.changes(tool, before, after, count).is_empty()
-
-  if count > 0 { no_changes(tool, before, after, count - 1) }
-}
-
 // A lead-in that takes no arguments has no pieces, and nothing comes between those of a sole list.
 pub proof fn lead_in_shows(layout: Layout, support: ListSupport, from: Int, at: Int) {
   require 0 <= from <= at < layout.operand_count(),
@@ -60,7 +52,7 @@ pub proof fn lead_in_shows(layout: Layout, support: ListSupport, from: Int, at: 
   transitions.changes_show(tool, layout.sticky_before(from, at), layout.asked_sticky(at), count)
   transitions.changes_show(tool, layout.defaults(), layout.asked_in(:next_operand, at), count)
   if support.kind is :sole or arguments_of(tool, layout.lead_in_pieces(from, at)).is_empty() {
-    no_changes(tool, layout.sticky_before(from, at), layout.asked_sticky(at), count)
+    transitions.no_changes(tool, layout.sticky_before(from, at), layout.asked_sticky(at), count)
   }
 }
 
