@@ -2,13 +2,13 @@
 
 part proofs/fixed_operands
 
-import ./changes
+import ./changes { Gap }
 import ./jobs { Operand }
 import ./operands { Spelled }
 import ./options { Option }
 import ./pieces { Piece, arguments_of }
 import ./refusals { Refusal }
-import ./settings { SpelledSetting }
+import ./settings { Needs, SpelledSetting }
 import ./spellings { Values, asked_of_fixed }
 import ./tools { Tool }
 import ./transitions { all_changes, can_change, defaults }
@@ -51,7 +51,7 @@ internal fn FixedOperands.new(tool: Tool, given: [Operand], side: Side) -> Fixed
 
     if at > 0 or side is :leading { arguments.append(fixed.sticky_switches(tool, given, at)) }
     arguments.append(fixed.next_operand_switches(tool, given, at))
-    arguments.append(operand.arguments())
+    operand.write(edit arguments)
   }
 
   if side is :trailing { arguments.append(fixed.final_resets(tool, given)) }
@@ -87,16 +87,14 @@ pub fn FixedOperands.is_empty(self) -> Bool { @spelled.is_empty() }
 
 pub fn FixedOperands.has_settings_at(self, at: Int) -> Bool { @settings.get(at) is some([_, ..]) }
 
-// The setting of an option that operand `at` needs. It's the default if there's no such operand.
-pub fn FixedOperands.wanted(self, at: Int, option: Size) -> [Text] {
-  own = @settings.get(at) else return []
-  settings.lookup(own, option) else []
-}
+// The settings that operand `at` needs. They're the defaults if there's no such operand.
+pub fn FixedOperands.needs(self, at: Int) -> Needs { Needs { own: @settings.get(at) else [] } }
 
-// The same for the last of them.
-pub fn FixedOperands.last_wanted(self, option: Size) -> [Text] {
-  @wanted(@settings.size - 1, option)
-}
+pub fn FixedOperands.last_needs(self) -> Needs { @needs(@settings.size - 1) }
+
+pub fn FixedOperands.wanted(self, at: Int, option: Size) -> [Text] { @needs(at).of(option) }
+
+pub fn FixedOperands.last_wanted(self, option: Size) -> [Text] { @last_needs().of(option) }
 
 // What takes the options that stay in force from the previous operand's settings to those of `at`.
 fn FixedOperands.sticky_switches(self, tool: Tool, given: [Operand], at: Size) -> List<Text>
@@ -112,24 +110,11 @@ fn FixedOperands.sticky_switches(self, tool: Tool, given: [Operand], at: Size) -
 
   claim if fails refusal { blames_setting(refusal, given) }
 
-  var arguments = List<Text>()
-  for index, option in tool.options {
-    invariant arguments == arguments_of(tool, transitions.changes(tool, before, after, index))
-    invariant every done in 0..index { can_change(tool.options[done], before[done], after[done]) }
-
-    if option.scope is not :sticky(_) | :bracketed(_) | :one_way { continue }
-    proof {
-      wanted_is_asked(self, tool, given, at - 1, index)
-      wanted_is_asked(self, tool, given, at, index)
-      transitions.compare_by_arguments(option, before[index], after[index])
-    }
-
-    change = changes.between(option, @wanted(at - 1, index), @wanted(at, index))
-      else fail Refusal.bad_fixed_setting(given[at - 1].word.contents(), option.name, :stays_on)
-    change.write(option, edit arguments)
+  gap = Gap { follows: :fixed_operand, before: @needs(at - 1), after: @needs(at) }
+  gap.sticky_switches(tool, proof_only(before), proof_only(after)) catch stuck {
+    name = tool.options[stuck.option].name
+    fail Refusal.bad_fixed_setting(given[at - 1].word.contents(), name, :stays_on)
   }
-
-  arguments
 }
 
 fn FixedOperands.next_operand_switches(self, tool: Tool, given: [Operand], at: Size) -> List<Text> {

@@ -4,7 +4,7 @@
 
 part job_checks, outlines, proofs/fitting, proofs/job_checks, proofs/outlines, proofs/reading_lists
 
-import ./changes
+import ./changes { Gap }
 import ./fixed_operands { FixedOperands, Side }
 import ./invocations { Span }
 import ./jobs { Job, Operand }
@@ -15,8 +15,8 @@ import ./options { Option, Scope }
 import ./pieces { OperandList, Piece, arguments_of }
 import ./readings { Reading, Seen, SeenList }
 import ./refusals { Obstacle, Refusal }
-import ./settings { SpelledSetting, lookup }
-import ./spellings { Values, asked, asked_of_fixed }
+import ./settings { Needs, SpelledSetting }
+import ./spellings { Values, asked, asked_of_fixed, stays_in_force }
 import ./tools { Tool }
 import ./transitions { all_changes, can_change }
 
@@ -83,14 +83,14 @@ pub fn Layout.step(self, from: Size, at: Size) -> List<Text> fails Obstacle {
   claim if succeeds { result == arguments_of(@tool, @step_pieces(from, at)) }
 
   var arguments = @lead_in(from, at)
-  arguments.append(@operand_arguments(at))
+  @write_operand(at, edit arguments)
   arguments
 }
 
-pub fn Layout.operand_arguments(self, at: Size) -> List<Text> {
+pub fn Layout.write_operand(self, at: Size, edit arguments: List<Text>) {
   require at < @operand_count()
 
-  @entries[at].operand.arguments()
+  @entries[at].operand.write(edit arguments)
 }
 
 // What a list would have for operand `at`, or none if it has to be on a command line.
@@ -150,32 +150,15 @@ fn Layout.first_switches(self, at: Size) -> List<Text> {
   claim never panics
   claim result == arguments_of(@tool, all_changes(@tool, before, after))
 
-  var arguments = List<Text>()
-  for index, option in @tool.options {
-    invariant arguments == arguments_of(@tool, transitions.changes(@tool, before, after, index))
-
-    if option.scope is not :sticky(_) | :bracketed(_) | :one_way { continue }
-    proof {
-      fixed_operands.wanted_is_asked(@leading, @tool, @job.leading, @job.leading.size - 1, index)
-      prove spellings.suit(option, after[index])
-        and @wanted(at, index) == spellings.switches(option, after[index])
-      prove can_come_first(@tool, @job, at)
-      prove not inherits(@job, at, option)
-      prove can_change(option, before[index], after[index])
-      transitions.compare_by_arguments(option, before[index], after[index])
-    }
-
-    current = @leading.last_wanted(index)
-    if current.is_empty() {
-      arguments.extend(@wanted(at, index))
-    } else {
-      change = changes.between(option, current, @wanted(at, index))
-        else panic("a job is refused if a leading operand's setting can't be undone")
-      change.write(option, edit arguments)
-    }
+  gap = Gap { follows: :fixed_operand, before: @leading.last_needs(), after: @needs(at) }
+  gap.sticky_switches(@tool, proof_only(before), proof_only(after)) catch stuck {
+    spec option = @tool.options[stuck.option]
+    prove can_come_first(@tool, @job, at)
+    prove not inherits(@job, at, option)
+    prove can_change(option, before[stuck.option], after[stuck.option])
+    prove false
+    panic("a job is refused if a leading operand's setting can't be undone")
   }
-
-  arguments
 }
 
 // The same for an operand that follows another of the job's.
@@ -198,44 +181,90 @@ fn Layout.later_switches(self, at: Size) -> List<Text> fails Obstacle {
     result == arguments_of(@tool, all_changes(@tool, before, after))
   }
 
-  var arguments = List<Text>()
-  proof if before == after {
-    transitions.no_changes(@tool, before, after, @tool.options.size)
-  }
-
-  if @entries[at - 1].settings.is_empty() and @entries[at].settings.is_empty() { return arguments }
-  for index, option in @tool.options {
-    invariant arguments == arguments_of(@tool, transitions.changes(@tool, before, after, index))
-    invariant every done in 0..index {
-      one = @tool.options[done]
-      can_change(one, before[done], after[done])
-        and if one.scope is :invocation | :after_operands {
-          asked(@job, at - 1, one) == asked(@job, at, one)
-        }
+  // Most operands have the same settings as the one before them.
+  if @entries[at - 1].settings == @entries[at].settings {
+    prove every index, option in @tool.options {
+      asked(@job, at - 1, option) == asked(@job, at, option)
+    } by {
+      prove @wanted(at - 1, index) == @wanted(at, index)
+      transitions.compare_by_arguments(option, asked(@job, at - 1, option), asked(@job, at, option))
     }
 
-    proof transitions.compare_by_arguments(
-      option,
-      asked(@job, at - 1, option),
-      asked(@job, at, option),
-    )
-
-    match option.scope {
-      :invocation | :after_operands => {
-        if @differ(at - 1, at, index) { fail Obstacle.setting(option.name) }
-      }
-      :sticky(_) | :bracketed(_) | :one_way => {
-        if @differ(at - 1, at, index) {
-          change = changes.between(option, @wanted(at - 1, index), @wanted(at, index))
-            else fail Obstacle.setting(option.name)
-          change.write(option, edit arguments)
-        }
-      }
-      :next_operand => {}
-    }
+    proof transitions.no_changes(@tool, before, after, @tool.options.size)
+    return []
   }
 
+  whole = @find_whole_difference(at)
+  gap = Gap { follows: :operand, before: @needs(at - 1), after: @needs(at) }
+  arguments = gap.sticky_switches(@tool, proof_only(before), proof_only(after)) catch stuck {
+    // Of two obstacles, the one that's named is the option that the tool declares first.
+    first = min(stuck.option, whole else stuck.option)
+    fail Obstacle.setting(@tool.options[first].name)
+  }
+
+  if whole is some(index) { fail Obstacle.setting(@tool.options[index].name) }
   arguments
+}
+
+// The first option for a whole invocation in which operand `at` differs from the one before it.
+fn Layout.find_whole_difference(self, at: Size) -> Size? {
+  require 0 < at < @operand_count()
+  claim if result is some(index) { index < @tool.options.size }
+  claim (result is none) == every option in @tool.options {
+    if option.scope is :invocation | :after_operands {
+      asked(@job, at - 1, option) == asked(@job, at, option)
+    }
+  }
+
+  // They can only differ in an option that one of them sets itself.
+  var first: Size? = none
+  for operand in at - 1..at + 1 {
+    invariant if first is some(index) { @splits_at(at, index) }
+    invariant first is not none or every done in at - 1..operand {
+      every setting in @entries[done].settings { not @splits_at(at, setting.option) }
+    }
+
+    for place, setting in @entries[operand].settings {
+      invariant if first is some(index) { @splits_at(at, index) }
+      invariant first is not none or every done in at - 1..operand {
+        every one in @entries[done].settings { not @splits_at(at, one.option) }
+      }
+
+      invariant first is not none
+        or every one in @entries[operand].settings[..place] { not @splits_at(at, one.option) }
+
+      index = setting.option
+      if not @tool.options[index].goes_between_operands() and @differs(at, index) {
+        first = min(index, first else index)
+      }
+    }
+  }
+
+  prove every index, option in @tool.options { first is not none or not @splits_at(at, index) } by {
+    prove @differs(at, index) == (asked(@job, at - 1, option) != asked(@job, at, option))
+  }
+
+  first
+}
+
+spec fn Layout.splits_at(self, at: Int, index: Int) -> Bool {
+  @tool.options.get(index) is some(option)
+    and option.scope is :invocation | :after_operands
+    and asked(@job, at - 1, option) != asked(@job, at, option)
+}
+
+// Whether operand `at` needs another setting of an option than the one before it.
+fn Layout.differs(self, at: Size, option: Size) -> Bool {
+  require 0 < at < @operand_count() and option < @tool.options.size
+
+  spec described = @tool.options[option]
+  spec before = asked(@job, at - 1, described)
+  spec after = asked(@job, at, described)
+
+  claim result == (before != after)
+
+  proof transitions.compare_by_arguments(described, before, after)
+  @wanted(at - 1, option) != @wanted(at, option)
 }
 
 // What depends on an invocation's last operand. The `:after_operands` options go between the two
@@ -252,13 +281,15 @@ pub fn Layout.closing(self, last: Size) -> Closing {
     transitions.no_changes(@tool, @asked_left(last), @first_trailing(), @tool.options.size)
   }
 
-  switches = if @trailing.has_settings_at(0) { @closing_switches(last) } else { [] }
-  Closing { resets: @closing_resets(last), switches }
+  gap = @closing_gap(last)
+  switches = if @trailing.has_settings_at(0) { @closing_switches(last, gap) } else { [] }
+  Closing { resets: @closing_resets(last, gap), switches }
 }
 
 // A sticky option only needs a reset if there are trailing operands for it to apply to.
-fn Layout.closing_resets(self, last: Size) -> List<Text> {
+fn Layout.closing_resets(self, last: Size, gap: Gap) -> List<Text> {
   require last < @operand_count()
+  proved require gap == @closing_gap(last)
   claim result == arguments_of(@tool, @reset_pieces(last))
 
   var arguments = List<Text>()
@@ -269,7 +300,7 @@ fn Layout.closing_resets(self, last: Size) -> List<Text> {
     if option.scope is :sticky(_) and @trailing.is_empty() { continue }
     if option.reset() is some(reset)
         and not @wanted(last, index).is_empty()
-        and not @carries_over(last, index) {
+        and not gap.carries_over(option, index) {
       arguments.extend(reset)
     }
   }
@@ -277,47 +308,38 @@ fn Layout.closing_resets(self, last: Size) -> List<Text> {
   arguments
 }
 
-fn Layout.closing_switches(self, last: Size) -> List<Text> {
+fn Layout.closing_switches(self, last: Size, gap: Gap) -> List<Text> {
   require last < @operand_count()
+  proved require gap == @closing_gap(last)
   claim never panics
   claim result == arguments_of(@tool, @closing_switch_pieces(last))
 
   spec before = @asked_left(last)
   spec after = @first_trailing()
-  var arguments = List<Text>()
-  for index, option in @tool.options {
-    invariant arguments == arguments_of(@tool, transitions.changes(@tool, before, after, index))
-
-    proof fixed_operands.wanted_is_asked(@trailing, @tool, @job.trailing, 0, index)
-    next = @trailing.wanted(0, index)
-    if next.is_empty() or option.scope is :next_operand { continue }
-    proof {
-      prove spellings.suit(option, asked(@job, last, option))
-        and @wanted(last, index) == spellings.switches(option, asked(@job, last, option))
-      prove @entries[last].can_be_undone(@tool, @job, last)
-      prove not @entries[last].leaves_on(@job, last, option)
-      prove can_change(option, before[index], after[index])
-      transitions.compare_by_arguments(option, before[index], after[index])
-    }
-
-    current = if @carries_over(last, index) { @wanted(last, index) } else { [] }
-    change = changes.between(option, current, next)
-      else panic("a job is refused if a setting can't be changed for its trailing operands")
-    change.write(option, edit arguments)
+  gap.sticky_switches(@tool, proof_only(before), proof_only(after)) catch stuck {
+    spec option = @tool.options[stuck.option]
+    prove not @trailing.is_empty()
+    prove @entries[last].can_be_undone(@tool, @job, last)
+    prove not @entries[last].leaves_on(@job, last, option)
+    prove can_change(option, before[stuck.option], after[stuck.option])
+    prove false
+    panic("a job is refused if a setting can't be changed for its trailing operands")
   }
-
-  arguments
 }
 
-// Whether an option is left as operand `last` has it, because the first trailing operand sets it
-// too. A bracketed one would apply to what the last options add, as it would to ld's libraries.
-fn Layout.carries_over(self, last: Size, option: Size) -> Bool {
-  require last < @operand_count() and option < @tool.options.size
-  claim result == @is_carried_over(last, @tool.options[option])
+fn Layout.closing_gap(self, last: Size) -> Gap {
+  require last < @operand_count()
+  claim every index, option in @tool.options {
+    result.carries_over(option, index) == @is_carried_over(last, option)
+  }
 
-  proof fixed_operands.wanted_is_asked(@trailing, @tool, @job.trailing, 0, option)
-  not @trailing.wanted(0, option).is_empty()
-    and not (@tool.options[option].scope is :bracketed(_) and @has_last_options(last))
+  Gap {
+    follows: :last_operand,
+    before: @needs(last),
+    after: @trailing.needs(0),
+    // They only matter to a trailing operand's settings, so most jobs needn't look for them.
+    has_last_options: @trailing.has_settings_at(0) and @has_last_options(last),
+  }
 }
 
 // The `:after_operands` options of an invocation that starts at operand `from`.
@@ -370,18 +392,19 @@ fn Layout.wanted(self, at: Size, option: Size) -> [Text] {
 
   claim spellings.suit(described, values) and result == spellings.switches(described, values)
 
-  @entries[at].wanted(@job_settings, option)
+  @needs(at).of(option)
+}
+
+fn Layout.needs(self, at: Size) -> Needs {
+  require at < @operand_count()
+
+  @entries[at].needs(@job_settings)
+}
+
+fn Entry.needs(self, job_settings: [SpelledSetting]) -> Needs {
+  Needs { own: @settings, of_job: job_settings }
 }
 
 fn Entry.wanted(self, job_settings: [SpelledSetting], option: Size) -> [Text] {
-  lookup(@settings, option) else lookup(job_settings, option) else []
-}
-
-fn Layout.differ(self, one: Size, other: Size, option: Size) -> Bool {
-  require one < @operand_count() and other < @operand_count() and option < @tool.options.size
-  claim result == (@wanted(one, option) != @wanted(other, option))
-
-  both_use_the_jobs = lookup(@entries[one].settings, option) is none
-    and lookup(@entries[other].settings, option) is none
-  not both_use_the_jobs and @wanted(one, option) != @wanted(other, option)
+  @needs(job_settings).of(option)
 }

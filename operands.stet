@@ -14,10 +14,10 @@ pub type Spelled =
   // It's the value of the tool's option for operands, which these arguments begin with.
   | as_value(List<Text>)
 
-pub fn Spelled.arguments(self) -> List<Text> {
+pub fn Spelled.write(self, edit arguments: List<Text>) {
   match self {
-    :bare(text) | :after_marker(text) => [text]
-    :as_value(arguments) => arguments
+    :bare(text) | :after_marker(text) => arguments.push(text)
+    :as_value(words) => arguments.extend(words)
   }
 }
 

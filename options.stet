@@ -52,11 +52,17 @@ internal fn Option.reset(self) -> [Text]? {
   }
 }
 
-internal fn Option.goes_between_operands(self) -> Bool {
+// Whether a setting applies to every later operand, until it's changed. The code calls all such
+// options sticky, whichever of these scopes they have.
+internal fn Option.stays_in_force(self) -> Bool {
   match @scope {
-    :invocation | :after_operands => false
-    :next_operand | :sticky(_) | :bracketed(_) | :one_way => true
+    :sticky(_) | :bracketed(_) | :one_way => true
+    :invocation | :after_operands | :next_operand => false
   }
+}
+
+internal fn Option.goes_between_operands(self) -> Bool {
+  @scope is :next_operand or @stays_in_force()
 }
 
 internal fn Option.has_attached_value(self) -> Bool {

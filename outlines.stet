@@ -9,7 +9,7 @@ spec fn Layout.asked_in(self, scope: Scope, at: Int) -> [Values] {
 
 spec fn Layout.asked_sticky(self, at: Int) -> [Values] {
   @tool.options.map(option => {
-    if option.scope is :sticky(_) | :bracketed(_) | :one_way { asked(@job, at, option) } else { [] }
+    if stays_in_force(option) { asked(@job, at, option) } else { [] }
   })
 }
 
@@ -25,8 +25,11 @@ spec fn Layout.asked_closed(self, at: Int) -> [Values] {
 // Those that are left for the first trailing operand's switches to change.
 spec fn Layout.asked_left(self, at: Int) -> [Values] {
   @tool.options.map(option => {
-    is_sticky = option.scope is :sticky(_) | :bracketed(_) | :one_way
-    if is_sticky and @is_carried_over(at, option) { asked(@job, at, option) } else { [] }
+    if stays_in_force(option) and @is_carried_over(at, option) {
+      asked(@job, at, option)
+    } else {
+      []
+    }
   })
 }
 

@@ -357,7 +357,7 @@ fn fill_lists(layout: Layout, limit: Limit, from: Size, stem: Str, file_count: S
     is_list_open = step.is_empty() and files.last()?.operands.to == to
     var new_path: Text? = none
     if entry is none {
-      step.append(layout.operand_arguments(to))
+      layout.write_operand(to, edit step)
     } else if not is_list_open {
       number = file_count + files.size + 1
       if files.is_empty() { step.extend(support.companions) }

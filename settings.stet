@@ -30,10 +30,19 @@ pub fn Setting.list(option: Str, take texts: List<Text>) -> Setting {
 // default. So there are none for the default itself.
 internal data SpelledSetting { option: Size, arguments: List<Text> }
 
-internal fn lookup(spelled: [SpelledSetting], option: Size) -> [Text]? {
+fn lookup(spelled: [SpelledSetting], option: Size) -> [Text]? {
   at = try spelled.find_where(setting => setting.option == option)
   spelled[at].arguments[..]
 }
+
+// The settings that an operand needs. A fixed operand has none of the job's.
+internal data Needs { own: [SpelledSetting], of_job: [SpelledSetting] = [] }
+
+internal fn Needs.of(self, option: Size) -> [Text] {
+  lookup(@own, option) else lookup(@of_job, option) else []
+}
+
+internal fn Needs.has_own(self, option: Size) -> Bool { lookup(@own, option) is not none }
 
 // Each of `spelled` is the setting in the same place, for the option that it names.
 internal spec fn are_spelled(tool: Tool, settings: [Setting], spelled: [SpelledSetting]) -> Bool {

@@ -44,6 +44,11 @@ pub spec fn given(settings: [Setting], option: Option) -> Values? {
   values_of(settings[at].value)
 }
 
+// A setting of the option applies to every later operand, until it's changed.
+pub spec fn stays_in_force(option: Option) -> Bool {
+  option.scope is :sticky(_) | :bracketed(_) | :one_way
+}
+
 // Only a list has several values, and a flag has no text.
 pub spec fn suit(option: Option, values: Values) -> Bool {
   match option.takes {

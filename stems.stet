@@ -87,11 +87,12 @@ fn could_name_file(tool: Tool, stem: [u8], name: [u8]) -> Bool {
   claim result == is_file_name(tool, stem, name)
 
   rest = name.strip_prefix(stem)?.strip_prefix(".") else return false
-  FileKind.all.any(kind => kind.is_read_by(tool) and is_numbered(rest, kind.extension))
+  is_numbered(tool, rest, :arguments) or is_numbered(tool, rest, :list)
 }
 
-fn is_numbered(name: [u8], extension: Str) -> Bool {
-  number = name.strip_suffix(extension) else return false
+fn is_numbered(tool: Tool, name: [u8], kind: FileKind) -> Bool {
+  if not kind.is_read_by(tool) { return false }
+  number = name.strip_suffix(kind.extension) else return false
   not number.is_empty() and number.all(byte => byte.is_digit())
 }
 

@@ -22,11 +22,7 @@ pub spec fn blames_setting(refusal: Refusal, given: [Operand]) -> Bool {
 // Every option's setting, where operand `at` has its own for those that stay in force.
 pub spec fn sticky_at(tool: Tool, given: [Operand], at: Int) -> [Values] {
   tool.options.map(option => {
-    if option.scope is :sticky(_) | :bracketed(_) | :one_way {
-      asked_of_fixed(given, at, option)
-    } else {
-      []
-    }
+    if spellings.stays_in_force(option) { asked_of_fixed(given, at, option) } else { [] }
   })
 }
 

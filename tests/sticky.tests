@@ -28,12 +28,14 @@ test "a switch with no reset is undone by a new invocation" {
 }
 
 test "of two settings that would split a job, the refusal names the one that's declared first" {
-  one_way = Option { name: "-k", scope: :one_way }
-  whole = Option { name: "-g" }
-  options: List<Option> = each([one_way, whole], [whole, one_way])
-  job = Job { ..job_of([[Setting.on("-g"), Setting.on("-k")], []]), is_indivisible: true }
-  expect lines(Tool { command: ["t"], options }, job) fails :needs_split(1, :setting(name))
-    and name == options[0].name
+  options = [
+    Option { name: "-a", scope: each(:one_way, :invocation) },
+    Option { name: "-b", scope: each(:one_way, :invocation) },
+  ]
+  settings: List<Setting> =
+    each([Setting.on("-a"), Setting.on("-b")], [Setting.on("-b"), Setting.on("-a")])
+  job = Job { ..job_of([settings, []]), is_indivisible: true }
+  expect lines(Tool { command: ["t"], options }, job) fails :needs_split(1, :setting("-a"))
 }
 
 fn lists_of(option: Str) -> Job {
