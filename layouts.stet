@@ -58,22 +58,18 @@ pub fn Layout.has_fixed_operands(self) -> Bool {
   not (@leading.is_empty() and @trailing.is_empty())
 }
 
-// What follows the command in an invocation that starts at operand `from`.
-pub fn Layout.opening(self, from: Size) -> List<Text> {
+// What follows the command in an invocation that starts at operand `from`. One with lists never has
+// the marker, so `is_marked` is false for it.
+pub fn Layout.opening(self, from: Size, is_marked: Bool) -> List<Text> {
   require from < @operand_count()
-  claim result == arguments_of(@tool, @opening_pieces(from))
+  claim result == arguments_of(@tool, @opening_pieces(from, is_marked))
 
   var arguments = @settings_in(:invocation, from)
-  if @tool.has_early_marker() and @tool.marker() is some(marker) { arguments.push(marker) }
+  if is_marked and @tool.has_early_marker() and @tool.marker() is some(marker) {
+    arguments.push(marker)
+  }
+
   arguments + @leading.arguments
-}
-
-// The same for an invocation with lists, which never has a marker.
-pub fn Layout.unmarked_opening(self, from: Size) -> List<Text> {
-  require from < @operand_count()
-  claim result == arguments_of(@tool, @unmarked_opening_pieces(from))
-
-  @settings_in(:invocation, from) + @leading.arguments
 }
 
 // The arguments that add operand `at` to an invocation that has those in `from..at`.

@@ -91,13 +91,9 @@ pub spec fn Layout.settings_pieces(self, scope: Scope, at: Int) -> [Piece] {
   all_changes(@tool, @defaults(), @asked_in(scope, at))
 }
 
-pub spec fn Layout.opening_pieces(self, from: Int) -> [Piece] {
-  marker: [Piece] = if @tool.has_early_marker() { [:marker] } else { [] }
+pub spec fn Layout.opening_pieces(self, from: Int, is_marked: Bool) -> [Piece] {
+  marker: [Piece] = if is_marked and @tool.has_early_marker() { [:marker] } else { [] }
   @settings_pieces(:invocation, from) + marker + @leading.pieces(@tool, @job.leading, :leading)
-}
-
-pub spec fn Layout.unmarked_opening_pieces(self, from: Int) -> [Piece] {
-  @settings_pieces(:invocation, from) + @leading.pieces(@tool, @job.leading, :leading)
 }
 
 // What the tool gets for operand `at`, from a command line or from a list.
@@ -175,7 +171,7 @@ pub spec fn Layout.steps_pieces(self, from: Int, start: Int, end: Int) -> [Piece
 pub spec fn Layout.outline(self, from: Int, to: Int) -> [Piece] {
   require 0 <= from and to <= @operand_count()
 
-  @opening_pieces(from) + @steps_pieces(from, from, to) + @tail_pieces(from, to)
+  @opening_pieces(from, is_marked: true) + @steps_pieces(from, from, to) + @tail_pieces(from, to)
 }
 
 pub spec fn Layout.command_line(self, from: Int, to: Int) -> [[u8]] {
@@ -198,7 +194,7 @@ pub spec fn Layout.fits(self, limit: Limit, from: Int, to: Int) -> Bool {
 pub spec fn Layout.file_outline(self, from: Int, span: Span, is_last: Bool) -> [Piece] {
   require 0 <= from <= span.from and span.to <= @operand_count()
 
-  head = if span.from == from { @opening_pieces(from) } else { [] }
+  head = if span.from == from { @opening_pieces(from, is_marked: true) } else { [] }
   tail = if is_last { @tail_pieces(from, span.to) } else { [] }
   head + @steps_pieces(from, span.from, span.to) + tail
 }

@@ -128,7 +128,7 @@ fn fill_command_line(layout: Layout, limit: Limit, from: Size) -> Filled? {
   claim if result is none { not layout.fits(limit, from, from + 1) }
 
   proof layouts.fits_by_parts(layout, limit, from, from)
-  var arguments = layout.tool.command + layout.opening(from)
+  var arguments = layout.tool.command + layout.opening(from, is_marked: true)
   last_options = layout.last_options(from)
   var room = try room_for_operands(layout, limit, arguments, last_options)
   var to = from, closing = Closing {}, obstacle: Obstacle? = none
@@ -146,7 +146,7 @@ fn fill_command_line(layout: Layout, limit: Limit, from: Size) -> Filled? {
     invariant arguments
       == layout.tool.command + arguments_of(
         layout.tool,
-        layout.opening_pieces(from) + layout.steps_pieces(from, from, to),
+        layout.opening_pieces(from, is_marked: true) + layout.steps_pieces(from, from, to),
       )
     invariant if to > from {
       closing.resets == arguments_of(layout.tool, layout.reset_pieces(to - 1))
@@ -214,7 +214,7 @@ fn fill_files(layout: Layout, limit: Limit, from: Size, stem: Str, file_count: S
   claim if result is some(filled) { are_named(layout, stem, filled.invocation.files) }
 
   support = try layout.tool.argument_files
-  opening = try quoting.file_text(support.syntax, layout.opening(from))
+  opening = try quoting.file_text(support.syntax, layout.opening(from, is_marked: true))
   last_options = try quoting.file_text(support.syntax, layout.last_options(from))
   ending = try quoting.file_text(support.syntax, layout.ending())
   var arguments = copy layout.tool.command, files = List<ArgumentFile>()
@@ -318,11 +318,12 @@ fn fill_lists(layout: Layout, limit: Limit, from: Size, stem: Str, file_count: S
 
   support = try layout.tool.operand_lists
   if support.kind is :sole and layout.has_fixed_operands() { return none }
-  var arguments = layout.tool.command + layout.unmarked_opening(from), files = List<ArgumentFile>()
+  var arguments = layout.tool.command + layout.opening(from, is_marked: false)
+  var files = List<ArgumentFile>()
   last_options = layout.last_options(from)
   var room = try room_for_operands(layout, limit, arguments, last_options)
   var to = from, closing = Closing {}, obstacle: Obstacle? = none
-  spec var written = layout.unmarked_opening_pieces(from)
+  spec var written = layout.opening_pieces(from, is_marked: false)
   proof listing_starts(layout, support, from)
   while to < layout.operand_count() {
     invariant limit.total(arguments)
@@ -421,7 +422,7 @@ pub fn sole_list_refusal(layout: Layout, limit: Limit, stem: Str) -> Refusal? fa
   support = try layout.tool.operand_lists
   if support.kind is not :sole or layout.has_fixed_operands() { return none }
   arguments = layout.tool.command
-    + layout.unmarked_opening(0)
+    + layout.opening(0, is_marked: false)
     + support.companions
     + (stems.spell_list(layout.tool, support, stems.path_for(stem, 1, :list))
       else fail Refusal.bad_file_stem)

@@ -45,9 +45,9 @@ spec fn with_entry(written: [Piece], entry: [u8]) -> [Piece] {
 
 proof fn listing_starts(layout: Layout, support: ListSupport, from: Int) {
   require 0 <= from < layout.operand_count(), layout.may_use(support)
-  claim is_listed(layout, support, layout.unmarked_opening_pieces(from), [], from, from)
+  claim is_listed(layout, support, layout.opening_pieces(from, is_marked: false), [], from, from)
 
-  layouts.read_unmarked_opening(layout, support, from)
+  layouts.read_opening(layout, from, is_marked: false)
 }
 
 // Operand `at` keeps its place on the command line.

@@ -196,8 +196,10 @@ proof fn one_fewer_fits(layout: Layout, limit: Limit, from: Int, to: Int) {
 
   tool = layout.tool
   count = tool.options.size
-  head = tool.command
-    + arguments_of(tool, layout.opening_pieces(from) + layout.steps_pieces(from, from, to))
+  head = tool.command + arguments_of(
+    tool,
+    layout.opening_pieces(from, is_marked: true) + layout.steps_pieces(from, from, to),
+  )
   sticky =
     arguments_of(tool, all_changes(tool, layout.asked_sticky(to - 1), layout.asked_sticky(to)))
   step = arguments_of(tool, layout.step_pieces(from, to))
@@ -253,8 +255,10 @@ pub proof fn fits_by_parts(layout: Layout, limit: Limit, from: Int, to: Int) {
   require 0 <= from <= to < layout.operand_count()
 
   spec tool = layout.tool
-  spec head = tool.command
-    + arguments_of(tool, layout.opening_pieces(from) + layout.steps_pieces(from, from, to))
+  spec head = tool.command + arguments_of(
+    tool,
+    layout.opening_pieces(from, is_marked: true) + layout.steps_pieces(from, from, to),
+  )
   spec step = arguments_of(tool, layout.step_pieces(from, to))
   spec resets = arguments_of(tool, layout.reset_pieces(to))
   spec last_options = arguments_of(tool, layout.settings_pieces(:after_operands, from))

@@ -228,18 +228,19 @@ proof fn read_leading(layout: Layout, reading: Reading, from: Int) {
   read_fixed(tool, reading, layout.leading, layout.job.leading, :leading, layout.job.leading.size)
 }
 
-proof fn read_opening(layout: Layout, from: Int) {
+pub proof fn read_opening(layout: Layout, from: Int, is_marked: Bool) {
   require 0 <= from < layout.operand_count()
+  require is_marked or layout.job.leading.is_empty() or not layout.tool.has_early_marker()
 
   spec tool = layout.tool
 
-  spec next = readings.start(tool).after_all(tool, layout.opening_pieces(from))
+  spec next = readings.start(tool).after_all(tool, layout.opening_pieces(from, is_marked))
 
-  claim layout.has_read(next, from, from, true) and next.lists.is_empty()
+  claim layout.has_read(next, from, from, is_marked) and next.lists.is_empty()
 
   start = readings.start(tool)
   switches = layout.settings_pieces(:invocation, from)
-  marker: [Piece] = if tool.has_early_marker() { [:marker] } else { [] }
+  marker: [Piece] = if is_marked and tool.has_early_marker() { [:marker] } else { [] }
   read_changes(
     tool,
     start,
@@ -491,11 +492,11 @@ pub proof fn outline_is_read_as_asked(layout: Layout, span: Span) {
   claim reading.is_as_asked(tool, layout.job, span) and reading.lists.is_empty()
 
   start = readings.start(tool)
-  opening = layout.opening_pieces(span.from)
+  opening = layout.opening_pieces(span.from, is_marked: true)
   steps = layout.steps_pieces(span.from, span.from, span.to)
 
   // The opening and the steps leave each operand read, with its settings.
-  read_opening(layout, span.from)
+  read_opening(layout, span.from, is_marked: true)
   read_steps(layout, start.after_all(tool, opening), span.from, span.to)
 
   // The closing and the ending add the last switches and the trailing operands.
@@ -530,6 +531,7 @@ pub proof fn count_in_file(layout: Layout, from: Int, span: Span, is_last: Bool)
     == leading + span.to - span.from + trailing
 
   count_in_steps(layout, from, span.from, span.to)
-  prove pieces.operand_count(layout.opening_pieces(from)) == layout.job.leading.size
+  prove pieces.operand_count(layout.opening_pieces(from, is_marked: true))
+    == layout.job.leading.size
   prove pieces.operand_count(layout.tail_pieces(from, span.to)) == layout.job.trailing.size
 }

@@ -14,7 +14,7 @@ proof fn file_starts(
   require from <= at < layout.operand_count()
   require are_in_file(layout.tool, syntax, layout.step_pieces(from, at), step)
   require if at == from {
-    are_in_file(layout.tool, syntax, layout.opening_pieces(from), head)
+    are_in_file(layout.tool, syntax, layout.opening_pieces(from, is_marked: true), head)
   } else {
     head.is_empty()
   }

@@ -8,27 +8,6 @@ pub spec fn Layout.may_use(self, support: ListSupport) -> Bool {
     and if support.kind is :sole { @job.leading.is_empty() and @job.trailing.is_empty() }
 }
 
-pub proof fn read_unmarked_opening(layout: Layout, support: ListSupport, from: Int) {
-  require 0 <= from < layout.operand_count(), layout.may_use(support)
-
-  spec tool = layout.tool
-  spec next = readings.start(tool).after_all(tool, layout.unmarked_opening_pieces(from))
-
-  claim layout.has_read(next, from, from, false) and next.lists.is_empty()
-
-  start = readings.start(tool)
-  switches = layout.settings_pieces(:invocation, from)
-  read_changes(
-    tool,
-    start,
-    layout.defaults(),
-    layout.asked_in(:invocation, from),
-    tool.options.size,
-  )
-  read_leading(layout, start.after_all(tool, switches), from)
-  read_join(tool, start, switches, layout.leading.pieces(tool, layout.job.leading, :leading))
-}
-
 // No marker comes between the operands of a tool that reads lists.
 proof fn lead_in_is_switches(layout: Layout, from: Int, at: Int) {
   require 0 <= from <= at < layout.operand_count(), layout.tool.operand_lists is not none
