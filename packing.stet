@@ -2,8 +2,9 @@
 
 part proofs/filling_lists, proofs/packing
 
+import ./command_lines { CommandLine }
 import ./invocations { ArgumentFile, Invocation, Span }
-import ./layouts { Closing, Layout }
+import ./layouts { Layout }
 import ./limits { Limit }
 import ./lists { ListSupport }
 import ./pieces { OperandList, Piece, are_in_file, arguments_of }
@@ -128,80 +129,30 @@ fn fill_command_line(layout: Layout, limit: Limit, from: Size) -> Filled? {
   claim if result is none { not layout.fits(limit, from, from + 1) }
 
   proof layouts.fits_by_parts(layout, limit, from, from)
-  var arguments = layout.tool.command + layout.opening(from, is_marked: true)
-  last_options = layout.last_options(from)
-  var room = try room_for_operands(layout, limit, arguments, last_options)
-  var to = from, closing = Closing {}, obstacle: Obstacle? = none
-  while to < layout.operand_count() {
-    invariant limit.total(arguments)
-        + limit.total(last_options)
-        + limit.total(layout.ending())
-        + room
-      == limit.max_length
-    invariant limit.total(closing.resets) + limit.total(closing.switches) <= room
-      and limit.allows_each(arguments)
-      and limit.allows_each(closing.resets)
-      and limit.allows_each(closing.switches)
-    invariant from <= to <= layout.operand_count() and layout.can_share(from, to)
-    invariant arguments
+  var line = try CommandLine.start(layout, limit, from, is_marked: true), obstacle: Obstacle? = none
+  while not line.has_last_operand() {
+    invariant line.layout == layout and line.limit == limit and line.operands.from == from
+    invariant line.arguments
       == layout.tool.command + arguments_of(
         layout.tool,
-        layout.opening_pieces(from, is_marked: true) + layout.steps_pieces(from, from, to),
+        layout.opening_pieces(from, is_marked: true)
+          + layout.steps_pieces(from, from, line.operands.to),
       )
-    invariant if to > from {
-      closing.resets == arguments_of(layout.tool, layout.reset_pieces(to - 1))
-        and closing.switches == arguments_of(layout.tool, layout.closing_switch_pieces(to - 1))
-    }
+    decreases layout.operand_count() - line.operands.to
 
-    proof layouts.fits_by_parts(layout, limit, from, to)
-    step = layout.step(from, to) catch blocked {
+    proof layouts.fits_by_parts(layout, limit, from, line.operands.to)
+    line.add(layout.step(from, line.operands.to)) catch blocked {
+      prove not layout.fits(limit, from, line.operands.to + 1)
       obstacle = blocked
       break
     }
-
-    next_closing = layout.closing(to)
-    if limit.room_after(room, step) is some(left) and can_close(limit, left, next_closing) {
-      room = left
-    } else {
-      prove not layout.fits(limit, from, to + 1)
-      obstacle = :length
-      break
-    }
-
-    arguments.append(step)
-    closing = next_closing
-    to += 1
   }
 
-  prove not layout.fits(limit, from, to + 1)
-  proof if to < layout.operand_count() { layouts.no_more_fit(layout, limit, from, to + 1) }
-  if to == from { return none }
-  finish(layout, edit arguments, closing, last_options)
-  Filled { invocation: Invocation { arguments, operands: Span { from, to } }, obstacle }
-}
-
-// What the limit leaves for the steps and the closing, after `head` and the rest of an invocation.
-fn room_for_operands(layout: Layout, limit: Limit, head: [Text], last_options: [Text]) -> Int? {
-  room = try limit.room_after(limit.max_length, head)
-  limit.room_after(try limit.room_after(room, last_options), layout.ending())
-}
-
-fn can_close(limit: Limit, room: Int, closing: Closing) -> Bool {
-  limit.room_after(room, closing.resets) is some(left)
-    and (closing.switches.is_empty() or limit.room_after(left, closing.switches) is not none)
-}
-
-// Adds all that follows the last operand.
-fn finish(
-  layout: Layout,
-  edit arguments: List<Text>,
-  take closing: Closing,
-  take last_options: List<Text>,
-) {
-  arguments.append(closing.resets)
-  arguments.append(last_options)
-  arguments.append(closing.switches)
-  arguments.extend(layout.ending())
+  operands = line.operands
+  prove not layout.fits(limit, from, operands.to + 1)
+  proof if obstacle is not none { layouts.no_more_fit(layout, limit, from, operands.to + 1) }
+  if operands.to == from { return none }
+  Filled { invocation: Invocation { arguments: line.finish(), operands }, obstacle }
 }
 
 // Leaves just the command and the files' names on the command line. A file ends between two
@@ -318,32 +269,18 @@ fn fill_lists(layout: Layout, limit: Limit, from: Size, stem: Str, file_count: S
 
   support = try layout.tool.operand_lists
   if support.kind is :sole and layout.has_fixed_operands() { return none }
-  var arguments = layout.tool.command + layout.opening(from, is_marked: false)
-  var files = List<ArgumentFile>()
-  last_options = layout.last_options(from)
-  var room = try room_for_operands(layout, limit, arguments, last_options)
-  var to = from, closing = Closing {}, obstacle: Obstacle? = none
+  var line = try CommandLine.start(layout, limit, from, is_marked: false)
+  var files = List<ArgumentFile>(), obstacle: Obstacle? = none
   spec var written = layout.opening_pieces(from, is_marked: false)
   proof listing_starts(layout, support, from)
-  while to < layout.operand_count() {
-    invariant limit.total(arguments)
-        + limit.total(last_options)
-        + limit.total(layout.ending())
-        + room
-      == limit.max_length
-    invariant limit.total(closing.resets) + limit.total(closing.switches) <= room
-      and limit.allows_each(arguments)
-      and limit.allows_each(closing.resets)
-      and limit.allows_each(closing.switches)
-    invariant from <= to <= layout.operand_count() and layout.can_share(from, to)
-    invariant arguments == layout.tool.command + arguments_of(layout.tool, written)
-    invariant is_listed(layout, support, written, files, from, to)
+  while not line.has_last_operand() {
+    invariant line.layout == layout and line.limit == limit and line.operands.from == from
+    invariant line.arguments == layout.tool.command + arguments_of(layout.tool, written)
+    invariant is_listed(layout, support, written, files, from, line.operands.to)
     invariant are_named(layout, stem, files)
-    invariant if to > from {
-      closing.resets == arguments_of(layout.tool, layout.reset_pieces(to - 1))
-        and closing.switches == arguments_of(layout.tool, layout.closing_switch_pieces(to - 1))
-    }
+    decreases layout.operand_count() - line.operands.to
 
+    to = line.operands.to
     var step = layout.lead_in(from, to) catch blocked {
       obstacle = blocked
       break
@@ -368,11 +305,8 @@ fn fill_lists(layout: Layout, limit: Limit, from: Size, stem: Str, file_count: S
       proof stems.numbered_is_file_name(layout.tool, stem, number)
     }
 
-    next_closing = layout.closing(to)
-    if limit.room_after(room, step) is some(left) and can_close(limit, left, next_closing) {
-      room = left
-    } else {
-      obstacle = :length
+    line.add(step) catch blocked {
+      obstacle = blocked
       break
     }
 
@@ -397,15 +331,11 @@ fn fill_lists(layout: Layout, limit: Limit, from: Size, stem: Str, file_count: S
         spec written = with_entry(written, text)
       }
     }
-
-    arguments.append(step)
-    closing = next_closing
-    to += 1
   }
 
   if files.is_empty() { return none }
-  finish(layout, edit arguments, closing, last_options)
-  invocation = Invocation { arguments, operands: Span { from, to }, files }
+  operands = line.operands
+  invocation = Invocation { arguments: line.finish(), operands, files }
   proof listing_does_as_asked(layout, support, written, invocation)
   Filled { invocation, obstacle }
 }
