@@ -9,6 +9,7 @@ import ./invocations
 import ./jobs
 import ./layouts { Layout }
 import ./limits
+import ./listings
 import ./lists
 import ./options
 import ./packing
@@ -132,7 +133,7 @@ pub fn plan(tool: Tool, job: Job, limit: Limit) -> List<Invocation> fails Refusa
     if job.is_indivisible
         and longest?.invocation.operands.to != job.operands.size
         and job.file_stem is some(stem)
-        and packing.sole_list_refusal(layout, limit, stem) is some(refusal) {
+        and listings.sole_list_refusal(layout, limit, stem) is some(refusal) {
       fail refusal
     }
 

@@ -56,12 +56,18 @@ pub fn CommandLine.start(
   CommandLine { layout, limit, operands: Span { from, to: from }, arguments, last_options, room }
 }
 
-pub fn CommandLine.has_last_operand(self) -> Bool { @operands.to == @layout.operand_count() }
+// Whether it has reached the end of the job's operands.
+pub fn CommandLine.is_complete(self) -> Bool { @operands.to == @layout.operand_count() }
+
+// Whether `step` would fit, if the line needed no closing.
+pub fn CommandLine.has_room_for(self, step: [Text]) -> Bool {
+  @limit.room_after(@room, step) is not none
+}
 
 // Adds the next operand by writing `step`. If that would leave no room to close the line, it fails
 // and changes nothing.
 internal fn CommandLine.add(edit self, take step: List<Text>) fails Obstacle {
-  require not @has_last_operand()
+  require not @is_complete()
   proved require @layout.can_join(@operands.from, @operands.to)
 
   closing = @layout.closing(@operands.to)

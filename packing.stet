@@ -1,13 +1,13 @@
 // Fills one invocation with as many operands as it has room for.
 
-part proofs/filling_lists, proofs/packing
+part proofs/packing
 
 import ./command_lines { CommandLine }
 import ./invocations { ArgumentFile, Invocation, Span }
 import ./layouts { Layout }
 import ./limits { Limit }
-import ./lists { ListSupport }
-import ./pieces { OperandList, Piece, are_in_file, arguments_of }
+import ./listings { Listing }
+import ./pieces { Piece, are_in_file, arguments_of }
 import ./quoting { FileSyntax }
 import ./readings { Division }
 import ./refusals { Obstacle, Refusal }
@@ -54,10 +54,6 @@ spec fn has_outline(
       layout.file_outline(from, file.operands, is_last),
       file.contents,
     )
-}
-
-spec fn are_named(layout: Layout, stem: [u8], files: [ArgumentFile]) -> Bool {
-  every file in files { spellings.is_file_name(layout.tool, stem, file.path) }
 }
 
 // No command line that starts where the invocation does could have more operands. If it has files,
@@ -130,7 +126,7 @@ fn fill_command_line(layout: Layout, limit: Limit, from: Size) -> Filled? {
 
   proof layouts.fits_by_parts(layout, limit, from, from)
   var line = try CommandLine.start(layout, limit, from, is_marked: true), obstacle: Obstacle? = none
-  while not line.has_last_operand() {
+  while not line.is_complete() {
     invariant line.layout == layout and line.limit == limit and line.operands.from == from
     invariant line.arguments
       == layout.tool.command + arguments_of(
@@ -162,7 +158,7 @@ fn fill_files(layout: Layout, limit: Limit, from: Size, stem: Str, file_count: S
   claim if result is some(filled) { filled.is_sound(layout, limit, from) }
   claim if result is some(filled) { follows(layout, filled.invocation) }
   claim if result is some(filled) { filled.invocation.has_sound_files(layout.tool) }
-  claim if result is some(filled) { are_named(layout, stem, filled.invocation.files) }
+  claim if result is some(filled) { stems.are_named(layout.tool, stem, filled.invocation.files) }
 
   support = try layout.tool.argument_files
   opening = try quoting.file_text(support.syntax, layout.opening(from, is_marked: true))
@@ -262,109 +258,27 @@ fn fill_lists(layout: Layout, limit: Limit, from: Size, stem: Str, file_count: S
     readings.does_as_asked(layout.tool, layout.job, filled.invocation)
   }
 
-  claim if succeeds and result is some(filled) { are_named(layout, stem, filled.invocation.files) }
+  claim if succeeds and result is some(filled) {
+    stems.are_named(layout.tool, stem, filled.invocation.files)
+  }
+
   claim if fails refusal {
     refusal is :bad_file_stem and stems.misreads_a_list(layout.tool, stem)
   }
 
-  support = try layout.tool.operand_lists
-  if support.kind is :sole and layout.has_fixed_operands() { return none }
-  var line = try CommandLine.start(layout, limit, from, is_marked: false)
-  var files = List<ArgumentFile>(), obstacle: Obstacle? = none
-  spec var written = layout.opening_pieces(from, is_marked: false)
-  proof listing_starts(layout, support, from)
-  while not line.has_last_operand() {
-    invariant line.layout == layout and line.limit == limit and line.operands.from == from
-    invariant line.arguments == layout.tool.command + arguments_of(layout.tool, written)
-    invariant is_listed(layout, support, written, files, from, line.operands.to)
-    invariant are_named(layout, stem, files)
-    decreases layout.operand_count() - line.operands.to
+  var listing = try Listing.start(layout, limit, from, stem, file_count), obstacle: Obstacle? = none
+  while not listing.line.is_complete() {
+    invariant listing.line.layout == layout
+      and listing.line.limit == limit
+      and listing.line.operands.from == from
+      and listing.stem == stem
+    decreases layout.operand_count() - listing.line.operands.to
 
-    to = line.operands.to
-    var step = layout.lead_in(from, to) catch blocked {
+    listing.add_operand() catch Obstacle(blocked) {
       obstacle = blocked
       break
     }
-
-    entry = layout.list_entry(support, to)
-    if entry is none and support.kind is :sole {
-      obstacle = :sole_list
-      break
-    }
-
-    is_list_open = step.is_empty() and files.last()?.operands.to == to
-    var new_path: Text? = none
-    if entry is none {
-      layout.write_operand(to, edit step)
-    } else if not is_list_open {
-      number = file_count + files.size + 1
-      if files.is_empty() { step.extend(support.companions) }
-      path = stems.path_for(stem, number, :list)
-      step.append(stems.spell_list(layout.tool, support, path) else fail Refusal.bad_file_stem)
-      new_path = path
-      proof stems.numbered_is_file_name(layout.tool, stem, number)
-    }
-
-    line.add(step) catch blocked {
-      obstacle = blocked
-      break
-    }
-
-    spec before = files
-    match (entry, new_path) {
-      (none, _) => {
-        proof listing_passes(layout, support, written, files, from, to)
-        spec written = written + layout.step_pieces(from, to)
-      }
-      (some(text), some(path)) => {
-        contents = text + support.ending.text()
-        files.push(ArgumentFile { path, contents, operands: Span { from: to, to: to + 1 } })
-        proof list_starts(layout, support, written, before, files[files.size - 1], from, to)
-        spec written = written + new_list_pieces(layout, before.is_empty(), path, from, to)
-      }
-      (some(text), none) => {
-        edit list = files[files.size - 1]
-        list.contents.add(text)
-        list.contents.add(support.ending.text())
-        list.operands.to = to + 1
-        proof list_grows(layout, support, written, before, files, from, to)
-        spec written = with_entry(written, text)
-      }
-    }
   }
 
-  if files.is_empty() { return none }
-  operands = line.operands
-  invocation = Invocation { arguments: line.finish(), operands, files }
-  proof listing_does_as_asked(layout, support, written, invocation)
-  Filled { invocation, obstacle }
-}
-
-// Why a sole list can't have the whole job, if the job could use one and there's room to name it.
-// That needn't be where the longest invocation ends, since a command line may get further.
-pub fn sole_list_refusal(layout: Layout, limit: Limit, stem: Str) -> Refusal? fails Refusal {
-  require layout.operand_count() > 0
-  claim if succeeds and result is some(refusal) { refusal is :needs_split(_, _) }
-  claim if fails refusal {
-    refusal is :bad_file_stem and stems.misreads_a_list(layout.tool, stem)
-  }
-
-  support = try layout.tool.operand_lists
-  if support.kind is not :sole or layout.has_fixed_operands() { return none }
-  arguments = layout.tool.command
-    + layout.opening(0, is_marked: false)
-    + support.companions
-    + (stems.spell_list(layout.tool, support, stems.path_for(stem, 1, :list))
-      else fail Refusal.bad_file_stem)
-    + layout.last_options(0)
-  if limit.room_after(limit.max_length, arguments) is none { return none }
-
-  var unlisted: Size? = none
-  for at in 0..layout.operand_count() {
-    // A setting that splits the job would do so whatever the list could hold.
-    _ = layout.lead_in(0, at) catch blocked { return Refusal.needs_split(at, blocked) }
-    if unlisted is none and layout.list_entry(support, at) is none { unlisted = at }
-  }
-
-  Refusal.needs_split(try unlisted, :sole_list)
+  Filled { invocation: try listing.finish(), obstacle }
 }

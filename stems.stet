@@ -1,5 +1,6 @@
 // The names that a job's stem gives to its files, and what keeps those apart from its operands.
 
+import ./invocations { ArgumentFile }
 import ./jobs { Job, Operand }
 import ./lists { ListSupport }
 import ./refusals { Refusal }
@@ -21,6 +22,10 @@ fn FileKind.is_read_by(self, tool: Tool) -> Bool {
 // The path of a plan's file. They're numbered from 1, and both kinds share one count.
 pub fn path_for(stem: Str, number: Int, kind: FileKind) -> Text {
   "{stem}.{number}{kind.extension}"
+}
+
+pub spec fn are_named(tool: Tool, stem: [u8], files: [ArgumentFile]) -> Bool {
+  every file in files { is_file_name(tool, stem, file.path) }
 }
 
 // The arguments that name the list at `path`, or none if the tool would misread them.

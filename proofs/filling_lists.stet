@@ -1,6 +1,6 @@
 // Proves that lists are saved as the tool reads them, and so do what the job asked.
 
-part of packing
+part of listings
 
 // The tool has read the operands in `from..to` from `written`, whose lists are `files`.
 spec fn is_listed(
