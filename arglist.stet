@@ -9,7 +9,6 @@ import ./invocations
 import ./jobs
 import ./layouts { Layout }
 import ./limits
-import ./listings
 import ./lists
 import ./options
 import ./packing
@@ -124,31 +123,21 @@ pub fn plan(tool: Tool, job: Job, limit: Limit) -> List<Invocation> fails Refusa
 
   layout = Layout.new(tool, job)
   if job.file_stem is some(stem) { stems.check(tool, job, stem) }
+  if job.operands.is_empty() { return [] }
+  if job.is_indivisible {
+    whole = packing.fill_whole(layout, limit, job.file_stem)
+    proof stems.files_spare_operands(tool, job, whole.files)
+    return [whole]
+  }
 
   var planned = List<Invocation>(), from = 0, file_count = 0
   while from < job.operands.size {
     decreases job.operands.size - from
 
-    longest = packing.fill(layout, limit, from, job.file_stem, file_count)
-    if job.is_indivisible
-        and longest?.invocation.operands.to != job.operands.size
-        and job.file_stem is some(stem)
-        and listings.sole_list_refusal(layout, limit, stem) is some(refusal) {
-      fail refusal
-    }
-
-    filled = take longest else fail Refusal.too_long(from)
+    filled =
+      packing.fill(layout, limit, from, job.file_stem, file_count) else fail Refusal.too_long(from)
     from = filled.invocation.operands.to
-    if job.is_indivisible and filled.obstacle is some(obstacle) {
-      fail Refusal.needs_split(from, obstacle)
-    }
-
-    prove every file in filled.invocation.files {
-      not spellings.has_operand_named(job, file.path)
-    } by {
-      if job.file_stem is some(stem) { stems.file_name_is_reserved(tool, stem, file.path) }
-    }
-
+    proof stems.files_spare_operands(tool, job, filled.invocation.files)
     file_count += filled.invocation.files.size
     planned.push(take filled.invocation)
   }

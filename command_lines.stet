@@ -1,4 +1,6 @@
 // A command line that's filled an operand at a time, and is always within its limit.
+//
+// Its methods run for each operand or each invocation, and are inline to save those calls.
 
 import ./invocations { Span }
 import ./layouts { Closing, Layout }
@@ -40,7 +42,7 @@ pub type CommandLine {
     and @limit.allows_each(@layout.ending())
 
 // A line with no operands yet, whose first will be `from`. Returns none if that's already too long.
-pub fn CommandLine.start(
+pub inline fn CommandLine.start(
   layout: Layout,
   limit: Limit,
   from: Size,
@@ -66,7 +68,7 @@ pub fn CommandLine.has_room_for(self, step: [Text]) -> Bool {
 
 // Adds the next operand by writing `step`. If that would leave no room to close the line, it fails
 // and changes nothing.
-internal fn CommandLine.add(edit self, take step: List<Text>) fails Obstacle {
+internal inline fn CommandLine.add(edit self, take step: List<Text>) fails Obstacle {
   require not @is_complete()
   proved require @layout.can_join(@operands.from, @operands.to)
 
@@ -85,7 +87,7 @@ fn can_close(limit: Limit, room: Int, closing: Closing) -> Bool {
 }
 
 // Returns the arguments, with all that follows the last operand.
-pub fn CommandLine.finish(take self) -> List<Text> {
+pub inline fn CommandLine.finish(take self) -> List<Text> {
   claim (old self).limit.allows(result)
   claim if (old @operands).to > (old @operands).from {
     result

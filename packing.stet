@@ -107,6 +107,38 @@ pub fn fill(layout: Layout, limit: Limit, from: Size, file_stem: Str?, file_coun
   longer(longer(direct, through_files), fill_lists(layout, limit, from, stem, file_count))
 }
 
+// Returns the one invocation of an indivisible job, or fails with what keeps it from having one.
+pub fn fill_whole(layout: Layout, limit: Limit, file_stem: Str?) -> Invocation fails Refusal {
+  require layout.operand_count() > 0
+  claim if succeeds {
+    Filled { invocation: result, obstacle: none }.is_sound(layout, limit, 0)
+      and readings.does_as_asked(layout.tool, layout.job, result)
+      and is_full(layout, limit, result)
+      and every file in result.files {
+        file_stem is some(stem) and spellings.is_file_name(layout.tool, stem, file.path)
+      }
+  }
+
+  claim if fails refusal {
+    match refusal {
+      :too_long(at) => at == 0 and not layout.fits(limit, 0, 1)
+      :needs_split(_, _) => not layout.fits(limit, 0, layout.operand_count())
+      :bad_file_stem => file_stem is some(stem) and stems.misreads_a_list(layout.tool, stem)
+      else => false
+    }
+  }
+
+  var refusal = Refusal.too_long(0)
+  if fill(layout, limit, 0, file_stem, 0) is some(longest) {
+    obstacle = longest.obstacle else return longest.invocation
+    refusal = :needs_split(longest.invocation.operands.to, obstacle)
+  }
+
+  // If a sole list is at fault, that says more than where the longest invocation ends.
+  stem = file_stem else fail refusal
+  fail listings.sole_list_refusal(layout, limit, stem) else refusal
+}
+
 // The one that covers more operands, or the first on a tie.
 fn longer(take first: Filled?, take second: Filled?) -> Filled? {
   first_end = first?.invocation.operands.to else return second

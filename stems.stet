@@ -115,12 +115,29 @@ fn without_dots(name: [u8]) -> [u8] {
 }
 
 // A name that the stem gives to a file is among those that operands can't have.
-pub proof fn file_name_is_reserved(tool: Tool, stem: [u8], path: [u8]) {
+proof fn file_name_is_reserved(tool: Tool, stem: [u8], path: [u8]) {
   require is_file_name(tool, stem, path)
   claim spellings.is_reserved(tool, stem, path)
   decreases stem.size
 
   if stem.starts_with("./") { file_name_is_reserved(tool, stem[2..], path[2..]) }
+}
+
+// So once the operands have been checked, no file has the name of one.
+pub proof fn files_spare_operands(tool: Tool, job: Job, files: [ArgumentFile]) {
+  require every file in files {
+    job.file_stem is some(stem) and is_file_name(tool, stem, file.path)
+  }
+
+  require if job.file_stem is some(stem) {
+    every operand in job.leading + job.operands + job.trailing {
+      not spellings.is_reserved(tool, stem, operand.word.contents())
+    }
+  }
+
+  claim every file in files { not spellings.has_operand_named(job, file.path) } by {
+    if job.file_stem is some(stem) { file_name_is_reserved(tool, stem, file.path) }
+  }
 }
 
 pub proof fn numbered_is_file_name(tool: Tool, stem: [u8], number: Int) {
