@@ -19,9 +19,8 @@ pub type CommandLine {
   last_options: List<Text>,
   // What the limit leaves for more steps and the closing.
   room: Int,
-}
-  claim @operands.from <= @operands.to <= @layout.operand_count()
-    and @layout.can_share(@operands.from, @operands.to)
+} where operands.from <= operands.to
+  claim @operands.to <= @layout.operand_count() and @layout.can_share(@operands.from, @operands.to)
   claim @last_options
     == arguments_of(@layout.tool, @layout.settings_pieces(:after_operands, @operands.from))
   claim if @operands.to > @operands.from {
@@ -59,7 +58,7 @@ pub inline fn CommandLine.start(
 }
 
 // Whether it has reached the end of the job's operands.
-pub fn CommandLine.is_complete(self) -> Bool { @operands.to == @layout.operand_count() }
+pub fn CommandLine.is_complete(self) -> Bool { @operands.to >= @layout.operand_count() }
 
 // Whether `step` would fit, if the line needed no closing.
 pub fn CommandLine.has_room_for(self, step: [Text]) -> Bool {

@@ -51,7 +51,7 @@ pub fn Listing.start(
 // Adds the next operand, or fails and changes nothing.
 pub fn Listing.add_operand(edit self) fails Obstacle | Refusal {
   require not @line.is_complete()
-  claim @keeps_job_of(old self)
+  claim @continues(old self)
   claim @line.operands.to == (old self).line.operands.to + if succeeds { 1 } else { 0 }
   claim if fails Refusal(refusal) {
     refusal is :bad_file_stem and stems.misreads_a_list(@line.layout.tool, @stem)
@@ -68,7 +68,8 @@ pub fn Listing.add_operand(edit self) fails Obstacle | Refusal {
   }
 }
 
-pub spec fn Listing.keeps_job_of(self, earlier: Listing) -> Bool {
+// Only the operands that it has may differ.
+pub spec fn Listing.continues(self, earlier: Listing) -> Bool {
   @line.layout == earlier.line.layout
     and @line.limit == earlier.line.limit
     and @line.operands.from == earlier.line.operands.from
@@ -92,6 +93,7 @@ spec fn Listing.can_list_as(self, entry: Str) -> Bool {
 }
 
 fn Listing.leave_on_line(edit self, take lead_in: List<Text>) fails Obstacle {
+  require not @line.is_complete()
   proved require @leads_in_with(lead_in) and @support.kind is :positional
   claim @line.operands.to == (old self).line.operands.to + if succeeds { 1 } else { 0 }
 
@@ -106,8 +108,10 @@ fn Listing.leave_on_line(edit self, take lead_in: List<Text>) fails Obstacle {
 }
 
 fn Listing.start_list(edit self, take lead_in: List<Text>, entry: Str) fails Obstacle | Refusal {
+  require not @line.is_complete()
   proved require @leads_in_with(lead_in) and @can_list_as(entry)
   proved require not (lead_in.is_empty() and is_open(@lists, @line.operands.to))
+  claim @line.operands.to == (old self).line.operands.to + if succeeds { 1 } else { 0 }
 
   spec layout = @line.layout
   spec from = @line.operands.from
@@ -127,7 +131,9 @@ fn Listing.start_list(edit self, take lead_in: List<Text>, entry: Str) fails Obs
 }
 
 fn Listing.extend_list(edit self, entry: Str) fails Obstacle {
+  require not @line.is_complete() and not @lists.is_empty()
   proved require @leads_in_with([]) and @can_list_as(entry) and is_open(@lists, @line.operands.to)
+  claim @line.operands.to == (old self).line.operands.to + if succeeds { 1 } else { 0 }
 
   at = @line.operands.to
   @line.add([])

@@ -141,9 +141,13 @@ fn Tool.check_lists(self) fails Refusal {
 fn Tool.switch_names(self) -> List<Text> {
   claim result.size >= @options.size and every at, option in @options { result[at] == option.name }
 
-  var names = List<Text>()
-  @each_switch(switch => names.push(switch.name))
-  others = names.split_off(@options.size)
+  var names = List<Text>(), others = List<Text>()
+  @each_switch(switch => if switch.option is none {
+    others.push(switch.name)
+  } else {
+    names.push(switch.name)
+  })
+
   for option in @options { names.append(@reset_switches(option)) }
   names + others
 }
