@@ -152,7 +152,6 @@ fn Layout.first_switches(self, at: Size) -> List<Text> {
     prove can_come_first(@tool, @job, at)
     prove not inherits(@job, at, option)
     prove can_change(option, before[stuck.option], after[stuck.option])
-    prove false
     panic("a job is refused if a leading operand's setting can't be undone")
   }
 }
@@ -213,31 +212,32 @@ fn Layout.find_whole_difference(self, at: Size) -> Size? {
   }
 
   // They can only differ in an option that one of them sets itself.
-  var first: Size? = none
-  for operand in at - 1..at + 1 {
-    invariant if first is some(index) { @splits_at(at, index) }
-    invariant first is not none or every done in at - 1..operand {
-      every setting in @entries[done].settings { not @splits_at(at, setting.option) }
-    }
-
-    for place, setting in @entries[operand].settings {
-      invariant if first is some(index) { @splits_at(at, index) }
-      invariant first is not none or every done in at - 1..operand {
-        every one in @entries[done].settings { not @splits_at(at, one.option) }
-      }
-
-      invariant first is not none
-        or every one in @entries[operand].settings[..place] { not @splits_at(at, one.option) }
-
-      index = setting.option
-      if not @tool.options[index].goes_between_operands() and @differs(at, index) {
-        first = min(index, first else index)
-      }
-    }
+  earlier = @find_whole_difference_among(@entries[at - 1].settings, at)
+  later = @find_whole_difference_among(@entries[at].settings, at)
+  prove every index, option in @tool.options {
+    earlier is not none or later is not none or not @splits_at(at, index)
+  } by {
+    prove @differs(at, index) == (asked(@job, at - 1, option) != asked(@job, at, option))
   }
 
-  prove every index, option in @tool.options { first is not none or not @splits_at(at, index) } by {
-    prove @differs(at, index) == (asked(@job, at - 1, option) != asked(@job, at, option))
+  if earlier is some(index) { min(index, later else index) } else { later }
+}
+
+fn Layout.find_whole_difference_among(self, own: [SpelledSetting], at: Size) -> Size? {
+  require 0 < at < @operand_count()
+  claim match result {
+    some(index) => @splits_at(at, index)
+    none => every setting in own { not @splits_at(at, setting.option) }
+  }
+
+  var first: Size? = none
+  for setting in own {
+    invariant if first is some(index) { @splits_at(at, index) }
+
+    index = setting.option
+    if not @tool.options[index].goes_between_operands() and @differs(at, index) {
+      first = min(index, first else index)
+    }
   }
 
   first
@@ -318,7 +318,6 @@ fn Layout.closing_switches(self, last: Size, gap: Gap) -> List<Text> {
     prove @entries[last].can_be_undone(@tool, @job, last)
     prove not @entries[last].leaves_on(@job, last, option)
     prove can_change(option, before[stuck.option], after[stuck.option])
-    prove false
     panic("a job is refused if a setting can't be changed for its trailing operands")
   }
 }

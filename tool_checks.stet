@@ -84,9 +84,6 @@ fn Tool.check_switches(self) fails Refusal {
   var seen = Set<Text>()
   for at, name in names {
     invariant every earlier in 0..at { seen.has(names[earlier]) }
-    invariant every one in 0..at {
-      every other in 0..one { names[other] != names[one] }
-    }
 
     if seen.has(name) { fail Refusal.bad_tool(name, :used_twice) }
     seen.add(name)

@@ -75,6 +75,8 @@ proof fn file_ends(
   switches = layout.closing_switch_pieces(file.operands.to - 1)
   pieces.file_join(tool, syntax, resets, closing.resets, options, last_options)
   to_options = closing.resets + last_options
+
+  // Only an importer needs this one, so `stet prove --prune` would remove it.
   pieces.file_join(tool, syntax, resets + options, to_options, switches, closing.switches)
   to_switches = to_options + closing.switches
   pieces.file_join(
