@@ -1,6 +1,6 @@
 #!/bin/sh
-# Releases each of README.md's examples alone in a new project that has added the package, and
-# checks that the program prints what README.md shows.
+# Follows README.md's steps from an empty folder for each of its examples, and checks that the
+# program prints what README.md shows, both then and once it's released.
 set -eu
 
 package=$PWD
@@ -18,13 +18,15 @@ block() {
 count=$(grep -c '^```stet$' README.md)
 for number in $(seq "$count"); do
   echo "example $number"
-  mkdir -p "$work/$number/src"
-  cd "$work/$number"
-  head -n 1 "$package/package.stet" > package.stet
+  mkdir "$work/example$number"
+  cd "$work/example$number"
+  ARGLIST=$package sh -ec "$(block sh 1)"
   block stet "$number" > src/main.stet
-  block text "$number" > expected
-  stet add "$package" tools/arglist
+  block text "$number" > "$work/expected"
+  sh -ec "$(block sh 2)" > "$work/printed"
+  diff "$work/expected" "$work/printed"
+
   stet release
-  out/main > printed
-  diff expected printed
+  out/main > "$work/printed"
+  diff "$work/expected" "$work/printed"
 done
