@@ -293,6 +293,8 @@ fn Layout.closing_resets(self, last: Size, gap: Gap) -> List<Text> {
     invariant arguments
       == arguments_of(@tool, transitions.changes(@tool, @asked_closed(last), @defaults(), index))
 
+    // Most options have no reset, and this is the quickest way to pass over them.
+    if not option.stays_in_force() { continue }
     if option.scope is :sticky(_) and @trailing.is_empty() { continue }
     if option.reset() is some(reset)
         and not @wanted(last, index).is_empty()

@@ -54,12 +54,7 @@ internal fn Option.reset(self) -> [Text]? {
 
 // Whether a setting applies to every later operand, until it's changed. The code calls all such
 // options sticky, whichever of these scopes they have.
-internal fn Option.stays_in_force(self) -> Bool {
-  match @scope {
-    :sticky(_) | :bracketed(_) | :one_way => true
-    :invocation | :after_operands | :next_operand => false
-  }
-}
+internal fn Option.stays_in_force(self) -> Bool { @scope is :sticky(_) | :bracketed(_) | :one_way }
 
 internal fn Option.goes_between_operands(self) -> Bool {
   @scope is :next_operand or @stays_in_force()
